@@ -1,0 +1,47 @@
+import test_tabs { BrowserTab, TestColor, css, open_blank_tab, open_tab, wait }
+
+with test_tabs
+
+// The window shows 192 paces by 120, so a pace is two and a half pixels.
+fn open_world() -> BrowserTab {
+  tab = open_blank_tab()
+  tab.add_gpu()
+  tab.resize(480, 300)
+  tab.set_frame_rate(4)
+  tab.visit("/")
+  tab.set_gpu_drawing(false)
+  tab
+}
+
+// Drawing in software is slow, so a test only draws the frames that it looks at.
+fn look(tab: BrowserTab) {
+  tab.set_gpu_drawing(true)
+  wait(500ms)
+  tab.set_gpu_drawing(false)
+}
+
+fn color(tab: BrowserTab, x: Int, y: Int) -> TestColor {
+  tab.color_at(css("canvas"), F64(x), F64(y))
+}
+
+fn is_sea(c: TestColor) -> Bool { c.g > c.r + 40 and c.g > c.b and c.b > c.r }
+
+fn is_road(c: TestColor) -> Bool {
+  50 < c.r < 130 and (c.g - c.r).abs() < 14 and (c.b - c.r).abs() < 24
+}
+
+fn is_van(c: TestColor) -> Bool { c.r > 150 and c.r > c.g * 5 / 2 and c.r > c.b * 5 / 2 }
+
+test "the van is on a road across a green sea" {
+  tab = open_world()
+  wait(15s)
+  look(tab)
+  expect is_sea(color(tab, 400, 40)) and is_sea(color(tab, 400, 260))
+  expect is_road(color(tab, 450, 170))
+  expect any x in 390..410 { is_van(color(tab, x, 165)) }
+}
+
+test "a browser with no GPU is told so" {
+  tab = open_tab("/")
+  expect tab.is_visible("This page needs WebGPU.")
+}

@@ -1,0 +1,25 @@
+// Draws the world, from the ground up.
+import browser
+import gpu
+import graphics { Frame }
+import shading { black }
+import ./ground
+import ./paint { Shot }
+import ./van { Van }
+import ./world { World }
+
+pub fn draw(world: World, canvas: HTMLCanvasElement) {
+  frame = Frame.new(canvas)
+  view = world.camera.view()
+  shot = Shot { time: F32(world.time), pixel: view.size.y / F32(frame.height) }
+  frame.render_to_screen(black, (edit pass) => {
+    pass.camera = view
+    pass.fill(pixel => ground.color_at(pixel.position_2d(), shot))
+    pass.draw_quads(
+      gpu.Buffer.of([Van.of(world.today)]),
+      :premultiplied,
+      van => van.quad(),
+      (pixel, van) => van.color_at(pixel.position_2d(), shot),
+    )
+  })
+}
