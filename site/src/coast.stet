@@ -7,6 +7,24 @@ pub const causeway_length: F32 = 640
 pub const road_half_width: F32 = 6
 pub const island = vec2(704, -4)
 
+pub data Rock { at: Vec2, radius: F32 }
+
+pub const rocks: [Rock; _] = [
+  rock_beside(62, 23, 5.5),
+  rock_beside(128, -21, 6.5),
+  rock_beside(187, 31, 5),
+  rock_beside(246, 17, 4.5),
+  rock_beside(305, -30, 7),
+  rock_beside(372, 24, 6),
+  rock_beside(436, -17, 4.5),
+  rock_beside(497, 29, 6.5),
+  rock_beside(556, -23, 5.5),
+]
+
+fn rock_beside(x: F32, south: F32, radius: F32) -> Rock {
+  Rock { at: road_at(x) + vec2(0, south), radius }
+}
+
 pub fn paces(millimeters: Int) -> F32 { F32(millimeters) / F32(day.mile) * causeway_length }
 
 // The middle of the road, this far east.

@@ -1,0 +1,50 @@
+// The day's dough, and all that rides in it.
+import shading { vec2 }
+import ./coast
+import ./day
+import ./flow { Flow, side_bound, west_bound }
+import ./ribbon { Ribbon }
+import ./sheet { Sheet }
+import ./yeast { Pocket }
+
+const paces_a_second = coast.paces(day.van_speed * 1000)
+
+// The sheet holds the whole ribbon from the start, but what lies east of the van's `door` hasn't
+// fallen yet, so it's neither moved nor drawn.
+pub type Dough {
+  pub readonly fallen: Ribbon,
+  pub readonly body: Sheet,
+  pub readonly door: F32 = 0,
+  pockets: List<Pocket> = [],
+  next_pocket: F32 = ribbon.start,
+}
+
+pub fn Dough.new(whim: F32, length: F32 = coast.causeway_length) -> Dough {
+  fallen = Ribbon { whim }
+  (top_left, bottom_right) = (vec2(west_bound, -side_bound), vec2(length, side_bound))
+  Dough { fallen, body: Sheet(top_left - 3, bottom_right + 3, at => fallen.depth_at(at)) }
+}
+
+// How many seconds ago the dough that fell this far east did so.
+pub fn Dough.age_at(self, x: F32) -> F32 { (@door - x) / paces_a_second }
+
+pub fn Dough.step(edit self, door: F32, seconds: F32) {
+  var stirs = List<flow.Stir>()
+  for edit pocket in @pockets { stirs.push(pocket.rise(seconds)) }
+  @pockets.retain(pocket => not pocket.is_spent())
+  @follow(Flow(stirs, @door))
+  @spill(door)
+}
+
+fn Dough.follow(edit self, motion: Flow) {
+  @body.follow(motion)
+  for edit pocket in @pockets { pocket.at = motion.carry(pocket.at) }
+}
+
+fn Dough.spill(edit self, door: F32) {
+  @door = door
+  while @next_pocket < door {
+    @pockets.extend(yeast.pockets_at(@fallen, @next_pocket, @age_at(@next_pocket)))
+    @next_pocket += yeast.spacing
+  }
+}

@@ -1,0 +1,73 @@
+// The body of the dough, as a grid over the map that the GPU keeps and moves.
+import graphics { Grid }
+import shading { Vec2, floor, vec2 }
+import ./flow { Flow }
+
+const cell_size: F32 = 0.625
+
+// `depth` is 1 along the middle of the dough and 0 at its edge, and falls to -1 outside it.
+// `origin` is where this dough fell from the van, so a pattern that's made from it moves with it.
+pub data Cell { depth: F32, origin: Vec2 }
+pub Cell is vector
+
+// Each step works out the new cells from the old, so the two grids take turns.
+pub type Sheet { cells: Grid<Cell>, spare: Grid<Cell>, top_left: Vec2 }
+
+pub fn Sheet.new(top_left: Vec2, bottom_right: Vec2, depth_at: pure fn(Vec2) -> F32) -> Sheet {
+  size = (bottom_right - top_left) / cell_size
+  (columns, rows) = (size.x.to_int_clamped(1, 2048), size.y.to_int_clamped(1, 2048))
+  var cells = Grid.filled(columns, rows, Cell { depth: -1, origin: top_left })
+  cells.update((column, row, edit cell) => {
+    origin = top_left + vec2(F32(column), F32(row)) * cell_size
+    cell = Cell { depth: depth_at(origin), origin }
+  })
+
+  Sheet { cells, spare: cells, top_left }
+}
+
+pub fn Sheet.follow(edit self, motion: Flow) {
+  @spare.update((column, row, edit cell) => {
+    in_grid = vec2(F32(column), F32(row))
+    shift = motion.shift(@top_left + in_grid * cell_size)
+    cell = @cells.at(column, row)
+    if shift != Vec2.zero() {
+      cell = blend(@cells, in_grid - shift / cell_size, sharp_weights)
+      cell.depth = cell.depth.clamp(-1, 1.1)
+    }
+  })
+
+  swap(edit @cells, edit @spare)
+}
+
+pub fn Sheet.at(self, place: Vec2) -> Cell {
+  blend(@cells, (place - @top_left) / cell_size, smooth_weights)
+}
+
+// Blends the sixteen cells around a place in the grid.
+inline fn blend(cells: Grid<Cell>, at: Vec2, weights: pure fn(F32) -> [F32; 4]) -> Cell {
+  (left, top) = (floor(at.x).to_int_clamped(-4, 4096) - 1, floor(at.y).to_int_clamped(-4, 4096) - 1)
+  (across, down) = (weights(at.x - floor(at.x)), weights(at.y - floor(at.y)))
+
+  // Adding up small differences keeps rounding errors from roughening the dough.
+  base = cells.at(left + 1, top + 1)
+  var difference = base * 0
+  for row in 0..4 {
+    for column in 0..4 {
+      difference += (cells.at(left + column, top + row) - base) * (across[column] * down[row])
+    }
+  }
+
+  base + difference
+}
+
+// Lagrange's cubic passes through the cells, so thousands of steps hardly blur them.
+fn sharp_weights(t: F32) -> [F32; 4] {
+  (a, b, c) = (t + 1, t - 1, t - 2)
+  [t * b * c / -6, a * b * c / 2, a * t * c / -2, a * t * b / 6]
+}
+
+// A B-spline has no corners for the light to catch.
+fn smooth_weights(t: F32) -> [F32; 4] {
+  u = 1 - t
+  [u * u * u / 6, (4 + t * t * (3 * t - 6)) / 6, (4 + u * u * (3 * u - 6)) / 6, t * t * t / 6]
+}
