@@ -32,12 +32,28 @@ fn is_road(c: TestColor) -> Bool {
 
 fn is_van(c: TestColor) -> Bool { c.r > 150 and c.r > c.g * 5 / 2 and c.r > c.b * 5 / 2 }
 
-test "the van is on a road across a green sea" {
+fn is_dough(c: TestColor) -> Bool { c.r > 180 and c.r >= c.g > c.r - 40 and c.g > c.b > c.g - 55 }
+
+// How many pixels of a column are raw dough.
+fn dough_across(tab: BrowserTab, x: Int) -> Int {
+  List.filled_by(60, k => k * 5).count(y => is_dough(color(tab, x, y))) * 5
+}
+
+test "dough swells behind the van, and there's none ahead of it" {
+  set_time_limit(5m)
   tab = open_world()
-  wait(15s)
+  look(tab)
+  expect 10 <= dough_across(tab, 350) <= 25
+  expect dough_across(tab, 150) >= 60
+  expect every y in 155..=175 { not is_dough(color(tab, 420, y)) }
+}
+
+test "the van is on a road across a green sea" {
+  set_time_limit(5m)
+  tab = open_world()
   look(tab)
   expect is_sea(color(tab, 400, 40)) and is_sea(color(tab, 400, 260))
-  expect is_road(color(tab, 450, 170))
+  expect is_road(color(tab, 450, 163))
   expect any x in 390..410 { is_van(color(tab, x, 165)) }
 }
 

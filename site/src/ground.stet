@@ -45,12 +45,13 @@ fn sea(at: Vec2, shot: Shot) -> Rgb {
   swell = sin(at.dot(vec2(0.12, 0.3)) + noise(at / 26) * 7 - shot.time * 0.9)
   light = 1 + swell * 0.06 + caustics(bed, drift) * (0.08 + shallowness * 0.4) * closeness
   whitecap = smoothstep(0.975, 1, swell) * smoothstep(0.66, 0.8, mottle(bed / 8 - drift))
-  (water * light).mix(foam, max(surf(at, offshore, shot.time), whitecap * 0.4))
+  (water * light).mix(foam, max(surf(at, offshore, shot.time), whitecap * 0.15))
 }
 
 // The net of bright lines into which waves focus the light.
 fn caustics(at: Vec2, drift: Vec2) -> F32 {
-  smoothstep(0.16, 0, pebble_at(at / vec2(6.5, 4.5) + drift).rim) * noise(at / 13 - drift)
+  bent = at + vec2(sin(at.y * 0.9 + drift.x * 9), sin(at.x * 0.7 + drift.y * 9)) * 0.6
+  smoothstep(0.22, 0, pebble_at(bent / vec2(6.5, 4.5) + drift).rim) * noise(at / 13 - drift).powi(2)
 }
 
 // How much foam there is, this far out from anything that the sea laps against.

@@ -3,18 +3,22 @@ import browser
 import gpu
 import graphics { Frame }
 import shading { black }
+import ./crust
 import ./ground
+import ./lighting
 import ./paint { Shot }
 import ./van { Van }
 import ./world { World }
 
 pub fn draw(world: World, canvas: HTMLCanvasElement) {
-  frame = Frame.new(canvas)
+  var frame = Frame.new(canvas)
   view = world.camera.view()
   shot = Shot { time: F32(world.time), pixel: view.size.y / F32(frame.height) }
+  surface = crust.survey(edit frame, world.loaf, view, shot)
   frame.render_to_screen(black, (edit pass) => {
     pass.camera = view
     pass.fill(pixel => ground.color_at(pixel.position_2d(), shot))
+    pass.fill_with_alpha(:premultiplied, pixel => lighting.color_at(pixel, surface, shot))
     pass.draw_quads(
       gpu.Buffer.of([Van.of(world.today)]),
       :premultiplied,

@@ -11,7 +11,7 @@ pub data Ribbon { whim: F32 }
 
 // The ribbon flops from one side of the road to the other.
 pub fn Ribbon.middle(self, x: F32) -> Vec2 {
-  swing = sin(x / 4.6 + noise(vec2(x / 30, @whim)) * 5) * (0.7 + noise(vec2(@whim, x / 40)))
+  swing = sin(x / 6 + noise(vec2(x / 40, @whim)) * 4) * (0.5 + noise(vec2(@whim, x / 40)) * 0.8)
   coast.road_at(x) + vec2(0, swing * smoothstep(causeway_length, causeway_length - 20, x))
 }
 

@@ -1,6 +1,6 @@
 // The body of the dough, as a grid over the map that the GPU keeps and moves.
 import graphics { Grid }
-import shading { Vec2, floor, vec2 }
+import shading { Vec2, floor, smoothstep, vec2 }
 import ./flow { Flow }
 
 const cell_size: F32 = 0.625
@@ -41,6 +41,44 @@ pub fn Sheet.follow(edit self, motion: Flow) {
 
 pub fn Sheet.at(self, place: Vec2) -> Cell {
   blend(@cells, (place - @top_left) / cell_size, smooth_weights)
+}
+
+// A blurred copy of the depths, which says how much dough there is around each place.
+pub type Bulk { cells: Grid<Cell>, top_left: Vec2 }
+
+const coarseness = 4
+
+pub fn Sheet.bulk(self) -> Bulk {
+  (columns, rows) = (@cells.width / coarseness + 1, @cells.height / coarseness + 1)
+  var coarse = Grid.filled(columns, rows, Cell { depth: 0, origin: @top_left })
+  coarse.update((column, row, edit cell) => {
+    for down in -2..=2 {
+      for across in -2..=2 {
+        fine = @cells.at(column * coarseness + across, row * coarseness + down)
+        cell.depth += smoothstep(-0.4, 0.9, fine.depth) / 25
+      }
+    }
+  })
+
+  Bulk { cells: blurred(blurred(coarse, 1, 0), 0, 1), top_left: @top_left }
+}
+
+fn blurred(cells: Grid<Cell>, across: i8, down: i8) -> Grid<Cell> {
+  var smooth = cells
+  smooth.update((column, row, edit cell) => {
+    cell.depth = 0
+    for k in -8..=8 {
+      neighbor = cells.at(column + k * across, row + k * down)
+      cell.depth += neighbor.depth * (1 - F32(k * k) / 81).powi(3) / 8.23
+    }
+  })
+
+  smooth
+}
+
+// This goes from 0 where there's no dough nearby to 1 in the middle of a great deal.
+pub fn Bulk.at(self, place: Vec2) -> F32 {
+  blend(@cells, (place - @top_left) / (cell_size * coarseness), smooth_weights).depth
 }
 
 // Blends the sixteen cells around a place in the grid.

@@ -1,11 +1,12 @@
 // What makes the dough rise: pockets of yeast that ride in it, each swelling what's around it.
-import shading { Vec2, noise, saturate, vec2 }
+import math { pi }
+import shading { Vec2, noise, saturate, sin, vec2 }
 import ./flow { Stir }
 import ./ribbon { Ribbon }
 
 pub const spacing: F32 = 10
-const rising_seconds: F32 = 56
-const risen_girth: F32 = 22
+const rising_seconds: F32 = 46
+const risen_girth: F32 = 25
 
 // About half the width of dough that's been left to rise for this many seconds.
 pub fn girth(age: F32) -> F32 {
@@ -20,10 +21,10 @@ pub data Pocket { at: Vec2, reach: F32, vigor: F32, age: F32 }
 pub fn pockets_at(fallen: Ribbon, x: F32, age: F32) -> [Pocket; 2] {
   middle = fallen.middle(x)
   luck = noise(vec2(x, fallen.whim))
-  side = (middle * 2 - fallen.middle(x - 2) - fallen.middle(x + 2)).y.sign()
+  side = sin(x / spacing * pi).sign()
   [
-    Pocket { at: middle, reach: 2.6, vigor: 5.6 + noise(vec2(x / 45, fallen.whim)) * 1.6, age },
-    Pocket { at: middle + vec2(0, side * 1.8), reach: 0.8, vigor: 1 + luck * luck * 6, age },
+    Pocket { at: middle, reach: 2.6, vigor: 5.5 + noise(vec2(x / 45, fallen.whim)) * 1.6, age },
+    Pocket { at: middle + vec2(0, side * 1.7), reach: 0.9, vigor: 1 + luck * 5.5, age },
   ]
 }
 

@@ -1,0 +1,77 @@
+// The height and color of the dough's surface at each pixel, before it's lit.
+import graphics { Fragment, Frame, Output, Texture }
+import shading { Camera2d, Vec2, exp, noise, rgba, smoothstep, sqrt, srgb, tanh, vec2 }
+import ./coast
+import ./dough { Dough }
+import ./paint { Shot, mottle, pebble_at }
+import ./sheet { Bulk }
+
+const raw = srgb(0xf4e3bc)
+const flour = srgb(0xfffdf2)
+
+// The channels of `relief` are the height, how far inside the dough's edge it is, and its gloss.
+pub data Surface { color: Texture, relief: Texture }
+
+pub fn survey(edit frame: Frame, loaf: Dough, view: Camera2d, shot: Shot) -> Surface {
+  bulk = loaf.body.bulk()
+  layers = frame.render_to_textures(
+    frame.width,
+    frame.height,
+    [:rgba16_float, :rgba32_float],
+    (edit pass) => {
+      pass.camera = view
+      pass.fill_with_output(:replace, pixel => surface_at(pixel, loaf, bulk, shot))
+    },
+  )
+
+  Surface { color: layers[0], relief: layers[1] }
+}
+
+fn surface_at(pixel: Fragment, loaf: Dough, bulk: Bulk, shot: Shot) -> Output {
+  at = hanging_from_van(pixel.position_2d(), loaf)
+  cell = loaf.body.at(at)
+  slope = pixel.derivative(_ => cell.depth).length() / shot.pixel
+  inside = min(cell.depth / max(slope, 0.01), loaf.door + 1.5 - at.x)
+  if inside < -shot.pixel {
+    return Output { color: raw.opaque(), second: rgba(0, inside, 0, 0) }
+  }
+
+  plumpness = bulk.at(at)
+  grain = grain_of(cell.origin, loaf)
+  risen = smoothstep(0.15, 0.75, plumpness)
+  dome = sqrt(max(cell.depth, 0))
+  height = dome * (1.5 + plumpness * (5 + plumpness * 8) + (pillows(grain) + bumps(grain)) * risen)
+
+  dusting = smoothstep(0.5, 0.85, mottle(grain / 10) + noise(grain * 3.3) * 0.14)
+  color = raw.mix(flour, dusting * 0.75)
+  Output { color: color.opaque(), second: rgba(height, inside, 0.25 * (1 - dusting), 0) }
+}
+
+// The last of the ribbon is still in the air, and swings from the middle of the van's door.
+fn hanging_from_van(at: Vec2, loaf: Dough) -> Vec2 {
+  swing = loaf.fallen.middle(at.x) - coast.road_at(at.x)
+  at + swing * smoothstep(loaf.door - 7, loaf.door, at.x)
+}
+
+// A place on the dough's skin, measured as it would be if it rose untouched. The patterns that are
+// made from it spread out where the dough is stretched, and crowd into wrinkles where it's bunched.
+fn grain_of(origin: Vec2, loaf: Dough) -> Vec2 {
+  aside = coast.off_road(origin)
+  vec2(origin.x, aside * 3 + tanh(aside / 2) * 12 + loaf.fallen.whim * 100)
+}
+
+// Risen dough billows, with a soft crease wherever two billows meet.
+fn pillows(grain: Vec2) -> F32 {
+  wander = vec2(noise(grain / 14), noise(grain / 14 + 30)) * 7
+  billow = pebble_at((grain + wander) / vec2(24, 32))
+  crease = exp(-vec2(billow.rim, 0.07).length() * 4.5)
+  noise(grain / 11) * 1.6 - crease * smoothstep(0.15, 0.8, noise(grain / 19 + 7)) * 3.6
+}
+
+// Strands of gluten run along the dough, and bubbles push up its skin.
+fn bumps(grain: Vec2) -> F32 {
+  strands = noise(grain / vec2(30, 2.6)) * 0.2 + noise(grain / vec2(14, 0.8)) * 0.03
+  bubble = pebble_at(grain / 4.5)
+  blister = smoothstep(0, 0.3, bubble.rim) * exp(-bubble.offset.length_squared() * 11)
+  strands + blister * smoothstep(0.6, 1, bubble.luck) * 0.5
+}
