@@ -1,8 +1,10 @@
-// The page: it steps the world and draws it on each frame.
+// The page: it passes input to the world, and steps and draws it on each frame.
 import browser
 import gpu
 import graphics
+import ./controls
 import ./picture
+import ./toolbar { Toolbar }
 import ./world { World }
 
 // A hidden tab gets no frames, so no step is longer than this many milliseconds.
@@ -33,6 +35,7 @@ task play {
   loop {
     now = await Window.next_frame()
     world.camera.aspect = fit_to_window(canvas)
+    for input in controls.take_inputs() { world.hear(input) }
     world.step((now.round() - last_frame.round()).to_int_clamped(0, longest_step))
     last_frame = now
     picture.draw(world, canvas)
@@ -46,12 +49,16 @@ fn fit_to_window(canvas: HTMLCanvasElement) -> F32 {
 }
 
 view Page() {
-  <main>
+  <main class="light">
     <canvas
       role="img"
       aria-label="A bread van crosses a causeway in a green sea, trailing a ribbon of rising dough."
       on.mount={@screen = element}
+      on.pointerdown={controls.press(event)}
+      on.pointermove={controls.move(event)}
+      on.pointerup={controls.lift()}
+      on.pointercancel={controls.lift()}
     ></canvas>
-    if @has_gpu == false { <p>"This page needs WebGPU."</p> }
+    if @has_gpu == false { <p class="alert">"This page needs WebGPU."</p> } else { <Toolbar/> }
   </main>
 }

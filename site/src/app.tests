@@ -24,6 +24,10 @@ fn color(tab: BrowserTab, x: Int, y: Int) -> TestColor {
   tab.color_at(css("canvas"), F64(x), F64(y))
 }
 
+fn point(tab: BrowserTab, x: Int, y: Int) { tab.point_at(css("canvas"), F64(x), F64(y)) }
+
+fn brightness(c: TestColor) -> Int { c.r + c.g + c.b }
+
 fn is_sea(c: TestColor) -> Bool { c.g > c.r + 40 and c.g > c.b and c.b > c.r }
 
 fn is_road(c: TestColor) -> Bool {
@@ -60,4 +64,20 @@ test "the van is on a road across a green sea" {
 test "a browser with no GPU is told so" {
   tab = open_tab("/")
   expect tab.is_visible("This page needs WebGPU.")
+}
+
+test "a press shades a dent, and a drag pulls the dough out to sea" {
+  set_time_limit(5m)
+  tab = open_world()
+  point(tab, 150, 150)
+  look(tab)
+  lit = brightness(color(tab, 155, 144))
+  expect is_sea(color(tab, 150, 75))
+  tab.pointer_down()
+  look(tab)
+  expect brightness(color(tab, 155, 144)) < lit - 100
+  point(tab, 150, 70)
+  wait(3s)
+  look(tab)
+  expect is_dough(color(tab, 145, 78))
 }

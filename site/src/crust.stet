@@ -1,6 +1,7 @@
 // The height and color of the dough's surface at each pixel, before it's lit.
+import gpu
 import graphics { Fragment, Frame, Output, Texture }
-import shading { Camera2d, Vec2, exp, noise, rgba, smoothstep, sqrt, srgb, tanh, vec2 }
+import shading { Camera2d, Vec2, exp, noise, rgba, smoothstep, sqrt, srgb, tanh, transparent, vec2 }
 import ./coast
 import ./dough { Dough }
 import ./paint { Shot, mottle, pebble_at }
@@ -14,20 +15,36 @@ pub data Surface { color: Texture, relief: Texture }
 
 pub fn survey(edit frame: Frame, loaf: Dough, view: Camera2d, shot: Shot) -> Surface {
   bulk = loaf.body.bulk()
+  dents = frame.render_to_texture(
+    frame.width,
+    frame.height,
+    transparent,
+    format: :r16_float,
+    (edit pass) => {
+      pass.camera = view
+      pass.draw_quads(
+        gpu.Buffer.of(loaf.dents),
+        :sum,
+        dent => dent.quad(),
+        (pixel, dent) => rgba(dent.depth_at(pixel.position_2d()), 0, 0, 0),
+      )
+    },
+  )
+
   layers = frame.render_to_textures(
     frame.width,
     frame.height,
     [:rgba16_float, :rgba32_float],
     (edit pass) => {
       pass.camera = view
-      pass.fill_with_output(:replace, pixel => surface_at(pixel, loaf, bulk, shot))
+      pass.fill_with_output(:replace, pixel => surface_at(pixel, loaf, bulk, dents, shot))
     },
   )
 
   Surface { color: layers[0], relief: layers[1] }
 }
 
-fn surface_at(pixel: Fragment, loaf: Dough, bulk: Bulk, shot: Shot) -> Output {
+fn surface_at(pixel: Fragment, loaf: Dough, bulk: Bulk, dents: Texture, shot: Shot) -> Output {
   at = hanging_from_van(pixel.position_2d(), loaf)
   cell = loaf.body.at(at)
   slope = pixel.derivative(_ => cell.depth).length() / shot.pixel
@@ -39,7 +56,8 @@ fn surface_at(pixel: Fragment, loaf: Dough, bulk: Bulk, shot: Shot) -> Output {
   plumpness = bulk.at(at)
   grain = grain_of(cell.origin, loaf)
   risen = smoothstep(0.15, 0.75, plumpness)
-  dome = sqrt(max(cell.depth, 0))
+  pressed = tanh(dents.load(pixel.column(), pixel.row()).r)
+  dome = sqrt(max(cell.depth, 0)) * (1 - pressed * 0.62)
   height = dome * (1.5 + plumpness * (5 + plumpness * 8) + (pillows(grain) + bumps(grain)) * risen)
 
   dusting = smoothstep(0.5, 0.85, mottle(grain / 10) + noise(grain * 3.3) * 0.14)

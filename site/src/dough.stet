@@ -2,7 +2,8 @@
 import shading { vec2 }
 import ./coast
 import ./day
-import ./flow { Flow, side_bound, west_bound }
+import ./dent { Dent, Touch }
+import ./flow { Flow, Stir, side_bound, west_bound }
 import ./ribbon { Ribbon }
 import ./sheet { Sheet }
 import ./yeast { Pocket }
@@ -15,6 +16,7 @@ pub type Dough {
   pub readonly fallen: Ribbon,
   pub readonly body: Sheet,
   pub readonly door: F32 = 0,
+  pub readonly dents: List<Dent> = [],
   pockets: List<Pocket> = [],
   next_pocket: F32 = ribbon.start,
 }
@@ -28,8 +30,8 @@ pub fn Dough.new(whim: F32, length: F32 = coast.causeway_length) -> Dough {
 // How many seconds ago the dough that fell this far east did so.
 pub fn Dough.age_at(self, x: F32) -> F32 { (@door - x) / paces_a_second }
 
-pub fn Dough.step(edit self, door: F32, seconds: F32) {
-  var stirs = List<flow.Stir>()
+pub fn Dough.step(edit self, door: F32, seconds: F32, touch: Touch? = none) {
+  var stirs = dent.step(edit @dents, touch, seconds)
   for edit pocket in @pockets { stirs.push(pocket.rise(seconds)) }
   @pockets.retain(pocket => not pocket.is_spent())
   @follow(Flow(stirs, @door))
@@ -39,6 +41,7 @@ pub fn Dough.step(edit self, door: F32, seconds: F32) {
 fn Dough.follow(edit self, motion: Flow) {
   @body.follow(motion)
   for edit pocket in @pockets { pocket.at = motion.carry(pocket.at) }
+  for edit hollow in @dents { hollow.at = motion.carry(hollow.at) }
 }
 
 fn Dough.spill(edit self, door: F32) {

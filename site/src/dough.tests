@@ -1,4 +1,5 @@
 import shading { Vec2 }
+import ./hand { Hand, Tool }
 
 // These tests run the GPU's loops on the CPU, so they use a short causeway.
 const length: F32 = 130
@@ -25,4 +26,45 @@ test "a ribbon that's narrower than the road rises to three times the road's wid
   expect 4 <= width_at(dough, 36) <= 9
   wait_on(edit dough, 60)
   expect 36 <= width_at(dough, 36) <= 70
+}
+
+// The dough that's now at a place is known by where it first fell.
+fn origin_at(dough: Dough, at: Vec2) -> Vec2 { dough.body.at(at).origin }
+
+fn work(edit dough: Dough, tool: Tool, from: Vec2, to: Vec2, steps: Int) {
+  var held = Hand(tool, from)
+  held.move_to(to)
+  for _ in 0..steps { dough.step(dough.door, 0.1, touch: held.step(0.1)) }
+}
+
+test "a poke dents the dough, which slowly springs back" {
+  set_time_limit(120s)
+  var dough = risen_for(80)
+  (poked, beside) = (vec2(40, 0), vec2(50, 0))
+  before = origin_at(dough, beside)
+  work(edit dough, :knead, poked, poked + vec2(3, 0), 5)
+  expect (origin_at(dough, beside) - before).length() > 2
+  wait_on(edit dough, 1)
+  expect dough.dents.size == 1 and dough.dents[0].depth > 0.5
+  wait_on(edit dough, 14)
+  expect dough.dents.is_empty() and (origin_at(dough, beside) - before).length() < 0.6
+}
+
+test "a long pull leaves a fold where there was sea" {
+  set_time_limit(120s)
+  var dough = risen_for(80)
+  expect not covers(dough, vec2(70, -42))
+  work(edit dough, :knead, vec2(70, -4), vec2(70, -54), 20)
+  wait_on(edit dough, 15)
+  expect covers(dough, vec2(70, -42)) and not covers(dough, vec2(30, -42))
+}
+
+test "a twist on a rock winds the dough round to its far side" {
+  set_time_limit(120s)
+  var dough = risen_for(30)
+  rock = coast.rocks[0]
+  far_side = rock.at + vec2(0, rock.radius + 8)
+  expect not covers(dough, far_side)
+  work(edit dough, :twist, rock.at + 3, rock.at + 3, 28)
+  expect covers(dough, far_side) and not covers(dough, rock.at)
 }

@@ -1,4 +1,6 @@
 // Everything that changes, and the order in which it does.
+import shading { Vec2 }
+import ./hand { Hand, Tool }
 import ./camera { Camera }
 import ./coast
 import ./dough { Dough }
@@ -7,11 +9,15 @@ import ./day { Day, Milliseconds }
 // The van set off this many seconds before the page opened, so there's dough to play with at once.
 const head_start = 26
 
+// A pointer's place runs from (0, 0) to (1, 1) across the window.
+pub type Input = press(Tool, Vec2) | move(Vec2) | lift
+
 pub type World {
   pub readonly today: Day,
   pub readonly loaf: Dough,
   pub readonly time: F64 = 0,
   pub camera: Camera,
+  hand: Hand? = none,
 }
 
 // `aspect` is the window's width over its height.
@@ -21,11 +27,25 @@ pub fn World.new(aspect: F32) -> World {
   world
 }
 
+pub fn World.hear(edit self, input: Input) {
+  match input {
+    :press(tool, at) => @hand = Hand(tool, @camera.place_under(at))
+    :move(at) => if edit @hand is some(held) { held.move_to(@camera.place_under(at)) }
+    :lift => if edit @hand is some(held) { held.lift() }
+  }
+}
+
 pub fn World.step(edit self, time: Milliseconds) {
   seconds = F32(time) / 1000
   @time += seconds
   is_soft = @today.phase == :crossing
   @today.pass(time)
-  if is_soft { @loaf.step(coast.paces(@today.spilled()), seconds) }
-  @camera.step(@today, seconds)
+  if is_soft { @work_dough(seconds) }
+  if @hand is some(held) and held.is_done() { @hand = none }
+  @camera.step(@today, seconds, is_held: @hand is not none)
+}
+
+fn World.work_dough(edit self, seconds: F32) {
+  touch = if edit @hand is some(held) { some(held.step(seconds)) } else { none }
+  @loaf.step(coast.paces(@today.spilled()), seconds, touch: touch)
 }
