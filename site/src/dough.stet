@@ -6,17 +6,20 @@ import ./dent { Dent, Touch }
 import ./flow { Flow, Stir, side_bound, west_bound }
 import ./ribbon { Ribbon }
 import ./sheet { Sheet }
+import ./strand { Knot, Strand }
 import ./yeast { Pocket }
 
 const paces_a_second = coast.paces(day.van_speed * 1000)
 
 // The sheet holds the whole ribbon from the start, but what lies east of the van's `door` hasn't
-// fallen yet, so it's neither moved nor drawn.
+// fallen yet, so it's neither moved nor drawn. A strand of `gluten` runs from end to end, and the
+// dough is never thinner than that, so it can't be torn.
 pub type Dough {
   pub readonly fallen: Ribbon,
   pub readonly body: Sheet,
   pub readonly door: F32 = 0,
   pub readonly dents: List<Dent> = [],
+  gluten: Strand = Strand {},
   pockets: List<Pocket> = [],
   next_pocket: F32 = ribbon.start,
 }
@@ -24,7 +27,7 @@ pub type Dough {
 pub fn Dough.new(whim: F32, length: F32 = coast.causeway_length) -> Dough {
   fallen = Ribbon { whim }
   (top_left, bottom_right) = (vec2(west_bound, -side_bound), vec2(length, side_bound))
-  Dough { fallen, body: Sheet(top_left - 3, bottom_right + 3, at => fallen.depth_at(at)) }
+  Dough { fallen, body: Sheet(top_left - 5, bottom_right + 5, at => fallen.depth_at(at)) }
 }
 
 // How many seconds ago the dough that fell this far east did so.
@@ -39,12 +42,17 @@ pub fn Dough.step(edit self, door: F32, seconds: F32, touch: Touch? = none) {
 }
 
 fn Dough.follow(edit self, motion: Flow) {
-  @body.follow(motion)
+  @gluten.follow(motion, 1200)
+  @body.follow(motion, @gluten.links())
   for edit pocket in @pockets { pocket.at = motion.carry(pocket.at) }
   for edit hollow in @dents { hollow.at = motion.carry(hollow.at) }
 }
 
 fn Dough.spill(edit self, door: F32) {
+  for x in max(@door, ribbon.start).ceil().to_int_clamped()..door.ceil().to_int_clamped() {
+    @gluten.knots.push(Knot { at: @fallen.middle(F32(x)), half_width: 1.2 })
+  }
+
   @door = door
   while @next_pocket < door {
     @pockets.extend(yeast.pockets_at(@fallen, @next_pocket, @age_at(@next_pocket)))

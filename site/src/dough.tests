@@ -1,3 +1,4 @@
+import random
 import shading { Vec2 }
 import ./hand { Hand, Tool }
 
@@ -67,4 +68,45 @@ test "a twist on a rock winds the dough round to its far side" {
   expect not covers(dough, far_side)
   work(edit dough, :twist, rock.at + 3, rock.at + 3, 28)
   expect covers(dough, far_side) and not covers(dough, rock.at)
+}
+
+// Whether one can walk on dough from the van to the first of it that fell.
+fn is_in_one_piece(dough: Dough) -> Bool {
+  (van, tail) = (dough.fallen.middle(dough.door), dough.gluten.knots[0].at)
+  var reached = Set.of([(0, 0)]), waiting: List<(Int, Int)> = [(0, 0)]
+  while waiting.pop() is some((x, y)) {
+    at = van + vec2(F32(x), F32(y)) / 2
+    if x > 0 or not covers(dough, at) { continue }
+    if (at - tail).length() < 1 { return true }
+    for next in [(x - 1, y), (x + 1, y), (x, y - 1), (x, y + 1)] {
+      if not reached.has(next) { waiting.push(next) }
+      reached.add(next)
+    }
+  }
+
+  false
+}
+
+test "a thin ribbon that's wound up like a clock spring doesn't tear" {
+  set_time_limit(5m)
+  var dough = risen_for(22)
+  work(edit dough, :twist, vec2(76, -4), vec2(76, -4), 150)
+  wait_on(edit dough, 20)
+  expect is_in_one_piece(dough)
+}
+
+test "rough handling never tears the dough, or takes it past the van" {
+  set_time_limit(5m)
+  var rng = random.new(each(1, 2, 3, 4)), dough = risen_for(12)
+  for _ in 0..10 {
+    from = vec2(F32(rng.float()) * dough.door, F32(rng.float()) * 40 - 15)
+    to = vec2(F32(rng.float()) * 200 - 50, F32(rng.float()) * 200 - 100)
+    work(edit dough, if rng.below(3) == 0 { :twist } else { :knead }, from, to, 20)
+    wait_on(edit dough, 2)
+    expect is_in_one_piece(dough)
+    for y in -80..80 {
+      ahead = vec2(dough.door + 2, F32(y))
+      expect (origin_at(dough, ahead) - ahead).length() < 0.01
+    }
+  }
 }
