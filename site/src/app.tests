@@ -81,3 +81,15 @@ test "a press shades a dent, and a drag pulls the dough out to sea" {
   look(tab)
   expect is_dough(color(tab, 145, 78))
 }
+
+test "seeds darken the dough where they're shaken" {
+  set_time_limit(5m)
+  tab = open_world()
+  tab.click("Seeds")
+  expect tab.is_visible("Shake on poppy seeds, then twist them into swirls.")
+  point(tab, 150, 150)
+  tab.pointer_down()
+  wait(1s)
+  look(tab)
+  expect brightness(color(tab, 150, 150)) < 330 and is_dough(color(tab, 180, 150))
+}

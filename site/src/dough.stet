@@ -2,9 +2,11 @@
 import shading { vec2 }
 import ./coast
 import ./day
-import ./dent { Dent, Touch }
+import ./dent { Dent }
 import ./flow { Flow, Stir, side_bound, west_bound }
 import ./ribbon { Ribbon }
+import ./hand { Deed }
+import ./seeds { Seeds }
 import ./sheet { Sheet }
 import ./strand { Knot, Strand }
 import ./yeast { Pocket }
@@ -17,6 +19,7 @@ const paces_a_second = coast.paces(day.van_speed * 1000)
 pub type Dough {
   pub readonly fallen: Ribbon,
   pub readonly body: Sheet,
+  pub readonly poppy: Seeds,
   pub readonly door: F32 = 0,
   pub readonly dents: List<Dent> = [],
   gluten: Strand = Strand {},
@@ -27,23 +30,30 @@ pub type Dough {
 pub fn Dough.new(whim: F32, length: F32 = coast.causeway_length) -> Dough {
   fallen = Ribbon { whim }
   (top_left, bottom_right) = (vec2(west_bound, -side_bound), vec2(length, side_bound))
-  Dough { fallen, body: Sheet(top_left - 5, bottom_right + 5, at => fallen.depth_at(at)) }
+  Dough {
+    fallen,
+    poppy: Seeds(),
+    body: Sheet(top_left - 5, bottom_right + 5, at => fallen.depth_at(at)),
+  }
 }
 
 // How many seconds ago the dough that fell this far east did so.
 pub fn Dough.age_at(self, x: F32) -> F32 { (@door - x) / paces_a_second }
 
-pub fn Dough.step(edit self, door: F32, seconds: F32, touch: Touch? = none) {
+pub fn Dough.step(edit self, door: F32, seconds: F32, deed: Deed = :nothing) {
+  touch = if deed is :touch(finger) { some(finger) } else { none }
   var stirs = dent.step(edit @dents, touch, seconds)
   for edit pocket in @pockets { stirs.push(pocket.rise(seconds)) }
   @pockets.retain(pocket => not pocket.is_spent())
-  @follow(Flow(stirs, @door))
+  @follow(Flow(stirs, @door), seconds)
+  if deed is :shake(from, to) { @poppy.shake(from, to, seconds, @body, @door) }
   @spill(door)
 }
 
-fn Dough.follow(edit self, motion: Flow) {
+fn Dough.follow(edit self, motion: Flow, seconds: F32) {
   @gluten.follow(motion, 1200)
   @body.follow(motion, @gluten.links())
+  @poppy.follow(motion, @body, seconds)
   for edit pocket in @pockets { pocket.at = motion.carry(pocket.at) }
   for edit hollow in @dents { hollow.at = motion.carry(hollow.at) }
 }

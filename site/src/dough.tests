@@ -35,7 +35,7 @@ fn origin_at(dough: Dough, at: Vec2) -> Vec2 { dough.body.at(at).origin }
 fn work(edit dough: Dough, tool: Tool, from: Vec2, to: Vec2, steps: Int) {
   var held = Hand(tool, from)
   held.move_to(to)
-  for _ in 0..steps { dough.step(dough.door, 0.1, touch: held.step(0.1)) }
+  for _ in 0..steps { dough.step(dough.door, 0.1, deed: held.step(0.1)) }
 }
 
 test "a poke dents the dough, which slowly springs back" {
@@ -95,18 +95,49 @@ test "a thin ribbon that's wound up like a clock spring doesn't tear" {
   expect is_in_one_piece(dough)
 }
 
-test "rough handling never tears the dough, or takes it past the van" {
+test "rough handling never tears the dough, sheds a seed, or takes it past the van" {
   set_time_limit(5m)
   var rng = random.new(each(1, 2, 3, 4)), dough = risen_for(12)
+  work(edit dough, :seeds, vec2(0, 0), vec2(50, 9), 1)
+  seed_count = stuck_seeds(dough).size
+  expect seed_count > 30
   for _ in 0..10 {
     from = vec2(F32(rng.float()) * dough.door, F32(rng.float()) * 40 - 15)
     to = vec2(F32(rng.float()) * 200 - 50, F32(rng.float()) * 200 - 100)
     work(edit dough, if rng.below(3) == 0 { :twist } else { :knead }, from, to, 20)
     wait_on(edit dough, 2)
     expect is_in_one_piece(dough)
+    expect stuck_seeds(dough).count(at => covers(dough, at) and at.x < dough.door) == seed_count
     for y in -80..80 {
       ahead = vec2(dough.door + 2, F32(y))
       expect (origin_at(dough, ahead) - ahead).length() < 0.01
     }
   }
+}
+
+fn stuck_seeds(dough: Dough) -> List<Vec2> {
+  dough.poppy.all.items().filter(seed => seed.is_stuck).map(seed => seed.at)
+}
+
+test "each seed stays on the very dough that it fell on, as that rises and is twisted" {
+  set_time_limit(5m)
+  var dough = risen_for(25)
+  work(edit dough, :seeds, vec2(25, 5), vec2(40, 5), 3)
+  fell_at = stuck_seeds(dough)
+  fell_on = fell_at.map(at => origin_at(dough, at))
+  work(edit dough, :twist, vec2(30, 0), vec2(30, 0), 15)
+  wait_on(edit dough, 30)
+
+  now_at = stuck_seeds(dough)
+  expect now_at.size == fell_at.size > 150
+  expect (now_at[100] - fell_at[100]).length() > 8
+  for k, at in now_at { expect (origin_at(dough, at) - fell_on[k]).length() < 0.3 }
+}
+
+test "seeds don't stick to the sea, or to the road ahead of the van" {
+  set_time_limit(120s)
+  var dough = risen_for(10)
+  work(edit dough, :seeds, vec2(30, -40), vec2(40, -40), 2)
+  work(edit dough, :seeds, coast.road_at(70), coast.road_at(80), 2)
+  expect dough.poppy.count >= 239 and stuck_seeds(dough).is_empty()
 }

@@ -3,7 +3,10 @@ import shading { Vec2, exp }
 import ./coast
 import ./dent { Touch }
 
-pub type Tool = knead | twist
+pub type Tool = knead | twist | seeds
+
+// What a hand does in one step.
+pub type Deed = nothing | touch(Touch) | shake(from: Vec2, to: Vec2)
 
 // The flow would cross itself if one step pulled or twisted any further than this.
 const longest_pull: F32 = 3.5
@@ -38,11 +41,12 @@ pub fn Hand.is_done(self) -> Bool {
   @is_lifted and @age > 0.15 and (@tool != :knead or (@pointer - @finger).length() < 1)
 }
 
-pub fn Hand.step(edit self, seconds: F32) -> Touch {
+pub fn Hand.step(edit self, seconds: F32) -> Deed {
   @age += seconds
   match @tool {
-    :knead => @pull(seconds)
-    :twist => @twist(seconds)
+    :knead => :touch(@pull(seconds))
+    :twist => :touch(@twist(seconds))
+    :seeds => :shake(replace(edit @finger, @pointer), @pointer)
   }
 }
 

@@ -4,13 +4,10 @@ import shading { Rgb, Rgba, Vec2, Vec3, direction, rgb, saturate, smoothstep, ve
 import ./coast
 import ./crust { Surface }
 import ./ground
-import ./paint { Shot, coat, sunward }
+import ./paint { Shot, coat, golden_angle, sunward }
 
 const to_sun = Vec3.of(sunward * 0.72, 0.69)
 const halfway_to_sun = (to_sun + vec3(0, 0, 1)).normalize_or_zero()
-
-// Turning by this much each time spreads samples evenly around a point.
-const golden_angle: F32 = 2.4
 
 pub fn color_at(pixel: Fragment, surface: Surface, shot: Shot) -> Rgba {
   at = pixel.position_2d()

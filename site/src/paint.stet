@@ -5,6 +5,9 @@ import shading { Rgb, Rgba, Vec2, floor, fract, noise, rgb, saturate, smoothstep
 // Every shadow falls away from this direction.
 pub const sunward = vec2(0.6, -0.8)
 
+// Turning by this much each time spreads samples evenly around a point.
+pub const golden_angle: F32 = 2.4
+
 // What every shader knows about the picture: the time in seconds, and a pixel's size in paces.
 pub data Shot { time: F32, pixel: F32 }
 

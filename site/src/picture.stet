@@ -20,6 +20,12 @@ pub fn draw(world: World, canvas: HTMLCanvasElement) {
     pass.fill(pixel => ground.color_at(pixel.position_2d(), shot))
     pass.fill_with_alpha(:premultiplied, pixel => lighting.color_at(pixel, surface, shot))
     pass.draw_quads(
+      world.loaf.poppy.all,
+      :premultiplied,
+      seed => seed.quad(shot),
+      (pixel, seed) => seed.color_at(pixel.position_2d(), shot),
+    )
+    pass.draw_quads(
       gpu.Buffer.of([Van.of(world.today)]),
       :premultiplied,
       van => van.quad(),

@@ -1,7 +1,8 @@
 // The body of the dough, as a grid over the map that the GPU keeps and moves.
 import graphics { Grid }
-import shading { Vec2, floor, smoothstep, vec2 }
+import shading { Vec2, direction, floor, smoothstep, vec2 }
 import ./flow { Flow }
+import ./paint { golden_angle }
 import ./strand { Link }
 
 const cell_size: F32 = 0.625
@@ -69,6 +70,20 @@ fn core_depth(core: [Link], bounds: [Bound], at: Vec2) -> F32 {
 
 pub fn Sheet.at(self, place: Vec2) -> Cell {
   blend(@cells, (place - @top_left) / cell_size, smooth_weights)
+}
+
+// The grid can't hold a very thin wisp of dough, which shrinks back into the rest. This moves a
+// place that's on the very edge a little way in, so that it goes back too.
+pub fn Sheet.back_from_edge(self, place: Vec2) -> Vec2 {
+  var best = place, deepest = @at(place).depth
+  for k in 1..=40 {
+    if deepest > 0.05 { break }
+    nearby = place + direction(F32(k) * golden_angle) * (0.1 + F32(k * k) * 0.012)
+    depth = @at(nearby).depth
+    if depth > deepest { (best, deepest) = (nearby, depth) }
+  }
+
+  best
 }
 
 // A blurred copy of the depths, which says how much dough there is around each place.

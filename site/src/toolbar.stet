@@ -12,6 +12,11 @@ fn face(tool: Tool) -> Face {
       icon: icons.pointer,
       hint: "Press to dent the dough. Drag to pull it into folds.",
     }
+    :seeds => Face {
+      label: "Seeds",
+      icon: icons.grip,
+      hint: "Shake on poppy seeds, then twist them into swirls.",
+    }
     :twist => Face {
       label: "Twist",
       icon: icons.shell,

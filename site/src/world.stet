@@ -46,6 +46,6 @@ pub fn World.step(edit self, time: Milliseconds) {
 }
 
 fn World.work_dough(edit self, seconds: F32) {
-  touch = if edit @hand is some(held) { some(held.step(seconds)) } else { none }
-  @loaf.step(coast.paces(@today.spilled()), seconds, touch: touch)
+  deed = if edit @hand is some(held) { held.step(seconds) } else { :nothing }
+  @loaf.step(coast.paces(@today.spilled()), seconds, deed: deed)
 }

@@ -1,0 +1,80 @@
+// Poppy seeds, which the GPU carries along with the dough.
+import gpu
+import math { tau }
+import shading { Quad, Rgba, Vec2, direction, random, smoothstep, sqrt, srgb, vec2 }
+import ./day
+import ./flow { Flow }
+import ./paint { Shot, coat, oval, seen_facing, sunward }
+import ./sheet { Sheet }
+
+const seeds_a_second = 600
+
+// The jar has enough to be shaken all the way across, so no seed has to make way for another.
+const jar_size = day.mile / day.van_speed * seeds_a_second / 1000 + seeds_a_second
+
+const slate = srgb(0x4a526b)
+const soot = srgb(0x191820)
+
+// A seed that misses the dough isn't stuck, and is soon lost from sight.
+pub data Seed { at: Vec2, luck: F32, age: F32, is_stuck: Bool }
+
+// Only the first `count` seeds have left the jar. `owed` is the fraction of a seed that's due next.
+pub type Seeds { pub readonly all: gpu.Buffer<Seed>, pub readonly count: Size = 0, owed: F32 = 0 }
+
+pub fn Seeds.new() -> Seeds {
+  in_jar = Seed { at: Vec2.zero(), luck: 0, age: 9, is_stuck: false }
+  Seeds { all: gpu.Buffer.filled_by(jar_size, _ => in_jar) }
+}
+
+// The jar moves `from` one place `to` another in these seconds. Dough is only found west of `door`.
+pub fn Seeds.shake(edit self, from: Vec2, to: Vec2, seconds: F32, body: Sheet, door: F32) {
+  @owed += seconds * seeds_a_second
+  first = @count
+  @count = min(first + @owed.floor().to_int_clamped(0, jar_size), jar_size)
+  @owed -= @owed.floor()
+
+  last = @count
+  @all.each((k, edit seed) => {
+    if first <= k < last {
+      spread = direction(random(k * 4) * tau) * sqrt(1 - sqrt(random(k * 4 + 1))) * 6.5
+      at = from.mix(to, random(k * 4 + 2)) + spread
+      is_stuck = body.at(at).depth > 0 and at.x < door
+      seed = Seed { at, luck: random(k * 4 + 3), age: 0, is_stuck }
+    }
+  })
+}
+
+pub fn Seeds.follow(edit self, motion: Flow, body: Sheet, seconds: F32) {
+  if @count == 0 { return }
+  @all.each((_, edit seed) => {
+    seed.age += seconds
+    if seed.is_stuck { seed.at = body.back_from_edge(motion.carry(seed.at)) }
+  })
+}
+
+// A seed falls from above, so it starts large and away from its shadow.
+fn Seed.height(self) -> F32 { smoothstep(0.12 + @luck * 0.2, 0, @age) }
+
+pub fn Seed.quad(self, shot: Shot) -> Quad {
+  Quad.square(@at, if @is_stuck or @age < 1 { 0.5 + shot.pixel + @height() * 4 } else { 0 })
+}
+
+pub fn Seed.color_at(self, place: Vec2, shot: Shot) -> Rgba {
+  offset = place - @at + vec2(0, @height() * 3.5)
+  size = vec2(0.3, 0.21) * (0.8 + @luck * 0.35 + @height())
+  heading = direction(@luck * 400)
+  glint = smoothstep(0.14, 0, (offset - sunward * 0.09).length())
+
+  var color = shading.transparent
+  coat(
+    edit color,
+    srgb(0x5a3810),
+    shot.cover(oval(seen_facing(place - @at + sunward * 0.13, heading), size)) * 0.3,
+  )
+  coat(
+    edit color,
+    soot.mix(slate, @luck) + glint * 0.16,
+    shot.cover(oval(seen_facing(offset, heading), size)),
+  )
+  color * min(0.45 / shot.pixel, 1) * (if @is_stuck { 1 } else { smoothstep(1, 0.3, @age) })
+}
