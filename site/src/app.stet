@@ -39,6 +39,7 @@ task play {
     world.step((now.round() - last_frame.round()).to_int_clamped(0, longest_step))
     last_frame = now
     picture.draw(world, canvas)
+    await world.finish_gesture()
   }
 }
 

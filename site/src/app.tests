@@ -93,3 +93,30 @@ test "seeds darken the dough where they're shaken" {
   look(tab)
   expect brightness(color(tab, 150, 150)) < 330 and is_dough(color(tab, 180, 150))
 }
+
+// How much the brightness changes from pixel to pixel, along 24 of them.
+fn roughness(tab: BrowserTab, left: Int, y: Int) -> Int {
+  row = List.filled_by(24, k => brightness(color(tab, left + k, y)))
+  List.filled_by(23, k => (row[k + 1] - row[k]).abs()).sum()
+}
+
+test "a slash shows as a line, and opens into bubbly crumb" {
+  set_time_limit(5m)
+  tab = open_world()
+  tab.click("Slash")
+  point(tab, 120, 150)
+  tab.pointer_down()
+  point(tab, 200, 150)
+  look(tab)
+  expect brightness(color(tab, 160, 150)) < brightness(color(tab, 160, 146)) - 80
+  expect roughness(tab, 145, 143) < 200
+
+  // A blade that's held over the sea keeps the camera still.
+  tab.pointer_up()
+  wait(250ms)
+  point(tab, 160, 60)
+  tab.pointer_down()
+  wait(12s)
+  look(tab)
+  expect roughness(tab, 145, 143) > 600
+}

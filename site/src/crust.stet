@@ -1,21 +1,42 @@
 // The height and color of the dough's surface at each pixel, before it's lit.
 import gpu
-import graphics { Fragment, Frame, Output, Texture }
+import graphics { Format, Fragment, Frame, Output, Texture }
 import shading { Camera2d, Vec2, exp, noise, rgba, smoothstep, sqrt, srgb, tanh, transparent, vec2 }
 import ./coast
 import ./dough { Dough }
+import ./leaf { Leaf }
 import ./paint { Shot, mottle, pebble_at }
 import ./sheet { Bulk }
 
 const raw = srgb(0xf4e3bc)
+const raw_crumb = srgb(0xfff3cc)
+const raw_hole = srgb(0xd2a55c)
 const flour = srgb(0xfffdf2)
 
 // The channels of `relief` are the height, how far inside the dough's edge it is, and its gloss.
 pub data Surface { color: Texture, relief: Texture }
 
+// What has been done to the dough, at each pixel.
+data Marks { dents: Texture, leaves: Texture }
+
 pub fn survey(edit frame: Frame, loaf: Dough, view: Camera2d, shot: Shot) -> Surface {
   bulk = loaf.body.bulk()
-  dents = frame.render_to_texture(
+  marks = Marks {
+    dents: survey_dents(edit frame, loaf, view),
+    leaves: leaf.survey(edit frame, loaf.cut_links(), view),
+  }
+
+  formats: [Format; _] = [:rgba16_float, :rgba32_float]
+  layers = frame.render_to_textures(frame.width, frame.height, formats, (edit pass) => {
+    pass.camera = view
+    pass.fill_with_output(:replace, pixel => surface_at(pixel, loaf, bulk, marks, shot))
+  })
+
+  Surface { color: layers[0], relief: layers[1] }
+}
+
+fn survey_dents(edit frame: Frame, loaf: Dough, view: Camera2d) -> Texture {
+  frame.render_to_texture(
     frame.width,
     frame.height,
     transparent,
@@ -30,21 +51,9 @@ pub fn survey(edit frame: Frame, loaf: Dough, view: Camera2d, shot: Shot) -> Sur
       )
     },
   )
-
-  layers = frame.render_to_textures(
-    frame.width,
-    frame.height,
-    [:rgba16_float, :rgba32_float],
-    (edit pass) => {
-      pass.camera = view
-      pass.fill_with_output(:replace, pixel => surface_at(pixel, loaf, bulk, dents, shot))
-    },
-  )
-
-  Surface { color: layers[0], relief: layers[1] }
 }
 
-fn surface_at(pixel: Fragment, loaf: Dough, bulk: Bulk, dents: Texture, shot: Shot) -> Output {
+fn surface_at(pixel: Fragment, loaf: Dough, bulk: Bulk, marks: Marks, shot: Shot) -> Output {
   at = hanging_from_van(pixel.position_2d(), loaf)
   cell = loaf.body.at(at)
   slope = pixel.derivative(_ => cell.depth).length() / shot.pixel
@@ -56,12 +65,14 @@ fn surface_at(pixel: Fragment, loaf: Dough, bulk: Bulk, dents: Texture, shot: Sh
   plumpness = bulk.at(at)
   grain = grain_of(cell.origin, loaf)
   risen = smoothstep(0.15, 0.75, plumpness)
-  pressed = tanh(dents.load(pixel.column(), pixel.row()).r)
+  pressed = tanh(marks.dents.load(pixel.column(), pixel.row()).r)
   dome = sqrt(max(cell.depth, 0)) * (1 - pressed * 0.62)
-  height = dome * (1.5 + plumpness * (5 + plumpness * 8) + (pillows(grain) + bumps(grain)) * risen)
+  scar = Leaf.at(pixel, marks.leaves, grain)
+  skin = (pillows(grain) + bumps(grain)) * (1 - scar.crumb * 0.4)
+  height = dome * (1.5 + plumpness * (5 + plumpness * 8) + skin * risen + scar.lift)
 
   dusting = smoothstep(0.5, 0.85, mottle(grain / 10) + noise(grain * 3.3) * 0.14)
-  color = raw.mix(flour, dusting * 0.75)
+  color = raw.mix(flour, dusting * 0.75).mix(raw_crumb.mix(raw_hole, scar.hole), scar.crumb)
   Output { color: color.opaque(), second: rgba(height, inside, 0.25 * (1 - dusting), 0) }
 }
 

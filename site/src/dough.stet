@@ -1,6 +1,8 @@
 // The day's dough, and all that rides in it.
-import shading { vec2 }
+import gpu
+import shading { Vec2, vec2 }
 import ./coast
+import ./cut { Cut }
 import ./day
 import ./dent { Dent }
 import ./flow { Flow, Stir, side_bound, west_bound }
@@ -8,10 +10,13 @@ import ./ribbon { Ribbon }
 import ./hand { Deed }
 import ./seeds { Seeds }
 import ./sheet { Sheet }
-import ./strand { Knot, Strand }
+import ./strand { Knot, Strand, Link, Tangle }
 import ./yeast { Pocket }
 
 const paces_a_second = coast.paces(day.van_speed * 1000)
+
+// After this many cuts the blade is blunt, so that no cut has to make way for another.
+pub const most_cuts = 80
 
 // The sheet holds the whole ribbon from the start, but what lies east of the van's `door` hasn't
 // fallen yet, so it's neither moved nor drawn. A strand of `gluten` runs from end to end, and the
@@ -21,6 +26,7 @@ pub type Dough {
   pub readonly body: Sheet,
   pub readonly poppy: Seeds,
   pub readonly door: F32 = 0,
+  pub readonly cuts: List<Cut> = [],
   pub readonly dents: List<Dent> = [],
   gluten: Strand = Strand {},
   pockets: List<Pocket> = [],
@@ -44,6 +50,7 @@ pub fn Dough.step(edit self, door: F32, seconds: F32, deed: Deed = :nothing) {
   touch = if deed is :touch(finger) { some(finger) } else { none }
   var stirs = dent.step(edit @dents, touch, seconds)
   for edit pocket in @pockets { stirs.push(pocket.rise(seconds)) }
+  for slash in @cuts { stirs.push(slash.swell(seconds)) }
   @pockets.retain(pocket => not pocket.is_spent())
   @follow(Flow(stirs, @door), seconds)
   if deed is :shake(from, to) { @poppy.shake(from, to, seconds, @body, @door) }
@@ -52,15 +59,16 @@ pub fn Dough.step(edit self, door: F32, seconds: F32, deed: Deed = :nothing) {
 
 fn Dough.follow(edit self, motion: Flow, seconds: F32) {
   @gluten.follow(motion, 1200)
-  @body.follow(motion, @gluten.links())
-  @poppy.follow(motion, @body, seconds)
+  @body.follow(motion, Tangle(@gluten.links(), 3))
+  for edit slash in @cuts { slash.follow(motion, seconds) }
+  @poppy.follow(motion, @body, Tangle(@cut_links(), seeds.parting_reach), seconds)
   for edit pocket in @pockets { pocket.at = motion.carry(pocket.at) }
   for edit hollow in @dents { hollow.at = motion.carry(hollow.at) }
 }
 
 fn Dough.spill(edit self, door: F32) {
   for x in max(@door, ribbon.start).ceil().to_int_clamped()..door.ceil().to_int_clamped() {
-    @gluten.knots.push(Knot { at: @fallen.middle(F32(x)), half_width: 1.2 })
+    @gluten.knots.push(Knot { at: @fallen.middle(F32(x)) })
   }
 
   @door = door
@@ -69,3 +77,18 @@ fn Dough.spill(edit self, door: F32) {
     @next_pocket += yeast.spacing
   }
 }
+
+// Only the GPU knows where the dough is, so this waits for it.
+pub fn Dough.slash(edit self, path: [Vec2]) {
+  probes = gpu.Buffer.filled_by(path.size, k => min(@body.at(path[k]).depth, @door - path[k].x))
+  depths = await probes.read()
+  @add_cuts(cut.along_path(path, k => depths[k] > 0.35))
+}
+
+fn Dough.add_cuts(edit self, fresh: [Cut]) {
+  claim @cuts.size == min(old @cuts.size + fresh.size, max(old @cuts.size, most_cuts))
+
+  @cuts.extend(fresh[..(most_cuts - @cuts.size).clamp(0, fresh.size)])
+}
+
+pub fn Dough.cut_links(self) -> List<Link> { @cuts.flat_map(slash => slash.line.links()) }

@@ -141,3 +141,46 @@ test "seeds don't stick to the sea, or to the road ahead of the van" {
   work(edit dough, :seeds, coast.road_at(70), coast.road_at(80), 2)
   expect dough.poppy.count >= 239 and stuck_seeds(dough).is_empty()
 }
+
+fn slash_between(edit dough: Dough, from: Vec2, to: Vec2) {
+  var held = Hand(:slash, from)
+  held.move_to(to)
+  await dough.slash(held.path)
+}
+
+fn width_of(slash: Cut) -> F32 {
+  slash.line.knots.map(knot => knot.half_width * 2).max() else 0
+}
+
+test "a nick in fresh dough gradually opens into an enormous leaf, which stays on the dough" {
+  set_time_limit(5m)
+  var dough = risen_for(9)
+  slash_between(edit dough, vec2(22, -8), vec2(38, 20))
+  expect dough.cuts.size == 1 and dough.cuts[0].line.length() < 9
+  wait_on(edit dough, 2)
+  expect width_of(dough.cuts[0]) < 2
+  wait_on(edit dough, 70)
+
+  grown = dough.cuts[0]
+  expect grown.line.length() > 40 and width_of(grown) > 15
+  expect grown.line.knots[0].half_width == 0
+  expect grown.line.knots.all(knot => covers(dough, knot.at))
+}
+
+test "a blade cuts neither the sea nor the road ahead of the van" {
+  var dough = risen_for(9)
+  slash_between(edit dough, vec2(20, -40), vec2(50, -30))
+  slash_between(edit dough, coast.road_at(50), coast.road_at(70))
+  expect dough.cuts.is_empty()
+}
+
+test "an opening cut takes the seeds aside" {
+  set_time_limit(5m)
+  var dough = risen_for(60)
+  work(edit dough, :seeds, vec2(35, 3), vec2(35, 3), 3)
+  slash_between(edit dough, vec2(20, 3), vec2(50, 3))
+  wait_on(edit dough, 30)
+  leaf = Tangle(dough.cut_links(), 30)
+  expect stuck_seeds(dough).size > 150
+  expect stuck_seeds(dough).all(at => (leaf.nearest(at).at - at).length() > 4)
+}

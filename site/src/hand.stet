@@ -3,7 +3,7 @@ import shading { Vec2, exp }
 import ./coast
 import ./dent { Touch }
 
-pub type Tool = knead | twist | seeds
+pub type Tool = knead | twist | seeds | slash
 
 // What a hand does in one step.
 pub type Deed = nothing | touch(Touch) | shake(from: Vec2, to: Vec2)
@@ -12,26 +12,35 @@ pub type Deed = nothing | touch(Touch) | shake(from: Vec2, to: Vec2)
 const longest_pull: F32 = 3.5
 const widest_turn: F32 = 0.15
 
+const path_spacing: F32 = 0.4
+const longest_path = 500
+
 const twist_speed: F32 = 1.7
 const twist_radius: F32 = 34
 
 // A hand lasts from a press until its release. The `finger` lags behind the `pointer`, since dough
-// is heavy. `circling` is positive if the pointer has been going clockwise round the finger.
+// is heavy. `circling` is positive if the pointer has been going clockwise round the finger. A
+// blade leaves a `path`, which is cut when the hand is done.
 pub type Hand {
   pub readonly tool: Tool,
   is_lifted: Bool = false,
   age: F32 = 0,
+  pub readonly path: List<Vec2>,
   pointer: Vec2,
   finger: Vec2,
   circling: F32 = 0,
 }
 
-pub fn Hand.new(tool: Tool, at: Vec2) -> Hand { Hand { tool, pointer: at, finger: at } }
+pub fn Hand.new(tool: Tool, at: Vec2) -> Hand { Hand { tool, path: [at], pointer: at, finger: at } }
 
 pub fn Hand.move_to(edit self, at: Vec2) {
   if @is_lifted { return }
   @circling = (@circling + (@pointer - @finger).cross(at - @finger)).clamp(-60, 30)
   @pointer = at
+  while @tool == :slash and @path.size < longest_path and (at - @finger).length() > path_spacing {
+    @finger += (at - @finger).normalize_or_zero() * path_spacing
+    @path.push(@finger)
+  }
 }
 
 pub fn Hand.lift(edit self) { @is_lifted = true }
@@ -47,6 +56,7 @@ pub fn Hand.step(edit self, seconds: F32) -> Deed {
     :knead => :touch(@pull(seconds))
     :twist => :touch(@twist(seconds))
     :seeds => :shake(replace(edit @finger, @pointer), @pointer)
+    :slash => :nothing
   }
 }
 

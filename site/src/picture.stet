@@ -1,8 +1,8 @@
 // Draws the world, from the ground up.
 import browser
 import gpu
-import graphics { Frame }
-import shading { black }
+import graphics { Frame, RenderPass }
+import shading { Quad, Vec2, black, rgb }
 import ./crust
 import ./ground
 import ./lighting
@@ -25,6 +25,7 @@ pub fn draw(world: World, canvas: HTMLCanvasElement) {
       seed => seed.quad(shot),
       (pixel, seed) => seed.color_at(pixel.position_2d(), shot),
     )
+    if world.hand is some(held) and held.tool == :slash { draw_blade(edit pass, held.path, shot) }
     pass.draw_quads(
       gpu.Buffer.of([Van.of(world.today)]),
       :premultiplied,
@@ -32,4 +33,14 @@ pub fn draw(world: World, canvas: HTMLCanvasElement) {
       (pixel, van) => van.color_at(pixel.position_2d(), shot),
     )
   })
+}
+
+fn draw_blade(edit pass: RenderPass, path: [Vec2], shot: Shot) {
+  pass.draw_quads(
+    gpu.Buffer.of(path),
+    :alpha,
+    at => Quad.square(at, 1),
+    (pixel, at) => rgb(0.4, 0.22, 0.08)
+      .with_alpha(shot.cover((pixel.position_2d() - at).length() - 0.28)),
+  )
 }

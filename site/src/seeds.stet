@@ -6,11 +6,14 @@ import ./day
 import ./flow { Flow }
 import ./paint { Shot, coat, oval, seen_facing, sunward }
 import ./sheet { Sheet }
+import ./strand { Tangle }
 
 const seeds_a_second = 600
 
 // The jar has enough to be shaken all the way across, so no seed has to make way for another.
 const jar_size = day.mile / day.van_speed * seeds_a_second / 1000 + seeds_a_second
+
+pub const parting_reach: F32 = 9
 
 const slate = srgb(0x4a526b)
 const soot = srgb(0x191820)
@@ -36,7 +39,7 @@ pub fn Seeds.shake(edit self, from: Vec2, to: Vec2, seconds: F32, body: Sheet, d
   last = @count
   @all.each((k, edit seed) => {
     if first <= k < last {
-      spread = direction(random(k * 4) * tau) * sqrt(1 - sqrt(random(k * 4 + 1))) * 6.5
+      spread = direction(random(k * 4) * tau) * sqrt(1 - sqrt(random(k * 4 + 1))) * 4.5
       at = from.mix(to, random(k * 4 + 2)) + spread
       is_stuck = body.at(at).depth > 0 and at.x < door
       seed = Seed { at, luck: random(k * 4 + 3), age: 0, is_stuck }
@@ -44,12 +47,21 @@ pub fn Seeds.shake(edit self, from: Vec2, to: Vec2, seconds: F32, body: Sheet, d
   })
 }
 
-pub fn Seeds.follow(edit self, motion: Flow, body: Sheet, seconds: F32) {
+pub fn Seeds.follow(edit self, motion: Flow, body: Sheet, cuts: Tangle, seconds: F32) {
   if @count == 0 { return }
   @all.each((_, edit seed) => {
     seed.age += seconds
-    if seed.is_stuck { seed.at = body.back_from_edge(motion.carry(seed.at)) }
+    if seed.is_stuck {
+      seed.at = body.back_from_edge(parted(motion.carry(seed.at), cuts))
+    }
   })
+}
+
+// The lips of an opening cut take the seeds aside with them.
+fn parted(at: Vec2, cuts: Tangle) -> Vec2 {
+  knot = cuts.nearest(at)
+  nearness = smoothstep(parting_reach, 0, (at - knot.at).length() - knot.half_width)
+  at + (at - knot.at).normalize_or_zero() * (knot.widening * nearness)
 }
 
 // A seed falls from above, so it starts large and away from its shadow.
@@ -61,7 +73,7 @@ pub fn Seed.quad(self, shot: Shot) -> Quad {
 
 pub fn Seed.color_at(self, place: Vec2, shot: Shot) -> Rgba {
   offset = place - @at + vec2(0, @height() * 3.5)
-  size = vec2(0.3, 0.21) * (0.8 + @luck * 0.35 + @height())
+  size = vec2(0.25, 0.17) * (0.8 + @luck * 0.35 + @height())
   heading = direction(@luck * 400)
   glint = smoothstep(0.14, 0, (offset - sunward * 0.09).length())
 

@@ -3,7 +3,7 @@ import graphics { Grid }
 import shading { Vec2, direction, floor, smoothstep, vec2 }
 import ./flow { Flow }
 import ./paint { golden_angle }
-import ./strand { Link }
+import ./strand { Tangle }
 
 const cell_size: F32 = 0.625
 
@@ -27,9 +27,8 @@ pub fn Sheet.new(top_left: Vec2, bottom_right: Vec2, depth_at: pure fn(Vec2) -> 
   Sheet { cells, spare: cells, top_left }
 }
 
-// However thin the flow stretches the dough, it still covers the links of its `core`.
-pub fn Sheet.follow(edit self, motion: Flow, core: [Link]) {
-  bounds = core.chunks(links_a_bound).map(links => bound_of(links))
+// However thin the flow stretches the dough, it still covers its `core`.
+pub fn Sheet.follow(edit self, motion: Flow, core: Tangle) {
   @spare.update((column, row, edit cell) => {
     in_grid = vec2(F32(column), F32(row))
     at = @top_left + in_grid * cell_size
@@ -37,35 +36,12 @@ pub fn Sheet.follow(edit self, motion: Flow, core: [Link]) {
     cell = @cells.at(column, row)
     if shift != Vec2.zero() {
       cell = blend(@cells, in_grid - shift / cell_size, sharp_weights)
-      cell.depth = max(cell.depth, core_depth(core, bounds, at)).clamp(-1, 1.1)
+      least = 0.25 - (at - core.nearest(at).at).length_squared() / 6
+      cell.depth = max(cell.depth, least).clamp(-1, 1.1)
     }
   })
 
   swap(edit @cells, edit @spare)
-}
-
-// A circle around each run of links lets most cells skip all of them.
-data Bound { at: Vec2, radius: F32 }
-
-const links_a_bound = 24
-
-fn bound_of(links: [Link]) -> Bound {
-  at = links[links.size / 2].from.at
-  reach = links.map(link => max((link.from.at - at).length(), (link.to.at - at).length())).max()
-  Bound { at, radius: (reach else 0) + 3 }
-}
-
-fn core_depth(core: [Link], bounds: [Bound], at: Vec2) -> F32 {
-  var depth: F32 = -1
-  for run, bound in bounds {
-    if (at - bound.at).length() > bound.radius { continue }
-    for k in run * links_a_bound..min((run + 1) * links_a_bound, core.size) {
-      knot = core[k].nearest(at)
-      depth = max(depth, 0.25 - (at - knot.at).length_squared() / (2 * knot.half_width).powi(2))
-    }
-  }
-
-  depth
 }
 
 pub fn Sheet.at(self, place: Vec2) -> Cell {

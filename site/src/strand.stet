@@ -4,8 +4,16 @@ import ./flow { Flow }
 
 const knot_spacing: F32 = 2
 
-// `along` says how far along the strand this knot was when it was new.
-pub data Knot { at: Vec2, along: F32 = 0, half_width: F32 }
+// `along` runs from -1 at one end of a strand to 1 at the other, and `widening` is how much
+// `half_width` grew by itself in the last step.
+pub data Knot {
+  at: Vec2,
+  heading: Vec2 = Vec2.zero(),
+  along: F32 = 0,
+  half_width: F32 = 0,
+  widening: F32 = 0,
+}
+
 pub Knot is vector
 
 pub data Link { from: Knot, to: Knot }
@@ -20,6 +28,30 @@ pub fn Strand.length(self) -> F32 {
   var length: F32 = 0
   for k in 1..@knots.size { length += (@knots[k].at - @knots[k - 1].at).length() }
   length
+}
+
+pub fn Strand.center(self) -> Vec2 {
+  var sum = Vec2.zero()
+  for knot in @knots { sum += knot.at / F32(@knots.size) }
+  sum
+}
+
+pub fn Strand.smooth(edit self) {
+  for k in 1..@knots.size - 1 {
+    @knots[k].at = @knots[k].at.mix((@knots[k - 1].at + @knots[k + 1].at) / 2, 0.5)
+  }
+}
+
+// Brings each knot's `heading` and `along` up to date.
+pub fn Strand.measure(edit self) {
+  half_length = max(@length() / 2, 0.001)
+  var along: F32 = -1
+  for k in 0..@knots.size {
+    along += (@knots[k].at - @knots[max(k - 1, 0)].at).length() / half_length
+    @knots[k].along = min(along, 1)
+    span = @knots[min(k + 2, @knots.size - 1)].at - @knots[max(k - 2, 0)].at
+    @knots[k].heading = span.normalize_or_zero()
+  }
 }
 
 // Kneading can stretch a strand without limit, so past `enough_knots` they move further apart.
@@ -41,7 +73,45 @@ pub fn Strand.follow(edit self, motion: Flow, enough_knots: F32) {
   @knots = spaced
 }
 
-pub fn Link.nearest(self, at: Vec2) -> Knot {
+fn Link.nearest(self, at: Vec2) -> Knot {
   span = @to.at - @from.at
   @from + (@to - @from) * saturate((at - @from.at).dot(span) / max(span.length_squared(), 0.0001))
+}
+
+// Links to search. There's a circle around each run of them, so most searches skip most runs.
+pub type Tangle { links: List<Link>, circles: List<Circle> }
+data Circle { at: Vec2, radius: F32 }
+
+const run_length = 24
+
+// A search finds any link whose edge is within `margin`.
+pub fn Tangle.new(take links: List<Link>, margin: F32) -> Tangle {
+  circles = links.chunks(run_length).map(run => circle_around(run, margin))
+  Tangle { links, circles }
+}
+
+fn circle_around(run: [Link], margin: F32) -> Circle {
+  var circle = Circle { at: run[run.size / 2].from.at, radius: 0 }
+  for link in run {
+    for knot in [link.from, link.to] {
+      circle.radius = max(circle.radius, (knot.at - circle.at).length() + knot.half_width + margin)
+    }
+  }
+
+  circle
+}
+
+// The point of any link whose edge is nearest, or one that's far away if there's none in reach.
+pub fn Tangle.nearest(self, at: Vec2) -> Knot {
+  var best = Knot { at: at + 99 }, least: F32 = 99
+  for run, circle in @circles {
+    if (at - circle.at).length() > circle.radius { continue }
+    for k in run * run_length..min((run + 1) * run_length, @links.size) {
+      knot = @links[k].nearest(at)
+      distance = (at - knot.at).length() - knot.half_width
+      if distance < least { (best, least) = (knot, distance) }
+    }
+  }
+
+  best
 }

@@ -17,6 +17,11 @@ fn face(tool: Tool) -> Face {
       icon: icons.grip,
       hint: "Shake on poppy seeds, then twist them into swirls.",
     }
+    :slash => Face {
+      label: "Slash",
+      icon: icons.slice,
+      hint: "Slash the dough. A nick near the van grows into a giant leaf.",
+    }
     :twist => Face {
       label: "Twist",
       icon: icons.shell,

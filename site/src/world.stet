@@ -17,7 +17,7 @@ pub type World {
   pub readonly loaf: Dough,
   pub readonly time: F64 = 0,
   pub camera: Camera,
-  hand: Hand? = none,
+  pub readonly hand: Hand? = none,
 }
 
 // `aspect` is the window's width over its height.
@@ -41,11 +41,17 @@ pub fn World.step(edit self, time: Milliseconds) {
   is_soft = @today.phase == :crossing
   @today.pass(time)
   if is_soft { @work_dough(seconds) }
-  if @hand is some(held) and held.is_done() { @hand = none }
   @camera.step(@today, seconds, is_held: @hand is not none)
 }
 
 fn World.work_dough(edit self, seconds: F32) {
   deed = if edit @hand is some(held) { held.step(seconds) } else { :nothing }
   @loaf.step(coast.paces(@today.spilled()), seconds, deed: deed)
+}
+
+// Call this between frames, since a slash has to wait for the GPU.
+pub fn World.finish_gesture(edit self) {
+  if @hand is some(held) and not held.is_done() { return }
+  done = @hand.take() else return
+  if done.tool == :slash and @today.phase == :crossing { await @loaf.slash(done.path) }
 }

@@ -1,0 +1,67 @@
+// A slash in the dough, which opens into a leaf as the dough rises.
+import shading { Vec2, exp, saturate }
+import ./flow { Flow, Stir }
+import ./strand { Knot, Strand }
+
+const shortest: F32 = 2.5
+
+// A cut swells the dough around it until it's this long.
+const full_length: F32 = 58
+
+// A leaf's half width is at most this share of its length.
+const plumpness: F32 = 0.22
+
+pub type Cut { pub readonly line: Strand, age: F32 = 0 }
+
+// Makes a cut of each stretch of a blade's path that was on dough.
+pub fn along_path(path: [Vec2], is_on_dough: fn(Int) -> Bool) -> List<Cut> {
+  var cuts = List<Cut>(), start = 0
+  for end in 0..=path.size {
+    if end < path.size and is_on_dough(end) { continue }
+    line = hairline(path[start..end])
+    if line.length() >= shortest { cuts.push(Cut { line }) }
+    start = end + 1
+  }
+
+  cuts
+}
+
+fn hairline(path: [Vec2]) -> Strand {
+  var line = Strand { knots: path.map(at => Knot { at, half_width: 0.3 }) }
+
+  // An unsteady hand would give the leaf kinks.
+  for _ in 0..40 { line.smooth() }
+  line
+}
+
+// Dough rises fastest where its skin is broken, so a cut goes on growing for the whole crossing.
+pub fn Cut.swell(self, seconds: F32) -> Stir {
+  length = @line.length()
+  Stir {
+    at: @line.center(),
+    radius: min(12 + length * 0.8, 48),
+    swell: saturate(1 - length / full_length) * exp(-@age / 50) * 0.04 * seconds,
+  }
+}
+
+pub fn Cut.follow(edit self, motion: Flow, seconds: F32) {
+  for edit knot in @line.knots { knot.half_width *= stretch_across(knot, motion) }
+  @line.follow(motion, 80)
+  @line.measure()
+
+  widest = min(@line.length(), full_length) * plumpness
+  opening = exp(-@age / 20) - exp(-(@age + seconds) / 20)
+  @age += seconds
+  for edit knot in @line.knots {
+    limit = widest * (1 - knot.along * knot.along) * (1 - knot.along * 0.25)
+    knot.widening = (limit - knot.half_width).clamp(0, limit * opening * 1.9)
+    knot.half_width = min(knot.half_width + knot.widening, limit)
+  }
+}
+
+// How many times wider a step of the flow makes the leaf at this knot.
+fn stretch_across(knot: Knot, motion: Flow) -> F32 {
+  (across, reach) = (knot.heading.perpendicular(), max(knot.half_width, 1))
+  parting = motion.shift(knot.at + across * reach) - motion.shift(knot.at - across * reach)
+  exp(parting.dot(across) / (2 * reach))
+}
