@@ -13,3 +13,7 @@ footer { position: fixed; inset: auto 0.5rem 0.9rem; display: grid; justify-item
 .tray .ghost { color: var(--ink); }
 .tray .ghost[aria-pressed=true] { color: var(--paper); background: var(--ink); }
 .alert { position: fixed; inset: 40% 1rem auto; width: fit-content; margin: auto; }
+
+header { position: fixed; inset: 0.9rem auto auto 1.2rem; color: var(--paper); text-shadow: 0 1px 2px #02201c, 0 0 14px #02201ca0; pointer-events: none; }
+header h1 { margin: 0; font: italic 700 clamp(1.3rem, 3vw, 1.9rem) / 1.2 var(--font-heading); }
+header p { margin: 0; font-size: 1rem; font-variant-numeric: tabular-nums; }

@@ -3,6 +3,8 @@ import browser
 import gpu
 import graphics
 import ./controls
+import ./day { Day }
+import ./headline { Headline }
 import ./picture
 import ./toolbar { Toolbar }
 import ./world { World }
@@ -13,6 +15,7 @@ const most_pixels = 2_400_000
 
 var screen: HTMLCanvasElement? = none
 var has_gpu: Bool? = none
+var today = Day()
 
 // A browser may take its GPU away, as after a long sleep, and then have none for a while.
 task find_gpu {
@@ -37,7 +40,7 @@ task play {
     world.camera.aspect = fit_to_window(canvas)
     for input in controls.take_inputs() { world.hear(input) }
     world.step((now.round() - last_frame.round()).to_int_clamped(0, longest_step))
-    last_frame = now
+    (last_frame, @today) = (now, world.today)
     picture.draw(world, canvas)
     await world.finish_gesture()
   }
@@ -60,6 +63,11 @@ view Page() {
       on.pointerup={controls.lift()}
       on.pointercancel={controls.lift()}
     ></canvas>
-    if @has_gpu == false { <p class="alert">"This page needs WebGPU."</p> } else { <Toolbar/> }
+    if @has_gpu == false {
+      <p class="alert">"This page needs WebGPU."</p>
+    } else {
+      <Headline today={@today}/>
+      <Toolbar/>
+    }
   </main>
 }

@@ -120,3 +120,29 @@ test "a slash shows as a line, and opens into bubbly crumb" {
   look(tab)
   expect roughness(tab, 145, 143) > 600
 }
+
+fn is_crust(c: TestColor) -> Bool { c.r > 130 and c.r > c.g + 45 and c.g > c.b + 35 }
+
+fn crust_across(tab: BrowserTab, x: Int) -> Int {
+  List.filled_by(60, k => k * 5).count(y => is_crust(color(tab, x, y))) * 5
+}
+
+fn news(tab: BrowserTab) -> Text { tab.texts(css("header p")).join("") }
+
+test "a whole day" {
+  set_time_limit(15m)
+  tab = open_world()
+  tab.set_frame_rate(2)
+  wait(2s)
+  expect news(tab) == "1,424 yards to the island"
+  wait(120s)
+  expect news(tab) == "Here comes the sun."
+  wait(7s)
+  look(tab)
+  expect crust_across(tab, 320) >= 15 and crust_across(tab, 80) == 0
+
+  wait(7s)
+  expect news(tab) == "A mile of bread, and no hurry."
+  look(tab)
+  expect every x in [70, 150, 250, 340] { crust_across(tab, x) >= 15 }
+}

@@ -1,18 +1,29 @@
 // Which part of the map the window shows.
-import shading { Camera2d, Vec2, exp, mix, vec2 }
-import ./day { Day }
+import shading { Camera2d, Vec2, cos, exp, vec2 }
+import ./coast { causeway_length }
+import ./day { Day, Phase }
 import ./van { Van }
 
 // `width` is how many paces fit across the window.
 data Framing { center: Vec2, width: F32 }
+Framing is vector
+
+const whole_loaf = Framing { center: vec2(360, 4), width: 880 }
+
+// The baked loaf is shown whole for this many seconds, and then the camera tours it.
+const pause_before_tour: F32 = 5
 
 // `aspect` is the window's width over its height. `eagerness` runs from 0, when the camera is
-// still, to 1.
-pub type Camera { framing: Framing, eagerness: F32 = 1, pub aspect: F32 }
-
-pub fn Camera.new(today: Day, aspect: F32) -> Camera {
-  Camera { framing: best_framing(today, aspect), aspect }
+// still, to 1. The day has been in this `phase` for `phase_seconds`.
+pub type Camera {
+  pub aspect: F32,
+  framing: Framing = whole_loaf,
+  eagerness: F32 = 1,
+  phase: Phase = :crossing,
+  phase_seconds: F32 = 0,
 }
+
+pub fn Camera.new(aspect: F32) -> Camera { Camera { aspect } }
 
 pub fn Camera.view(self) -> Camera2d {
   size = vec2(@framing.width, @framing.width / @aspect)
@@ -26,18 +37,36 @@ pub fn Camera.place_under(self, in_window: Vec2) -> Vec2 {
 
 // The camera waits while the dough is held, or it would drag the hand along.
 pub fn Camera.step(edit self, today: Day, seconds: F32, is_held: Bool = false) {
+  was_wide = @is_wide()
+  if today.phase != @phase { (@phase, @phase_seconds) = (today.phase, 0) }
+  @phase_seconds += seconds
+  if @is_wide() != was_wide { @eagerness = 0 }
+
   @eagerness = if is_held {
     @eagerness * exp(-seconds * 12)
   } else {
     min(@eagerness + seconds / 3, 1)
   }
 
-  (goal, ease) = (best_framing(today, @aspect), 1 - exp(-seconds * 2 * @eagerness))
-  @framing.center = @framing.center.mix(goal.center, ease)
-  @framing.width = mix(@framing.width, goal.width, ease)
+  @framing += (@goal(today) - @framing) * (1 - exp(-seconds * 2 * @eagerness))
 }
 
-fn best_framing(today: Day, aspect: F32) -> Framing {
-  width = max(120 * aspect, 105)
-  Framing { center: vec2(Van.of(today).at.x - width * 0.3, 4), width }
+fn Camera.is_wide(self) -> Bool {
+  match @phase {
+    :baking => @phase_seconds > 3
+    :admiring => @phase_seconds < pause_before_tour
+    else => false
+  }
+}
+
+fn Camera.goal(self, today: Day) -> Framing {
+  if @is_wide() { return whole_loaf }
+
+  width = max(120 * @aspect, 105)
+  x = match @phase {
+    :admiring => causeway_length * (0.5 - cos((@phase_seconds - pause_before_tour) / 20) * 0.43)
+    else => Van.of(today).at.x - width * 0.3
+  }
+
+  Framing { center: vec2(x, 4), width }
 }

@@ -1,25 +1,23 @@
 // The height and color of the dough's surface at each pixel, before it's lit.
 import gpu
 import graphics { Format, Fragment, Frame, Output, Texture }
-import shading { Camera2d, Vec2, exp, noise, rgba, smoothstep, sqrt, srgb, tanh, transparent, vec2 }
+import shading { Camera2d, Vec2, exp, noise, rgba, smoothstep, sqrt, tanh, transparent, vec2 }
 import ./coast
 import ./dough { Dough }
 import ./leaf { Leaf }
-import ./paint { Shot, mottle, pebble_at }
+import ./paint { Shot, pebble_at }
 import ./sheet { Bulk }
+import ./skin { Skin }
+import ./sky { Sky }
 
-const raw = srgb(0xf4e3bc)
-const raw_crumb = srgb(0xfff3cc)
-const raw_hole = srgb(0xd2a55c)
-const flour = srgb(0xfffdf2)
-
-// The channels of `relief` are the height, how far inside the dough's edge it is, and its gloss.
+// The channels of `relief` are the height, how far inside the dough's edge it is, its gloss, and
+// how well done it is.
 pub data Surface { color: Texture, relief: Texture }
 
 // What has been done to the dough, at each pixel.
 data Marks { dents: Texture, leaves: Texture }
 
-pub fn survey(edit frame: Frame, loaf: Dough, view: Camera2d, shot: Shot) -> Surface {
+pub fn survey(edit frame: Frame, loaf: Dough, sky: Sky, view: Camera2d, shot: Shot) -> Surface {
   bulk = loaf.body.bulk()
   marks = Marks {
     dents: survey_dents(edit frame, loaf, view),
@@ -29,7 +27,7 @@ pub fn survey(edit frame: Frame, loaf: Dough, view: Camera2d, shot: Shot) -> Sur
   formats: [Format; _] = [:rgba16_float, :rgba32_float]
   layers = frame.render_to_textures(frame.width, frame.height, formats, (edit pass) => {
     pass.camera = view
-    pass.fill_with_output(:replace, pixel => surface_at(pixel, loaf, bulk, marks, shot))
+    pass.fill_with_output(:replace, pixel => surface_at(pixel, loaf, bulk, marks, sky, shot))
   })
 
   Surface { color: layers[0], relief: layers[1] }
@@ -53,13 +51,20 @@ fn survey_dents(edit frame: Frame, loaf: Dough, view: Camera2d) -> Texture {
   )
 }
 
-fn surface_at(pixel: Fragment, loaf: Dough, bulk: Bulk, marks: Marks, shot: Shot) -> Output {
+fn surface_at(
+  pixel: Fragment,
+  loaf: Dough,
+  bulk: Bulk,
+  marks: Marks,
+  sky: Sky,
+  shot: Shot,
+) -> Output {
   at = hanging_from_van(pixel.position_2d(), loaf)
   cell = loaf.body.at(at)
   slope = pixel.derivative(_ => cell.depth).length() / shot.pixel
   inside = min(cell.depth / max(slope, 0.01), loaf.door + 1.5 - at.x)
   if inside < -shot.pixel {
-    return Output { color: raw.opaque(), second: rgba(0, inside, 0, 0) }
+    return Output { color: transparent, second: rgba(0, inside, 0, 0) }
   }
 
   plumpness = bulk.at(at)
@@ -68,12 +73,17 @@ fn surface_at(pixel: Fragment, loaf: Dough, bulk: Bulk, marks: Marks, shot: Shot
   pressed = tanh(marks.dents.load(pixel.column(), pixel.row()).r)
   dome = sqrt(max(cell.depth, 0)) * (1 - pressed * 0.62)
   scar = Leaf.at(pixel, marks.leaves, grain)
-  skin = (pillows(grain) + bumps(grain)) * (1 - scar.crumb * 0.4)
-  height = dome * (1.5 + plumpness * (5 + plumpness * 8) + skin * risen + scar.lift)
+  swelling = (pillows(grain) + bumps(grain)) * risen * (1 - scar.crumb * 0.4)
+  skin = Skin {
+    grain,
+    exposure: dome * (0.42 + plumpness * 0.26) + swelling * 0.11,
+    scar,
+    doneness: sky.doneness(at),
+  }
 
-  dusting = smoothstep(0.5, 0.85, mottle(grain / 10) + noise(grain * 3.3) * 0.14)
-  color = raw.mix(flour, dusting * 0.75).mix(raw_crumb.mix(raw_hole, scar.hole), scar.crumb)
-  Output { color: color.opaque(), second: rgba(height, inside, 0.25 * (1 - dusting), 0) }
+  finish = skin.finish(shot)
+  height = dome * (1.5 + plumpness * (5 + plumpness * 8) + swelling + scar.lift + finish.lift)
+  Output { color: finish.color.opaque(), second: rgba(height, inside, finish.gloss, skin.doneness) }
 }
 
 // The last of the ribbon is still in the air, and swings from the middle of the van's door.

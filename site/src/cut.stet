@@ -9,7 +9,7 @@ const shortest: F32 = 2.5
 const full_length: F32 = 58
 
 // A leaf's half width is at most this share of its length.
-const plumpness: F32 = 0.22
+const plumpness: F32 = 0.19
 
 pub type Cut { pub readonly line: Strand, age: F32 = 0 }
 

@@ -30,10 +30,12 @@ pub fn color_at(pixel: Fragment, surface: Surface, shot: Shot) -> Rgba {
 fn lit(pixel: Fragment, surface: Surface, shade: F32, shot: Shot) -> Rgb {
   normal = normal_at(pixel, surface, shot)
   own = surface.color.load(pixel.column(), pixel.row()).rgb()
-  gloss = surface.relief.load(pixel.column(), pixel.row()).b
+  relief = surface.relief.load(pixel.column(), pixel.row())
+  (gloss, doneness) = (relief.b, relief.a)
 
-  // Light soaks into dough, so it wraps round the sides and leaves the hollows warm.
-  direct = saturate(normal.dot(to_sun) * 0.8 + 0.2) * (1 - shade * 0.35)
+  // Light soaks into raw dough, so it wraps round the sides and leaves the hollows warm.
+  facing = 0.75 + (normal.dot(to_sun) - to_sun.z) * (0.8 + doneness * 0.55)
+  direct = max(facing, -0.15) * (1 - shade * 0.35)
   openness = rgb(1, 1, 1).mix(rgb(0.62, 0.44, 0.24), hollowness(pixel, surface, shot))
   from_sea = rgb(0, 0.06, 0.05) * (1 - normal.z).powi(2)
   light = (rgb(0.46, 0.36, 0.24) + rgb(0.6, 0.72, 0.86) * direct + from_sea) * openness

@@ -2,11 +2,12 @@
 import browser
 import gpu
 import graphics { Frame, RenderPass }
-import shading { Quad, Vec2, black, rgb }
-import ./crust
+import shading { Quad, Vec2, black, rgb, transparent }
+import ./crust { Surface }
 import ./ground
 import ./lighting
 import ./paint { Shot }
+import ./sky { Sky }
 import ./van { Van }
 import ./world { World }
 
@@ -14,25 +15,42 @@ pub fn draw(world: World, canvas: HTMLCanvasElement) {
   var frame = Frame.new(canvas)
   view = world.camera.view()
   shot = Shot { time: F32(world.time), pixel: view.size.y / F32(frame.height) }
-  surface = crust.survey(edit frame, world.loaf, view, shot)
-  frame.render_to_screen(black, (edit pass) => {
+  sky = Sky.of(world.today, shot.time)
+  surface = crust.survey(edit frame, world.loaf, sky, view, shot)
+  scene = frame.render_to_texture(frame.width, frame.height, transparent, (edit pass) => {
     pass.camera = view
     pass.fill(pixel => ground.color_at(pixel.position_2d(), shot))
-    pass.fill_with_alpha(:premultiplied, pixel => lighting.color_at(pixel, surface, shot))
-    pass.draw_quads(
-      world.loaf.poppy.all,
-      :premultiplied,
-      seed => seed.quad(shot),
-      (pixel, seed) => seed.color_at(pixel.position_2d(), shot),
-    )
-    if world.hand is some(held) and held.tool == :slash { draw_blade(edit pass, held.path, shot) }
-    pass.draw_quads(
-      gpu.Buffer.of([Van.of(world.today)]),
-      :premultiplied,
-      van => van.quad(),
-      (pixel, van) => van.color_at(pixel.position_2d(), shot),
-    )
+    draw_loaf(edit pass, world, surface, shot)
+    draw_van(edit pass, Van.of(world.today), shot)
   })
+
+  frame.render_to_screen(black, (edit pass) => {
+    pass.camera = view
+    pass.fill(pixel => {
+      vignette = 1.04 - (pixel.uv - 0.5).length_squared() * 0.4
+      scene.load(pixel.column(), pixel.row()).rgb() * sky.light_at(pixel.position_2d()) * vignette
+    })
+  })
+}
+
+fn draw_loaf(edit pass: RenderPass, world: World, surface: Surface, shot: Shot) {
+  pass.fill_with_alpha(:premultiplied, pixel => lighting.color_at(pixel, surface, shot))
+  pass.draw_quads(
+    world.loaf.poppy.all,
+    :premultiplied,
+    seed => seed.quad(shot),
+    (pixel, seed) => seed.color_at(pixel.position_2d(), shot),
+  )
+  if world.hand is some(held) and held.tool == :slash { draw_blade(edit pass, held.path, shot) }
+}
+
+fn draw_van(edit pass: RenderPass, van: Van, shot: Shot) {
+  pass.draw_quads(
+    gpu.Buffer.of([van.quad()]),
+    :premultiplied,
+    quad => quad,
+    (pixel, _) => van.color_at(pixel.position_2d(), shot),
+  )
 }
 
 fn draw_blade(edit pass: RenderPass, path: [Vec2], shot: Shot) {

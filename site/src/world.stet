@@ -22,7 +22,7 @@ pub type World {
 
 // `aspect` is the window's width over its height.
 pub fn World.new(aspect: F32) -> World {
-  var world = World { today: Day(), loaf: Dough(1), camera: Camera(Day(), aspect) }
+  var world = World { today: Day(), loaf: Dough(1), camera: Camera(aspect) }
   for _ in 0..head_start { world.step(1000) }
   world
 }
@@ -36,6 +36,11 @@ pub fn World.hear(edit self, input: Input) {
 }
 
 pub fn World.step(edit self, time: Milliseconds) {
+  // Once the van has arrived, the loaf keeps the shape that it was given, with every cut and seed.
+  claim if old @today.phase != :crossing and @today.phase != :crossing {
+    identical(@loaf, old @loaf)
+  }
+
   seconds = F32(time) / 1000
   @time += seconds
   is_soft = @today.phase == :crossing

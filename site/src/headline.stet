@@ -1,0 +1,25 @@
+// The title, and a line about how the day is going.
+import ./day { Day, mile }
+
+const yards_a_mile = 1760
+
+fn news(today: Day) -> Text {
+  match today.phase {
+    :crossing => "{yards(today.in_van)} to the island"
+    :baking => "Here comes the sun."
+    :admiring => "A mile of bread, and no hurry."
+    :feasting => "{yards(today.baked)} of bread left"
+    :homeward => "The road is clear for tomorrow."
+  }
+}
+
+fn yards(length: day.Length) -> Text {
+  (length * yards_a_mile).ceil_div(mile).with_noun("yard", "yards")
+}
+
+pub view Headline(today: Day) {
+  <header>
+    <h1>"High Tide of Dough"</h1>
+    <p>{news(today)}</p>
+  </header>
+}
