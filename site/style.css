@@ -7,6 +7,7 @@ main { user-select: none; -webkit-user-select: none; }
 canvas { position: fixed; inset: 0; width: 100%; height: 100%; touch-action: none; cursor: pointer; }
 
 footer { position: fixed; inset: auto 0.5rem 0.9rem; display: grid; justify-items: center; gap: 0.45rem; pointer-events: none; }
+footer > button { pointer-events: auto; box-shadow: 0 4px 18px #02201c70; }
 .hint { margin: 0; padding: 0.15rem 0.8rem; border-radius: 1rem; text-align: center; color: var(--paper); background: #06302cb0; }
 .tray { display: flex; gap: 2px; padding: 5px; border-radius: 18px; background: var(--paper); box-shadow: 0 4px 18px #02201c70; pointer-events: auto; }
 .tray button { min-height: 2.6rem; }
@@ -17,3 +18,7 @@ footer { position: fixed; inset: auto 0.5rem 0.9rem; display: grid; justify-item
 header { position: fixed; inset: 0.9rem auto auto 1.2rem; color: var(--paper); text-shadow: 0 1px 2px #02201c, 0 0 14px #02201ca0; pointer-events: none; }
 header h1 { margin: 0; font: italic 700 clamp(1.3rem, 3vw, 1.9rem) / 1.2 var(--font-heading); }
 header p { margin: 0; font-size: 1rem; font-variant-numeric: tabular-nums; }
+
+@media (max-width: 520px) {
+  .tray button { flex-direction: column; gap: 0; height: auto; padding: 0.35rem 0.7rem; font-size: 0.8rem; }
+}

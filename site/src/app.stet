@@ -16,6 +16,7 @@ const most_pixels = 2_400_000
 var screen: HTMLCanvasElement? = none
 var has_gpu: Bool? = none
 var today = Day()
+var is_camera_free = false
 
 // A browser may take its GPU away, as after a long sleep, and then have none for a while.
 task find_gpu {
@@ -40,7 +41,7 @@ task play {
     world.camera.aspect = fit_to_window(canvas)
     for input in controls.take_inputs() { world.hear(input) }
     world.step((now.round() - last_frame.round()).to_int_clamped(0, longest_step))
-    (last_frame, @today) = (now, world.today)
+    (last_frame, @today, @is_camera_free) = (now, world.today, world.camera.is_free)
     picture.draw(world, canvas)
     await world.finish_gesture()
   }
@@ -53,21 +54,23 @@ fn fit_to_window(canvas: HTMLCanvasElement) -> F32 {
 }
 
 view Page() {
-  <main class="light">
+  <main class="light" on.keydown={toolbar.press_key(event)}>
     <canvas
       role="img"
       aria-label="A bread van crosses a causeway in a green sea, trailing a ribbon of rising dough."
       on.mount={@screen = element}
-      on.pointerdown={controls.press(event)}
+      on.pointerdown={controls.press(event, @today.phase == :crossing)}
       on.pointermove={controls.move(event)}
-      on.pointerup={controls.lift()}
-      on.pointercancel={controls.lift()}
+      on.pointerup={controls.lift(event)}
+      on.pointercancel={controls.lift(event)}
+      on.wheel={controls.turn_wheel(event)}
+      on.contextmenu={event.prevent_default()}
     ></canvas>
     if @has_gpu == false {
       <p class="alert">"This page needs WebGPU."</p>
     } else {
       <Headline today={@today}/>
-      <Toolbar/>
+      <Toolbar phase={@today.phase} is_camera_free={@is_camera_free}/>
     }
   </main>
 }

@@ -36,6 +36,12 @@ fn is_road(c: TestColor) -> Bool {
 
 fn is_van(c: TestColor) -> Bool { c.r > 150 and c.r > c.g * 5 / 2 and c.r > c.b * 5 / 2 }
 
+fn is_grass(c: TestColor) -> Bool { c.g > c.r > c.b + 20 }
+
+fn shows_van(tab: BrowserTab) -> Bool {
+  List.filled_by(60, k => 120 + k).any(y => is_van(color(tab, 398, y)))
+}
+
 fn is_dough(c: TestColor) -> Bool { c.r > 180 and c.r >= c.g > c.r - 40 and c.g > c.b > c.g - 55 }
 
 // How many pixels of a column are raw dough.
@@ -145,4 +151,21 @@ test "a whole day" {
   expect news(tab) == "A mile of bread, and no hurry."
   look(tab)
   expect every x in [70, 150, 250, 340] { crust_across(tab, x) >= 15 }
+}
+
+test "a person can look away from the van, and come back to it" {
+  set_time_limit(5m)
+  tab = open_world()
+  tab.press("5")
+  expect tab.attribute("Look", "aria-pressed") == "true" and not tab.is_visible("Back to the van")
+  point(tab, 100, 100)
+  tab.pointer_down()
+  point(tab, 400, 100)
+  tab.pointer_up()
+  look(tab)
+  expect is_grass(color(tab, 300, 40)) and not shows_van(tab)
+  tab.click("Back to the van")
+  wait(4s)
+  look(tab)
+  expect is_sea(color(tab, 300, 40)) and shows_van(tab)
 }

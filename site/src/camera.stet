@@ -10,13 +10,17 @@ Framing is vector
 
 const whole_loaf = Framing { center: vec2(360, 4), width: 880 }
 
+const closest_width: F32 = 50
+
 // The baked loaf is shown whole for this many seconds, and then the camera tours it.
 const pause_before_tour: F32 = 5
 
 // `aspect` is the window's width over its height. `eagerness` runs from 0, when the camera is
-// still, to 1. The day has been in this `phase` for `phase_seconds`.
+// still, to 1. The day has been in this `phase` for `phase_seconds`. A camera that `is_free`
+// stays where the person put it, until the next phase.
 pub type Camera {
   pub aspect: F32,
+  pub readonly is_free: Bool = false,
   framing: Framing = whole_loaf,
   eagerness: F32 = 1,
   phase: Phase = :crossing,
@@ -35,12 +39,24 @@ pub fn Camera.place_under(self, in_window: Vec2) -> Vec2 {
   @view().top_left + @view().size * in_window
 }
 
+// Drags the map `by` a share of the window, to `at`, and enlarges it about that point.
+pub fn Camera.look(edit self, at: Vec2, by: Vec2, scale: F32) {
+  held = @place_under(at - by)
+  @framing.width = (@framing.width / max(scale, 0.001)).clamp(closest_width, whole_loaf.width)
+  center = @framing.center + held - @place_under(at)
+  @framing.center = center.max(vec2(-40, -80)).min(vec2(causeway_length + 120, 80))
+  (@is_free, @eagerness) = (true, 0.3)
+}
+
+pub fn Camera.follow(edit self) { @is_free = false }
+
 // The camera waits while the dough is held, or it would drag the hand along.
 pub fn Camera.step(edit self, today: Day, seconds: F32, is_held: Bool = false) {
   was_wide = @is_wide()
-  if today.phase != @phase { (@phase, @phase_seconds) = (today.phase, 0) }
+  if today.phase != @phase { (@phase, @phase_seconds, @is_free) = (today.phase, 0, false) }
   @phase_seconds += seconds
   if @is_wide() != was_wide { @eagerness = 0 }
+  if @is_free { return }
 
   @eagerness = if is_held {
     @eagerness * exp(-seconds * 12)

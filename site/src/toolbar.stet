@@ -1,45 +1,66 @@
-// The buttons along the bottom of the window.
+// The buttons along the bottom of the window, and the keys that do the same.
 import icons { Icon }
+import widgets/shortcuts { Command }
+import widgets/tooltips { Tooltips }
 import ./controls
+import ./day { Phase }
 import ./hand { Tool }
 
-data Face { label: Text, icon: icons.Drawing, hint: Text }
+table Choice | tool: Tool? | label: Str | key: Str | hint: Str {
+  knead      | :knead      | "Knead"    | "1"      | "Press to dent the dough. Drag to pull it into folds."
+  twist      | :twist      | "Twist"    | "2"      | "Hold to wind up the dough. Try it on a rock."
+  seeds      | :seeds      | "Seeds"    | "3"      | "Shake on poppy seeds, then twist them into swirls."
+  slash      | :slash      | "Slash"    | "4"      | "Slash the dough. A nick by the van grows enormous."
+  look       | none        | "Look"     | "5"      | "Drag to look around. Scroll or pinch to zoom."
+}
 
-fn face(tool: Tool) -> Face {
-  match tool {
-    :knead => Face {
-      label: "Knead",
-      icon: icons.pointer,
-      hint: "Press to dent the dough. Drag to pull it into folds.",
-    }
-    :seeds => Face {
-      label: "Seeds",
-      icon: icons.grip,
-      hint: "Shake on poppy seeds, then twist them into swirls.",
-    }
-    :slash => Face {
-      label: "Slash",
-      icon: icons.slice,
-      hint: "Slash the dough. A nick near the van grows into a giant leaf.",
-    }
-    :twist => Face {
-      label: "Twist",
-      icon: icons.shell,
-      hint: "Hold to wind up the dough. Try it on a rock.",
-    }
+table icon(choice: Choice) -> icons.Drawing {
+  :knead => icons.pointer
+  :twist => icons.shell
+  :seeds => icons.grip
+  :slash => icons.slice
+  :look  => icons.binoculars
+}
+
+var listener = shortcuts.Listener()
+
+pub fn press_key(event: KeyEvent) {
+  commands = Choice.all.map(choice => Command { id: choice, label: choice.label, keys: choice.key })
+  match @listener.press(event, commands) {
+    some(choice) => controls.choose(choice.tool)
+    none => controls.press_key(event)
   }
 }
 
-pub view Toolbar() {
+pub view Toolbar(phase: Phase, is_camera_free: Bool) {
   <footer>
-    <p class="hint">{face(controls.tool).hint}</p>
-    <div class="tray" role="group" aria-label="Tools">
-      for tool in Tool.all {
-        <button class="ghost" aria-pressed={tool == controls.tool} on.click={controls.choose(tool)}>
-          <Icon name={face(tool).icon}/>
-          {face(tool).label}
-        </button>
-      }
-    </div>
+    if is_camera_free {
+      <button class="small" on.click={controls.send(:follow)}>
+        <Icon name={icons.video}/>
+        if phase == :crossing { "Back to the van" } else { "Back to the tour" }
+      </button>
+    }
+    if phase == :crossing { <Tools/> }
   </footer>
+  <Tooltips/>
+}
+
+view Tools() {
+  for choice in Choice.all {
+    if choice.tool == controls.tool { <p class="hint">{choice.hint}</p> }
+  }
+  <div class="tray" role="group" aria-label="Tools">
+    for choice in Choice.all {
+      <button
+        class="ghost"
+        aria-pressed={choice.tool == controls.tool}
+        data-tip={choice.label}
+        data-tip-keys={choice.key}
+        on.click={controls.choose(choice.tool)}
+      >
+        <Icon name={icon(choice)}/>
+        {choice.label}
+      </button>
+    }
+  </div>
 }

@@ -10,7 +10,12 @@ import ./day { Day, Milliseconds }
 const head_start = 26
 
 // A pointer's place runs from (0, 0) to (1, 1) across the window.
-pub type Input = press(Tool, Vec2) | move(Vec2) | lift
+pub type Input =
+  | press(Tool, Vec2)
+  | move(Vec2)
+  | lift
+  | look(at: Vec2, by: Vec2, scale: F32)
+  | follow
 
 pub type World {
   pub readonly today: Day,
@@ -32,6 +37,8 @@ pub fn World.hear(edit self, input: Input) {
     :press(tool, at) => @hand = Hand(tool, @camera.place_under(at))
     :move(at) => if edit @hand is some(held) { held.move_to(@camera.place_under(at)) }
     :lift => if edit @hand is some(held) { held.lift() }
+    :look(at, by, scale) => @camera.look(at, by, scale)
+    :follow => @camera.follow()
   }
 }
 

@@ -1,0 +1,31 @@
+fn settled(today: Day, aspect: F32) -> Camera {
+  var camera = Camera(aspect)
+  camera.step(today, 20)
+  camera
+}
+
+test "the van stays in view for the whole crossing, in a wide window or a tall one" {
+  var today = Day(), camera = settled(Day(), each(0.45, 1.6, 3))
+  while today.phase == :crossing {
+    in_window = (Van.of(today).at - camera.view().top_left) / camera.view().size
+    expect 0.7 < in_window.x < 0.9 and 0.3 < in_window.y < 0.7
+    today.pass(100)
+    camera.step(today, 0.1)
+  }
+}
+
+test "a zoom keeps the place under the pointer, and the camera then stays put" {
+  var camera = Camera(1.6)
+  pointer = vec2(0.3, 0.52)
+  before = camera.place_under(pointer)
+  camera.look(pointer, Vec2.zero(), 4)
+  camera.step(Day(), 10)
+  expect (camera.place_under(pointer) - before).length() < 0.01 and camera.view().size.x == 220
+}
+
+test "no drag or zoom loses the causeway" {
+  var camera = Camera(1.6)
+  camera.look(vec2(1, 1), vec2(each(-50, 50), each(-50, 50)), each(0, 1, 1000))
+  middle = camera.place_under(vec2(0.5, 0.5))
+  expect -60 < middle.x < 780 and middle.y.abs() < 90 and 30 < camera.view().size.x < 1000
+}
