@@ -133,6 +133,15 @@ fn crust_across(tab: BrowserTab, x: Int) -> Int {
   List.filled_by(60, k => k * 5).count(y => is_crust(color(tab, x, y))) * 5
 }
 
+fn road_across(tab: BrowserTab, x: Int) -> Bool {
+  List.filled_by(20, k => 110 + k * 4).any(y => is_road(color(tab, x, y)))
+}
+
+// How many of sixty pixels in a row over the sea are nearly white.
+fn gulls_along(tab: BrowserTab, y: Int) -> Int {
+  List.filled_by(60, k => color(tab, 150 + k * 3, y)).count(c => min(c.r, c.b) > 160)
+}
+
 fn news(tab: BrowserTab) -> Text { tab.texts(css("header p")).join("") }
 
 test "a whole day" {
@@ -142,7 +151,7 @@ test "a whole day" {
   wait(2s)
   expect news(tab) == "1,424 yards to the island"
   wait(120s)
-  expect news(tab) == "Here comes the sun."
+  expect news(tab) == "Here comes the sun." and not tab.is_visible("Let in the gulls")
   wait(7s)
   look(tab)
   expect crust_across(tab, 320) >= 15 and crust_across(tab, 80) == 0
@@ -151,6 +160,20 @@ test "a whole day" {
   expect news(tab) == "A mile of bread, and no hurry."
   look(tab)
   expect every x in [70, 150, 250, 340] { crust_across(tab, x) >= 15 }
+  expect gulls_along(tab, 70) == 0
+
+  tab.click("Let in the gulls")
+  wait(28s)
+  expect news(tab) == "903 yards of bread left"
+  look(tab)
+  expect gulls_along(tab, 70) >= 3
+  expect crust_across(tab, 20) == 0 and road_across(tab, 20) and crust_across(tab, 470) >= 40
+
+  wait(31s)
+  expect news(tab) == "The road is clear for tomorrow."
+  wait(40s)
+  look(tab)
+  expect tab.is_visible("Knead") and shows_van(tab) and dough_across(tab, 150) >= 60
 }
 
 test "a person can look away from the van, and come back to it" {

@@ -2,6 +2,7 @@
 import shading { Camera2d, Vec2, cos, exp, vec2 }
 import ./coast { causeway_length }
 import ./day { Day, Phase }
+import ./feast { Feast }
 import ./van { Van }
 
 // `width` is how many paces fit across the window.
@@ -53,7 +54,10 @@ pub fn Camera.follow(edit self) { @is_free = false }
 // The camera waits while the dough is held, or it would drag the hand along.
 pub fn Camera.step(edit self, today: Day, seconds: F32, is_held: Bool = false) {
   was_wide = @is_wide()
-  if today.phase != @phase { (@phase, @phase_seconds, @is_free) = (today.phase, 0, false) }
+  if today.phase != @phase {
+    (@phase, @phase_seconds, @is_free, @eagerness) = (today.phase, 0, false, 0)
+  }
+
   @phase_seconds += seconds
   if @is_wide() != was_wide { @eagerness = 0 }
   if @is_free { return }
@@ -79,8 +83,16 @@ fn Camera.goal(self, today: Day) -> Framing {
   if @is_wide() { return whole_loaf }
 
   width = max(120 * @aspect, 105)
+  if @phase == :feasting {
+    return Framing {
+      center: vec2((Feast.of(today).front - 35).clamp(80, 620), 4),
+      width: width * 1.35,
+    }
+  }
+
   x = match @phase {
     :admiring => causeway_length * (0.5 - cos((@phase_seconds - pause_before_tour) / 20) * 0.43)
+    :homeward => Van.of(today).at.x - width * 0.15
     else => Van.of(today).at.x - width * 0.3
   }
 

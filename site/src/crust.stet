@@ -1,9 +1,12 @@
 // The height and color of the dough's surface at each pixel, before it's lit.
 import gpu
 import graphics { Format, Fragment, Frame, Output, Texture }
-import shading { Camera2d, Vec2, exp, noise, rgba, smoothstep, sqrt, tanh, transparent, vec2 }
+import shading {
+  Camera2d, Vec2, exp, noise, rgba, saturate, smoothstep, sqrt, tanh, transparent, vec2,
+}
 import ./coast
 import ./dough { Dough }
+import ./feast { Feast }
 import ./leaf { Leaf }
 import ./paint { Shot, pebble_at }
 import ./sheet { Bulk }
@@ -14,20 +17,33 @@ import ./sky { Sky }
 // how well done it is.
 pub data Surface { color: Texture, relief: Texture }
 
-// What has been done to the dough, at each pixel.
-data Marks { dents: Texture, leaves: Texture }
+pub fn Surface.covers(self, pixel: Fragment) -> Bool {
+  @relief.load(pixel.column(), pixel.row()).g > 0
+}
 
-pub fn survey(edit frame: Frame, loaf: Dough, sky: Sky, view: Camera2d, shot: Shot) -> Surface {
+// What has been done to the dough, by a hand, the sun and the gulls.
+data Marks { dents: Texture, leaves: Texture, sky: Sky, meal: Feast }
+
+pub fn survey(
+  edit frame: Frame,
+  loaf: Dough,
+  sky: Sky,
+  meal: Feast,
+  view: Camera2d,
+  shot: Shot,
+) -> Surface {
   bulk = loaf.body.bulk()
   marks = Marks {
     dents: survey_dents(edit frame, loaf, view),
     leaves: leaf.survey(edit frame, loaf.cut_links(), view),
+    sky,
+    meal,
   }
 
   formats: [Format; _] = [:rgba16_float, :rgba32_float]
   layers = frame.render_to_textures(frame.width, frame.height, formats, (edit pass) => {
     pass.camera = view
-    pass.fill_with_output(:replace, pixel => surface_at(pixel, loaf, bulk, marks, sky, shot))
+    pass.fill_with_output(:replace, pixel => surface_at(pixel, loaf, bulk, marks, shot))
   })
 
   Surface { color: layers[0], relief: layers[1] }
@@ -51,18 +67,12 @@ fn survey_dents(edit frame: Frame, loaf: Dough, view: Camera2d) -> Texture {
   )
 }
 
-fn surface_at(
-  pixel: Fragment,
-  loaf: Dough,
-  bulk: Bulk,
-  marks: Marks,
-  sky: Sky,
-  shot: Shot,
-) -> Output {
+fn surface_at(pixel: Fragment, loaf: Dough, bulk: Bulk, marks: Marks, shot: Shot) -> Output {
   at = hanging_from_van(pixel.position_2d(), loaf)
   cell = loaf.body.at(at)
   slope = pixel.derivative(_ => cell.depth).length() / shot.pixel
-  inside = min(cell.depth / max(slope, 0.01), loaf.door + 1.5 - at.x)
+  from_bite = marks.meal.from_bite(at, cell.depth)
+  inside = min(cell.depth / max(slope, 0.01), min(loaf.door + 1.5 - at.x, from_bite))
   if inside < -shot.pixel {
     return Output { color: transparent, second: rgba(0, inside, 0, 0) }
   }
@@ -78,12 +88,16 @@ fn surface_at(
     grain,
     exposure: dome * (0.42 + plumpness * 0.26) + swelling * 0.11,
     scar,
-    doneness: sky.doneness(at),
+    doneness: marks.sky.doneness(at),
+    from_bite,
   }
 
   finish = skin.finish(shot)
   height = dome * (1.5 + plumpness * (5 + plumpness * 8) + swelling + scar.lift + finish.lift)
-  Output { color: finish.color.opaque(), second: rgba(height, inside, finish.gloss, skin.doneness) }
+  Output {
+    color: finish.color.opaque(),
+    second: rgba(height * sqrt(saturate(from_bite / 5)), inside, finish.gloss, skin.doneness),
+  }
 }
 
 // The last of the ribbon is still in the air, and swings from the middle of the van's door.

@@ -9,7 +9,7 @@ pub const van_lead = 16_000
 // These speeds are in millimeters a millisecond.
 pub const van_speed = 11
 const sun_speed = 110
-const gull_speed = 40
+const gull_speed = 28
 const homeward_speed = 100
 
 pub type Phase = crossing | baking | admiring | feasting | homeward

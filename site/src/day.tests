@@ -15,7 +15,7 @@ test "a day goes from the crossing to the drive home, and then begins again" {
   expect finish_phase(edit day) == 147 and day.phase == :baking
   expect finish_phase(edit day) == 15 and day.phase == :admiring
   day.let_gulls_in()
-  expect finish_phase(edit day) == 41 and day.phase == :homeward
+  expect finish_phase(edit day) == 58 and day.phase == :homeward
   expect finish_phase(edit day) == 17 and day == Day()
 }
 

@@ -4,6 +4,9 @@ import gpu
 import graphics { Frame, RenderPass }
 import shading { Quad, Vec2, black, rgb, transparent }
 import ./crust { Surface }
+import ./feast { Feast }
+import ./gulls { Gull }
+import ./plumage
 import ./ground
 import ./lighting
 import ./paint { Shot }
@@ -16,12 +19,13 @@ pub fn draw(world: World, canvas: HTMLCanvasElement) {
   view = world.camera.view()
   shot = Shot { time: F32(world.time), pixel: view.size.y / F32(frame.height) }
   sky = Sky.of(world.today, shot.time)
-  surface = crust.survey(edit frame, world.loaf, sky, view, shot)
+  surface = crust.survey(edit frame, world.loaf, sky, Feast.of(world.today), view, shot)
   scene = frame.render_to_texture(frame.width, frame.height, transparent, (edit pass) => {
     pass.camera = view
     pass.fill(pixel => ground.color_at(pixel.position_2d(), shot))
     draw_loaf(edit pass, world, surface, shot)
     draw_van(edit pass, Van.of(world.today), shot)
+    if world.today.phase is :feasting | :homeward { draw_gulls(edit pass, world.flock, shot) }
   })
 
   frame.render_to_screen(black, (edit pass) => {
@@ -39,7 +43,10 @@ fn draw_loaf(edit pass: RenderPass, world: World, surface: Surface, shot: Shot) 
     world.loaf.poppy.all,
     :premultiplied,
     seed => seed.quad(shot),
-    (pixel, seed) => seed.color_at(pixel.position_2d(), shot),
+    (pixel, seed) => {
+      is_eaten = seed.is_stuck and not surface.covers(pixel)
+      if is_eaten { transparent } else { seed.color_at(pixel.position_2d(), shot) }
+    },
   )
   if world.hand is some(held) and held.tool == :slash { draw_blade(edit pass, held.path, shot) }
 }
@@ -60,5 +67,20 @@ fn draw_blade(edit pass: RenderPass, path: [Vec2], shot: Shot) {
     at => Quad.square(at, 1),
     (pixel, at) => rgb(0.4, 0.22, 0.08)
       .with_alpha(shot.cover((pixel.position_2d() - at).length() - 0.28)),
+  )
+}
+
+fn draw_gulls(edit pass: RenderPass, flock: gpu.Buffer<Gull>, shot: Shot) {
+  pass.draw_quads(
+    flock,
+    :premultiplied,
+    gull => plumage.shadow_quad(gull),
+    (pixel, gull) => plumage.shadow_at(gull, pixel.position_2d(), shot),
+  )
+  pass.draw_quads(
+    flock,
+    :premultiplied,
+    gull => plumage.quad(gull),
+    (pixel, gull) => plumage.color_at(gull, pixel.position_2d(), shot),
   )
 }

@@ -13,12 +13,25 @@ const chestnut = srgb(0x96521a)
 const burnt = srgb(0x58260e)
 
 // `exposure` is about 0 in a crease, where the sun hardly reaches, and nearer 1 on a crest.
-pub data Skin { grain: Vec2, exposure: F32, scar: Leaf, doneness: F32 }
+pub data Skin { grain: Vec2, exposure: F32, scar: Leaf, doneness: F32, from_bite: F32 }
 
 // `lift` is added to the dough's height.
 pub data Finish { color: Rgb, gloss: F32, lift: F32 = 0 }
 
+// The gulls pick off the crust first, so there's white crumb around each bite.
 pub fn Skin.finish(self, shot: Shot) -> Finish {
+  whole = @uneaten(shot)
+  if @from_bite > 4 { return whole }
+
+  (bare, fluff) = (shot.cover(@from_bite - 2.6), mottle(@grain * 1.1))
+  Finish {
+    color: whole.color.mix(straw.mix(flour, fluff + 0.2), bare),
+    gloss: whole.gloss * (1 - bare),
+    lift: mix(whole.lift, fluff - 1, bare),
+  }
+}
+
+fn Skin.uneaten(self, shot: Shot) -> Finish {
   dusting = smoothstep(0.5, 0.85, mottle(@grain / 10) + noise(@grain * 3.3) * 0.14)
   color = raw.mix(flour, dusting * 0.75).mix(raw_crumb.mix(raw_hole, @scar.hole), @scar.crumb)
   gloss = mix(0.25, 0.6, @doneness) * (1 - dusting)

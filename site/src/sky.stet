@@ -14,7 +14,9 @@ const browning_length: F32 = 130
 // `clearing` goes from 0 to 1 as the sunshine spreads from the island to the mainland.
 pub data Sky { clearing: F32, time: F32 }
 
-pub fn Sky.of(today: Day, time: F32) -> Sky { Sky { clearing: F32(today.baked) / day.mile, time } }
+pub fn Sky.of(today: Day, time: F32) -> Sky {
+  Sky { clearing: F32(today.baked + today.eaten) / day.mile, time }
+}
 
 fn Sky.edge(self) -> F32 {
   mix(causeway_length + 5, west_bound - browning_length, @clearing)

@@ -41,6 +41,14 @@ pub view Toolbar(phase: Phase, is_camera_free: Bool) {
       </button>
     }
     if phase == :crossing { <Tools/> }
+    if phase == :admiring {
+      <div class="tray">
+        <button class="primary" on.click={controls.send(:let_gulls_in)}>
+          <Icon name={icons.bird}/>
+          "Let in the gulls"
+        </button>
+      </div>
+    }
   </footer>
   <Tooltips/>
 }

@@ -1,5 +1,8 @@
 // Everything that changes, and the order in which it does.
+import gpu
 import shading { Vec2 }
+import ./feast { Feast }
+import ./gulls { Gull }
 import ./hand { Hand, Tool }
 import ./camera { Camera }
 import ./coast
@@ -16,10 +19,12 @@ pub type Input =
   | lift
   | look(at: Vec2, by: Vec2, scale: F32)
   | follow
+  | let_gulls_in
 
 pub type World {
   pub readonly today: Day,
   pub readonly loaf: Dough,
+  pub readonly flock: gpu.Buffer<Gull>,
   pub readonly time: F64 = 0,
   pub camera: Camera,
   pub readonly hand: Hand? = none,
@@ -27,7 +32,7 @@ pub type World {
 
 // `aspect` is the window's width over its height.
 pub fn World.new(aspect: F32) -> World {
-  var world = World { today: Day(), loaf: Dough(1), camera: Camera(aspect) }
+  var world = World { today: Day(), loaf: Dough(1), flock: gulls.flock(), camera: Camera(aspect) }
   for _ in 0..head_start { world.step(1000) }
   world
 }
@@ -39,6 +44,7 @@ pub fn World.hear(edit self, input: Input) {
     :lift => if edit @hand is some(held) { held.lift() }
     :look(at, by, scale) => @camera.look(at, by, scale)
     :follow => @camera.follow()
+    :let_gulls_in => @today.let_gulls_in()
   }
 }
 
@@ -50,9 +56,19 @@ pub fn World.step(edit self, time: Milliseconds) {
 
   seconds = F32(time) / 1000
   @time += seconds
-  is_soft = @today.phase == :crossing
+  phase = @today.phase
   @today.pass(time)
-  if is_soft { @work_dough(seconds) }
+  match phase {
+    :crossing => @work_dough(seconds)
+    :baking | :admiring => {}
+    :feasting => gulls.feed(edit @flock, @loaf.body, Feast.of(@today), seconds)
+    :homeward => gulls.scatter(edit @flock, seconds)
+  }
+
+  if phase == :homeward and @today.phase == :crossing {
+    (@loaf, @flock) = (Dough(@loaf.fallen.whim + 1), gulls.flock())
+  }
+
   @camera.step(@today, seconds, is_held: @hand is not none)
 }
 
