@@ -192,3 +192,24 @@ test "a person can look away from the van, and come back to it" {
   look(tab)
   expect is_sea(color(tab, 300, 40)) and shows_van(tab)
 }
+
+// The posts on the north side are the same red as the van.
+fn shows_post(tab: BrowserTab, near_x: Int, y: Int) -> Bool {
+  List.filled_by(13, k => near_x - 6 + k).any(x => is_van(color(tab, x, y)))
+}
+
+test "the rising dough swallows a post, but not a rock" {
+  set_time_limit(5m)
+  tab = open_world()
+  tab.click("Slash")
+  point(tab, 160, 60)
+  tab.pointer_down()
+  look(tab)
+  expect shows_post(tab, 258, 136) and is_sea(color(tab, 285, 126))
+  wait(30s)
+  look(tab)
+  expect not shows_post(tab, 258, 136) and is_dough(color(tab, 258, 136))
+  expect is_dough(color(tab, 285, 126))
+  rock = color(tab, 240, 218)
+  expect not is_dough(rock) and not is_sea(rock)
+}

@@ -5,6 +5,8 @@ import shading {
   Camera2d, Vec2, exp, noise, rgba, saturate, smoothstep, sqrt, tanh, transparent, vec2,
 }
 import ./coast
+import ./dent { Dent }
+import ./props
 import ./dough { Dough }
 import ./feast { Feast }
 import ./leaf { Leaf }
@@ -19,6 +21,10 @@ pub data Surface { color: Texture, relief: Texture }
 
 pub fn Surface.covers(self, pixel: Fragment) -> Bool {
   @relief.load(pixel.column(), pixel.row()).g > 0
+}
+
+pub fn Surface.height_at(self, pixel: Fragment) -> F32 {
+  @relief.load(pixel.column(), pixel.row()).r
 }
 
 // What has been done to the dough, by a hand, the sun and the gulls.
@@ -50,6 +56,8 @@ pub fn survey(
 }
 
 fn survey_dents(edit frame: Frame, loaf: Dough, view: Camera2d) -> Texture {
+  // A post leaves a dimple in the dough that swallows it.
+  dimples = props.posts.map(post => Dent { at: post.at, radius: 2.4, depth: 0.2 })
   frame.render_to_texture(
     frame.width,
     frame.height,
@@ -58,7 +66,7 @@ fn survey_dents(edit frame: Frame, loaf: Dough, view: Camera2d) -> Texture {
     (edit pass) => {
       pass.camera = view
       pass.draw_quads(
-        gpu.Buffer.of(loaf.dents),
+        gpu.Buffer.of(loaf.dents + dimples),
         :sum,
         dent => dent.quad(),
         (pixel, dent) => rgba(dent.depth_at(pixel.position_2d()), 0, 0, 0),

@@ -2,7 +2,6 @@
 import shading { Quad, Vec2, exp, mix, sin }
 import ./flow { Stir }
 
-const radius: F32 = 6
 const pull_radius: F32 = 32
 
 // The dough takes back this much of a pull, in paces, or of a twist, in radians. The rest stays.
@@ -15,6 +14,7 @@ pub data Touch { at: Vec2, push: Vec2 = Vec2.zero(), spin: F32 = 0, reach: F32 =
 // `depth` runs from 0 to 1, and `age` is the number of seconds since the finger landed.
 pub data Dent {
   at: Vec2,
+  radius: F32 = 6.5,
   depth: F32 = 0,
   stretch: Vec2 = Vec2.zero(),
   winding: F32 = 0,
@@ -70,10 +70,10 @@ fn wobble(age: F32) -> F32 { sin(age * 13) * exp(-age * 3) * 0.07 }
 
 fn Dent.is_gone(self) -> Bool { @depth < 0.01 and @age > 3 }
 
-pub fn Dent.quad(self) -> Quad { Quad.square(@at, radius * 3) }
+pub fn Dent.quad(self) -> Quad { Quad.square(@at, @radius * 3) }
 
 // How far the dough is pressed down at a place. It's negative on the rim, which bulges up.
 pub fn Dent.depth_at(self, at: Vec2) -> F32 {
-  square = (at - @at).length_squared() / (radius * radius)
+  square = (at - @at).length_squared() / (@radius * @radius)
   @depth * (1 - square * 0.45) * exp(-square * 0.9) * max(1 - square / 9, 0)
 }

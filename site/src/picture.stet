@@ -10,6 +10,7 @@ import ./plumage
 import ./ground
 import ./lighting
 import ./paint { Shot }
+import ./scenery
 import ./sky { Sky }
 import ./van { Van }
 import ./world { World }
@@ -23,7 +24,9 @@ pub fn draw(world: World, canvas: HTMLCanvasElement) {
   scene = frame.render_to_texture(frame.width, frame.height, transparent, (edit pass) => {
     pass.camera = view
     pass.fill(pixel => ground.color_at(pixel.position_2d(), shot))
+    scenery.draw_wash(edit pass, shot)
     draw_loaf(edit pass, world, surface, shot)
+    scenery.draw_seamarks(edit pass, surface, shot)
     draw_van(edit pass, Van.of(world.today), shot)
     if world.today.phase is :feasting | :homeward { draw_gulls(edit pass, world.flock, shot) }
   })
