@@ -142,6 +142,25 @@ fn gulls_along(tab: BrowserTab, y: Int) -> Int {
   List.filled_by(60, k => color(tab, 150 + k * 3, y)).count(c => min(c.r, c.b) > 160)
 }
 
+// Whether any pixel within six of a place is of this kind.
+fn is_near(tab: BrowserTab, x: Int, y: Int, is_kind: fn(TestColor) -> Bool) -> Bool {
+  for down in -3..=3 {
+    for across in -3..=3 {
+      if is_kind(color(tab, x + across * 2, y + down * 2)) { return true }
+    }
+  }
+
+  false
+}
+
+fn expect_village(tab: BrowserTab) {
+  expect is_near(tab, 410, 85, c => c.r > 150 and c.r > c.g + 60)  // A tiled roof.
+  expect is_near(tab, 440, 40, c => is_van(c))  // The lighthouse's red bands.
+  expect is_near(tab, 372, 115, c => c.r > 200 and c.g > 160 and c.b < 110)  // A yellow jersey.
+  expect roughness(tab, 386, 195) > roughness(tab, 420, 235) * 3  // Trees, and then a lawn.
+  expect is_near(tab, 218, 263, c => c.r > c.g + 15 and c.g > c.b)  // A boat's planks.
+}
+
 fn news(tab: BrowserTab) -> Text { tab.texts(css("header p")).join("") }
 
 test "a whole day" {
@@ -152,7 +171,9 @@ test "a whole day" {
   expect news(tab) == "1,424 yards to the island"
   wait(120s)
   expect news(tab) == "Here comes the sun." and not tab.is_visible("Let in the gulls")
-  wait(7s)
+  look(tab)
+  expect_village(tab)
+  wait(6500ms)
   look(tab)
   expect crust_across(tab, 320) >= 15 and crust_across(tab, 80) == 0
 

@@ -6,6 +6,7 @@ import ./day
 pub const causeway_length: F32 = 640
 pub const road_half_width: F32 = 6
 pub const island = vec2(704, -4)
+pub const lighthouse = vec2(668, -42)
 
 pub data Rock { at: Vec2, radius: F32 }
 
@@ -36,6 +37,13 @@ pub fn road_heading(x: F32) -> Vec2 { (road_at(x + 1) - road_at(x - 1)).normaliz
 // How far a place is to the south of the road's middle.
 pub fn off_road(at: Vec2) -> F32 { at.y - road_at(at.x).y }
 
+// How far a place is from the middle of the road, which ends in a loop round the village green.
+pub fn from_road(at: Vec2) -> F32 {
+  end = road_at(island.x + 18)
+  straight = vec2(max(at.x - end.x, 0), off_road(at)).length()
+  min(straight, ((at - end - vec2(12, 0)).length() - 12).abs())
+}
+
 // Roughly how far a place is from the sea, not counting the causeway. It's negative offshore.
 pub fn inland(at: Vec2) -> F32 {
   mainland = 16 - at.x - smoothstep(10, 110, at.y.abs()) * 34 + sin(at.y / 37) * 9
@@ -45,6 +53,6 @@ pub fn inland(at: Vec2) -> F32 {
 
 // The same, with the causeway's banks as part of the shore.
 pub fn ashore(at: Vec2) -> F32 {
-  bank = road_half_width + 2.6 - off_road(at).abs() - max(at.x - island.x, 0)
+  bank = road_half_width + 2.6 - from_road(at)
   max(inland(at), bank)
 }

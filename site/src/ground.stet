@@ -20,9 +20,7 @@ pub fn color_at(at: Vec2, shot: Shot) -> Rgb {
   var color = sand
   if inland > 0 { color = land(at, inland) }
   if inland < 1 { color = color.mix(sea(at, shot), smoothstep(1, 0, inland)) }
-  if coast.off_road(at).abs() < road_half_width + 5 and at.x < coast.island.x {
-    color = paved(color, at, inland, shot)
-  }
+  if coast.from_road(at) < road_half_width + 5 { color = paved(color, at, inland, shot) }
 
   color
 }
@@ -67,7 +65,7 @@ fn land(at: Vec2, inland: F32) -> Rgb {
   beach = sand * (0.62 + smoothstep(0.5, 3.5, inland) * 0.3 + rough * 0.14)
   field = pebble_at(at / 44 + noise(at / 30) * 0.2)
   furrows = sin(at.dot(vec2(field.luck, 1 - field.luck)) * 3) * smoothstep(0.6, 0.7, field.luck)
-  farmed = smoothstep(14, 20, inland)
+  farmed = smoothstep(14, 20, min(inland, -at.x)) * smoothstep(26, 30, coast.from_road(at))
   pasture = grass
     .mix(hay, field.luck * farmed * 0.8 + noise(at / 12) * 0.3)
     .mix(hedge, smoothstep(0.01, 0, field.rim - rough * 0.09) * farmed)
@@ -77,9 +75,9 @@ fn land(at: Vec2, inland: F32) -> Rgb {
 
 // Lays the road over a color, with banks of boulders where it crosses the sea.
 fn paved(under: Rgb, at: Vec2, inland: F32, shot: Shot) -> Rgb {
-  aside = coast.off_road(at).abs()
+  aside = coast.from_road(at)
   boulder = pebble_at(at / 1.9)
-  boulder_aside = coast.off_road(at - boulder.offset * 1.9).abs()
+  boulder_aside = coast.from_road(at - boulder.offset * 1.9)
   var color = under
   if boulder_aside < road_half_width + 2.5 - max(inland - 3, 0) * 0.5 {
     rounding = 0.45 + smoothstep(0, 0.3, boulder.rim) * (0.4 + boulder.offset.dot(sunward) * 0.6)

@@ -10,6 +10,7 @@ import ./plumage
 import ./ground
 import ./lighting
 import ./paint { Shot }
+import ./props
 import ./scenery
 import ./sky { Sky }
 import ./van { Van }
@@ -25,8 +26,11 @@ pub fn draw(world: World, canvas: HTMLCanvasElement) {
     pass.camera = view
     pass.fill(pixel => ground.color_at(pixel.position_2d(), shot))
     scenery.draw_wash(edit pass, shot)
+    scenery.draw(edit pass, props.on_land, surface, shot)
     draw_loaf(edit pass, world, surface, shot)
-    scenery.draw_seamarks(edit pass, surface, shot)
+
+    // These stand out of the dough, or are lifted by it.
+    scenery.draw(edit pass, props.posts + props.rocks + props.boats, surface, shot)
     draw_van(edit pass, Van.of(world.today), shot)
     if world.today.phase is :feasting | :homeward { draw_gulls(edit pass, world.flock, shot) }
   })

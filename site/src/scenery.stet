@@ -1,11 +1,12 @@
 // Draws the props.
 import gpu
 import graphics { Fragment, RenderPass }
-import shading { Rgba, smoothstep }
+import shading { Rgba, Vec2, smoothstep }
 import ./crust { Surface }
 import ./paint { Shot }
 import ./props { Prop }
 import ./seamarks
+import ./village
 
 pub fn draw_wash(edit pass: RenderPass, shot: Shot) {
   pass.draw_quads(
@@ -16,23 +17,30 @@ pub fn draw_wash(edit pass: RenderPass, shot: Shot) {
   )
 }
 
-// The rocks and the posts are tall enough to stand out of the dough, so they're drawn after it.
-pub fn draw_seamarks(edit pass: RenderPass, surface: Surface, shot: Shot) {
+pub fn draw(edit pass: RenderPass, things: [Prop], surface: Surface, shot: Shot) {
   pass.draw_quads(
-    gpu.Buffer.of(props.posts + props.rocks),
+    gpu.Buffer.of(things),
     :premultiplied,
     prop => prop.quad(),
-    (pixel, prop) => if prop.kind == :post {
-      sinking_post(pixel, prop, surface, shot)
-    } else {
-      seamarks.rock(prop, pixel.position_2d() - prop.at, shot)
-    },
+    (pixel, prop) => color_at(pixel, prop, surface, shot),
   )
 }
 
-// As the dough rises round a post, it closes over the top.
-fn sinking_post(pixel: Fragment, prop: Prop, surface: Surface, shot: Shot) -> Rgba {
+fn color_at(pixel: Fragment, prop: Prop, surface: Surface, shot: Shot) -> Rgba {
   at = pixel.position_2d() - prop.at
-  showing = smoothstep(7.5, 0, surface.height_at(pixel)) * 5 - 0.3
-  seamarks.post(prop, at, shot) * smoothstep(0.3, -0.1, at.length() - showing)
+  match prop.kind {
+    :post => seamarks.post(prop, at, shot) * unswallowed(at, surface.height_at(pixel))
+    :rock => seamarks.rock(prop, at, shot)
+    :boat => village.boat(prop, at, shot)
+    :islander => village.islander(prop, at, shot)
+    :sheep => village.sheep(prop, at, shot)
+    :house => village.house(prop, at, shot)
+    :lighthouse => village.lighthouse(prop, at, shot)
+    :tree => village.tree(prop, at, shot)
+  }
+}
+
+// As the dough rises round a post, it closes in over the top.
+fn unswallowed(from_post: Vec2, dough_height: F32) -> F32 {
+  smoothstep(0, -0.4, from_post.length() - smoothstep(7.5, 0, dough_height) * 5)
 }
