@@ -192,7 +192,10 @@ test "a whole day" {
 
   wait(31s)
   expect news(tab) == "The road is clear for tomorrow."
-  wait(40s)
+  wait(5s)
+  look(tab)
+  expect brightness(color(tab, 60, 280)) < 160 and crust_across(tab, 440) == 0
+  wait(34500ms)
   look(tab)
   expect tab.is_visible("Knead") and shows_van(tab) and dough_across(tab, 150) >= 60
 }

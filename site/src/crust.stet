@@ -17,7 +17,7 @@ import ./sky { Sky }
 
 // The channels of `relief` are the height, how far inside the dough's edge it is, its gloss, and
 // how well done it is.
-pub data Surface { color: Texture, relief: Texture }
+pub data Surface { color: Texture, relief: Texture, bulk: Bulk }
 
 pub fn Surface.covers(self, pixel: Fragment) -> Bool {
   @relief.load(pixel.column(), pixel.row()).g > 0
@@ -52,7 +52,7 @@ pub fn survey(
     pass.fill_with_output(:replace, pixel => surface_at(pixel, loaf, bulk, marks, shot))
   })
 
-  Surface { color: layers[0], relief: layers[1] }
+  Surface { color: layers[0], relief: layers[1], bulk }
 }
 
 fn survey_dents(edit frame: Frame, loaf: Dough, view: Camera2d) -> Texture {

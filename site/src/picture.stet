@@ -3,6 +3,7 @@ import browser
 import gpu
 import graphics { Frame, RenderPass }
 import shading { Quad, Vec2, black, rgb, transparent }
+import ./air
 import ./crust { Surface }
 import ./feast { Feast }
 import ./gulls { Gull }
@@ -20,7 +21,7 @@ pub fn draw(world: World, canvas: HTMLCanvasElement) {
   var frame = Frame.new(canvas)
   view = world.camera.view()
   shot = Shot { time: F32(world.time), pixel: view.size.y / F32(frame.height) }
-  sky = Sky.of(world.today, shot.time)
+  (sky, van) = (Sky.of(world.today, shot.time), Van.of(world.today))
   surface = crust.survey(edit frame, world.loaf, sky, Feast.of(world.today), view, shot)
   scene = frame.render_to_texture(frame.width, frame.height, transparent, (edit pass) => {
     pass.camera = view
@@ -31,15 +32,15 @@ pub fn draw(world: World, canvas: HTMLCanvasElement) {
 
     // These stand out of the dough, or are lifted by it.
     scenery.draw(edit pass, props.posts + props.rocks + props.boats, surface, shot)
-    draw_van(edit pass, Van.of(world.today), shot)
+    draw_van(edit pass, van, shot)
     if world.today.phase is :feasting | :homeward { draw_gulls(edit pass, world.flock, shot) }
   })
 
   frame.render_to_screen(black, (edit pass) => {
     pass.camera = view
     pass.fill(pixel => {
-      vignette = 1.04 - (pixel.uv - 0.5).length_squared() * 0.4
-      scene.load(pixel.column(), pixel.row()).rgb() * sky.light_at(pixel.position_2d()) * vignette
+      unlit = scene.load(pixel.column(), pixel.row()).rgb()
+      air.seen_through(unlit, pixel, sky, van, surface.bulk)
     })
   })
 }

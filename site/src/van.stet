@@ -32,7 +32,7 @@ fn homeward(due_at: F32) -> Van {
   }
 }
 
-pub fn Van.quad(self) -> Quad { Quad.square(@at, 12) }
+pub fn Van.quad(self) -> Quad { Quad.square(@at, 21) }
 
 pub fn Van.color_at(self, place: Vec2, shot: Shot) -> Rgba {
   heading = @heading.rotate(direction(sin(shot.time * 13) * 0.008))
@@ -56,7 +56,20 @@ pub fn Van.color_at(self, place: Vec2, shot: Shot) -> Rgba {
   coat(edit color, cream * 1.2, shot.cover(oval(side - vec2(5.7, 1.8), vec2(0.4, 0.55))))
   coat(edit color, cream * gleam, shot.cover(roof))
   paint_sign(edit color, at + vec2(1.8, 0), sun, shot)
+  coat(edit color, cream, exhaust(at, shot.time))
   color
+}
+
+// The engine putters out puffs, which spread and fade as they're left behind.
+fn exhaust(at: Vec2, time: F32) -> F32 {
+  var thickness: F32 = 0
+  for puff in 0..4 {
+    age = fract(time * 0.55 + F32(puff) / 4)
+    distance = (at - vec2(-5.6, 3.7) - vec2(-9, 4) * age).length() / (0.6 + age * 1.8)
+    thickness += smoothstep(1, 0.5, distance) * (1 - age).powi(2) * smoothstep(0, 0.08, age)
+  }
+
+  thickness * 0.6
 }
 
 // The back doors swing on their hinges, a little out of time with each other.
