@@ -185,7 +185,7 @@ test "a whole day" {
 
   tab.click("Let in the gulls")
   wait(28s)
-  expect news(tab) == "903 yards of bread left"
+  expect news(tab) == "The gulls are clearing the road."
   look(tab)
   expect gulls_along(tab, 70) >= 3
   expect crust_across(tab, 20) == 0 and road_across(tab, 20) and crust_across(tab, 470) >= 40

@@ -94,7 +94,7 @@ fn surface_at(pixel: Fragment, loaf: Dough, bulk: Bulk, marks: Marks, shot: Shot
   swelling = (pillows(grain) + bumps(grain)) * risen * (1 - scar.crumb * 0.4)
   skin = Skin {
     grain,
-    exposure: dome * (0.42 + plumpness * 0.26) + swelling * 0.11,
+    exposure: dome * (0.46 + plumpness * 0.3) + swelling * 0.11,
     scar,
     doneness: marks.sky.doneness(at),
     from_bite,
@@ -104,7 +104,7 @@ fn surface_at(pixel: Fragment, loaf: Dough, bulk: Bulk, marks: Marks, shot: Shot
   height = dome * (1.5 + plumpness * (5 + plumpness * 8) + swelling + scar.lift + finish.lift)
   Output {
     color: finish.color.opaque(),
-    second: rgba(height * sqrt(saturate(from_bite / 5)), inside, finish.gloss, skin.doneness),
+    second: rgba(height * sqrt(saturate(from_bite / 2)), inside, finish.gloss, skin.doneness),
   }
 }
 

@@ -8,7 +8,7 @@ fn news(today: Day) -> Text {
     :crossing => "{yards(today.in_van)} to the island"
     :baking => "Here comes the sun."
     :admiring => "A mile of bread, and no hurry."
-    :feasting => "{yards(today.baked)} of bread left"
+    :feasting => "The gulls are clearing the road."
     :homeward => "The road is clear for tomorrow."
   }
 }

@@ -40,7 +40,7 @@ fn lit(pixel: Fragment, surface: Surface, shade: F32, shot: Shot) -> Rgb {
   from_sea = rgb(0, 0.06, 0.05) * (1 - normal.z).powi(2)
   light = (rgb(0.46, 0.36, 0.24) + rgb(0.6, 0.72, 0.86) * direct + from_sea) * openness
   shine = saturate(normal.dot(halfway_to_sun)).powi(48) * gloss * (1 - shade)
-  own * light + rgb(0.42, 0.36, 0.26) * shine
+  own * light + rgb(0.46, 0.35, 0.17) * shine
 }
 
 // The dough's height, this many paces from a pixel.

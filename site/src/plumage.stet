@@ -29,7 +29,7 @@ pub fn color_at(gull: Gull, place: Vec2, shot: Shot) -> Rgba {
   peck = max(sin(shot.time * 11 + gull.luck * 90), 0) * (1 - gull.height) * 0.25
   head = at - vec2(0.68 + peck, 0)
   reach = span(gull, shot.time)
-  tips = max(smoothstep(0.66, 0.74, at.y.abs() / max(reach, 1)), smoothstep(-0.62, -0.72, at.x))
+  tips = max(smoothstep(0.8, 0.88, at.y.abs() / max(reach, 1)), smoothstep(-0.62, -0.72, at.x))
 
   var color = transparent
   coat(edit color, beak, shot.cover(oval(head - vec2(0.3, 0), vec2(0.26, 0.09))))

@@ -15,7 +15,7 @@ const jar_size = day.mile / day.van_speed * seeds_a_second / 1000 + seeds_a_seco
 
 pub const parting_reach: F32 = 9
 
-const slate = srgb(0x4a526b)
+const slate = srgb(0x343a52)
 const soot = srgb(0x191820)
 
 // A seed that misses the dough isn't stuck, and is soon lost from sight.
@@ -85,7 +85,7 @@ pub fn Seed.color_at(self, place: Vec2, shot: Shot) -> Rgba {
   )
   coat(
     edit color,
-    soot.mix(slate, @luck) + glint * 0.16,
+    soot.mix(slate, @luck) + glint * 0.06,
     shot.cover(oval(seen_facing(offset, heading), size)),
   )
   color * min(0.45 / shot.pixel, 1) * (if @is_stuck { 1 } else { smoothstep(1, 0.3, @age) })
