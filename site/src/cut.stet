@@ -48,8 +48,14 @@ pub fn Cut.follow(edit self, motion: Flow, seconds: F32) {
   for edit knot in @line.knots { knot.half_width *= stretch_across(knot, motion) }
   @line.follow(motion, 80)
   @line.measure()
+  @open(seconds)
+  narrow_at_bends(edit @line.knots)
+}
 
-  widest = min(@line.length(), full_length) * plumpness
+fn Cut.open(edit self, seconds: F32) {
+  // A leaf that's drawn out past its full length gets thinner again.
+  length = max(@line.length(), shortest)
+  widest = min(length, full_length * (full_length / length).sqrt()) * plumpness
   opening = exp(-@age / 20) - exp(-(@age + seconds) / 20)
   @age += seconds
   for edit knot in @line.knots {
@@ -57,6 +63,18 @@ pub fn Cut.follow(edit self, motion: Flow, seconds: F32) {
     knot.widening = (limit - knot.half_width).clamp(0, limit * opening * 1.9)
     knot.half_width = min(knot.half_width + knot.widening, limit)
   }
+}
+
+// A leaf that was wider than its bend would overlap itself.
+fn narrow_at_bends(edit knots: [Knot]) {
+  for k in 1..knots.size { knots[k].half_width = width_beside(knots[k], knots[k - 1]) }
+  for k in reverse 1..knots.size { knots[k - 1].half_width = width_beside(knots[k - 1], knots[k]) }
+}
+
+fn width_beside(knot: Knot, neighbor: Knot) -> F32 {
+  gap = (knot.at - neighbor.at).length()
+  bend_radius = gap / max((knot.heading - neighbor.heading).length(), 0.001)
+  min(knot.half_width, min(bend_radius * 1.3, neighbor.half_width + gap * 0.8))
 }
 
 // How many times wider a step of the flow makes the leaf at this knot.

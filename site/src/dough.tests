@@ -184,3 +184,16 @@ test "an opening cut takes the seeds aside" {
   expect stuck_seeds(dough).size > 150
   expect stuck_seeds(dough).all(at => (leaf.nearest(at).at - at).length() > 4)
 }
+
+test "a twisted leaf is drawn out into a thin swirl, and stays on the dough" {
+  set_time_limit(5m)
+  var dough = risen_for(60)
+  slash_between(edit dough, vec2(20, 3), vec2(50, 3))
+  wait_on(edit dough, 20)
+  before = copy dough.cuts[0]
+  work(edit dough, :twist, vec2(25, 3), vec2(25, 3), 50)
+
+  after = dough.cuts[0]
+  expect after.line.length() > before.line.length() * 2 and width_of(after) < width_of(before) * 0.7
+  expect after.line.knots.all(knot => covers(dough, knot.at))
+}

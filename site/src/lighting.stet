@@ -14,8 +14,8 @@ pub fn color_at(pixel: Fragment, surface: Surface, shot: Shot) -> Rgba {
   inside = surface.relief.load(pixel.column(), pixel.row()).g
   shade = cast_shadow(pixel, surface, shot)
   var color = shading.transparent
-  if -6 < inside < 1 {
-    afloat = smoothstep(0, -1, coast.ashore(at))
+  if -2.6 < inside < 1 {
+    afloat = smoothstep(0, -1, coast.ashore(at)) * smoothstep(-2.6, -1, inside)
     coat(edit color, ground.foam, ground.surf(at, -inside, shot.time) * afloat)
   }
 
