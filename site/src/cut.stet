@@ -40,7 +40,7 @@ pub fn Cut.swell(self, seconds: F32) -> Stir {
   Stir {
     at: @line.center(),
     radius: min(12 + length * 0.8, 48),
-    swell: saturate(1 - length / full_length) * exp(-@age / 50) * 0.04 * seconds,
+    swell: saturate(1 - length / full_length) * exp(-@age / 50) * 0.06 * seconds,
   }
 }
 
@@ -68,7 +68,9 @@ fn Cut.open(edit self, seconds: F32) {
 // A leaf that was wider than its bend would overlap itself.
 fn narrow_at_bends(edit knots: [Knot]) {
   for k in 1..knots.size { knots[k].half_width = width_beside(knots[k], knots[k - 1]) }
-  for k in reverse 1..knots.size { knots[k - 1].half_width = width_beside(knots[k - 1], knots[k]) }
+  for k in reverse 1..knots.size {
+    knots[k - 1].half_width = width_beside(knots[k - 1], knots[k])
+  }
 }
 
 fn width_beside(knot: Knot, neighbor: Knot) -> F32 {

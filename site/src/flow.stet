@@ -22,43 +22,58 @@ fn Stir.shift(self, at: Vec2) -> Vec2 {
   // Dough in front of a push squeezes out to the sides, and closes in again behind.
   squeeze = offset.perpendicular() * (@push.cross(offset) * 3 * (nearness / @radius).powi(2))
   strength = nearness.powi(3)
-  turn = offset - offset.rotate(direction(-@spin * strength))
+  turn = if @spin == 0 { Vec2.zero() } else { offset - offset.rotate(direction(-@spin * strength)) }
   (@push + offset * @swell) * strength + squeeze + turn
 }
 
-// `door` is how far east the van's back door is. Nothing moves there, or to the west of `calm`.
-pub type Flow { stirs: List<Stir>, door: F32, calm: F32 }
+// The map is divided into strips from west to east, so that a place only visits the stirs near it.
+const strip_width: F32 = 12
+const strip_count = 60
 
-pub fn Flow.new(take stirs: List<Stir>, door: F32) -> Flow {
-  calm = stirs.map(stir => stir.at.x - stir.radius).min() else door
-  Flow { stirs, door, calm }
+fn strip_at(x: F32) -> Int {
+  ((x - west_bound) / strip_width).to_int_clamped(0, strip_count - 1)
+}
+
+// The stirs that reach strip k are `stirs[starts[k]..starts[k + 1]]`. `door` is how far east the
+// van's back door is, and nothing moves there.
+pub type Flow { stirs: List<Stir>, starts: List<u16>, door: F32 }
+
+pub fn Flow.new(all: [Stir], door: F32) -> Flow {
+  var strips = List.filled(strip_count, List<Stir>())
+  for stir in all {
+    for k in strip_at(stir.at.x - stir.radius)..=strip_at(stir.at.x + stir.radius) {
+      strips[k].push(stir)
+    }
+  }
+
+  var stirs = List<Stir>(), starts: List<u16> = [0]
+  for strip in strips {
+    stirs.extend(strip)
+    starts.push(u16(stirs.size))
+  }
+
+  Flow { stirs, starts, door }
 }
 
 // How far the dough that ends this step at a place has come.
 pub fn Flow.shift(self, at: Vec2) -> Vec2 {
   var shift = Vec2.zero()
-  if not (@calm < at.x < @door) { return shift }
-  for stir in @stirs { shift += stir.shift(at) }
-  if shift == Vec2.zero() { return shift }
+  strip = strip_at(at.x)
+  for k in @starts[strip]..@starts[strip + 1] { shift += @stirs[k].shift(at) }
+  if shift == Vec2.zero() or at.x >= @door { return Vec2.zero() }
 
   freedom = smoothstep(@door, @door - 16, at.x) * smoothstep(west_bound, west_bound + 24, at.x)
     * smoothstep(side_bound, side_bound - 24, at.y.abs())
   around_rocks(at, shift) * freedom
 }
 
-// Near a rock, dough can only slide along it.
+// Near a rock, dough can only slide along it. No place is near two of them.
 fn around_rocks(at: Vec2, shift: Vec2) -> Vec2 {
-  var allowed = shift
-  for rock in coast.rocks {
-    (from, to) = (at - shift - rock.at, at - rock.at)
-    clearance = to.length() - rock.radius + overhang
-    if clearance < 8 {
-      distance = mix(from.length(), to.length(), min(1 - clearance / 8, 1).powi(2))
-      allowed = to - from.normalize_or_zero() * distance
-    }
-  }
-
-  allowed
+  rock = coast.rocks.first_where(rock => (at.x - rock.at.x).abs() < 20) else return shift
+  (from, to) = (at - shift - rock.at, at - rock.at)
+  nearness = 1 - (to.length() - rock.radius + overhang) / 8
+  if nearness <= 0 { return shift }
+  to - from.normalize_or_zero() * mix(from.length(), to.length(), min(nearness, 1).powi(2))
 }
 
 // Where this step takes a place. `shift` is known by where things end up, so this solves for that.
@@ -67,7 +82,7 @@ pub fn Flow.carry(self, from: Vec2) -> Vec2 {
   for _ in 0..8 {
     guess = to
     to = from + @shift(guess)
-    if (to - guess).length_squared() < 0.000001 { break }
+    if (to - guess).length_squared() < 0.000025 { break }
   }
 
   to

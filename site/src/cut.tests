@@ -1,0 +1,30 @@
+import shading { vec2 }
+
+fn opened_for_a_minute(steps_a_second: Int) -> Cut {
+  path = List.filled_by(30, k => vec2(335 + F32(k) * 0.4, F32(k * k) * 0.002))
+  var slash = along_path(path, _ => true)[0]
+  seconds = 1 / F32(steps_a_second)
+  for _ in 0..60 * steps_a_second { slash.follow(Flow([slash.swell(seconds)], 640), seconds) }
+  slash
+}
+
+fn area(slash: Cut) -> F32 {
+  var sum: F32 = 0
+  for link in slash.line.links() {
+    sum += (link.to.at - link.from.at).length() * (link.from.half_width + link.to.half_width)
+  }
+
+  sum
+}
+
+test "a leaf opens as wide on a fast screen as on a slow one" {
+  (slow, fast) = (area(opened_for_a_minute(2)), area(opened_for_a_minute(144)))
+  expect slow > 200 and 0.95 < fast / slow < 1.05
+}
+
+test "a path that leaves the dough and comes back makes two cuts, and a graze makes none" {
+  path = List.filled_by(40, k => vec2(F32(k), 0))
+  cuts = along_path(path, k => k <= 10 or 15 <= k <= 16 or k >= 20)
+  expect cuts.map(slash => slash.line.length().round()) == [10, 19]
+  expect along_path([], _ => true).is_empty()
+}
