@@ -17,6 +17,7 @@ var screen: HTMLCanvasElement? = none
 var has_gpu: Bool? = none
 var today = Day()
 var is_camera_free = false
+var is_blade_blunt = false
 
 // A browser may take its GPU away, as after a long sleep, and then have none for a while.
 task find_gpu {
@@ -41,10 +42,17 @@ task play {
     world.camera.aspect = fit_to_window(canvas)
     for input in controls.take_inputs() { world.hear(input) }
     world.step((now.round() - last_frame.round()).to_int_clamped(0, longest_step))
-    (last_frame, @today, @is_camera_free) = (now, world.today, world.camera.is_free)
+    last_frame = now
+    show_news(world)
     picture.draw(world, canvas)
     await world.finish_gesture()
   }
+}
+
+fn show_news(world: World) {
+  @today = world.today
+  @is_camera_free = world.camera.is_free
+  @is_blade_blunt = world.loaf.has_blunted_blade()
 }
 
 // Returns the canvas's new width over its height.
@@ -70,7 +78,11 @@ view Page() {
       <p class="alert">"This page needs WebGPU."</p>
     } else {
       <Headline today={@today}/>
-      <Toolbar phase={@today.phase} is_camera_free={@is_camera_free}/>
+      <Toolbar
+        phase={@today.phase}
+        is_camera_free={@is_camera_free}
+        is_blade_blunt={@is_blade_blunt}
+      />
     }
   </main>
 }

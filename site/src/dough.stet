@@ -16,7 +16,7 @@ import ./yeast { Pocket }
 const paces_a_second = coast.paces(day.van_speed * 1000)
 
 // After this many cuts the blade is blunt, so that no cut has to make way for another.
-pub const most_cuts = 80
+const most_cuts = 80
 
 // The sheet holds the whole ribbon from the start, but what lies east of the van's `door` hasn't
 // fallen yet, so it's neither moved nor drawn. A strand of `gluten` runs from end to end, and the
@@ -44,9 +44,12 @@ pub fn Dough.new(whim: F32, length: F32 = coast.causeway_length) -> Dough {
 }
 
 // How many seconds ago the dough that fell this far east did so.
-pub fn Dough.age_at(self, x: F32) -> F32 { (@door - x) / paces_a_second }
+fn Dough.age_at(self, x: F32) -> F32 { (@door - x) / paces_a_second }
 
 pub fn Dough.step(edit self, door: F32, seconds: F32, deed: Deed = :nothing) {
+  // Neither rising nor kneading ever removes a cut.
+  claim @cuts.size == old @cuts.size
+
   touch = if deed is :touch(finger) { some(finger) } else { none }
   var stirs = dent.step(edit @dents, touch, seconds)
   for edit pocket in @pockets { stirs.push(pocket.rise(seconds)) }
@@ -87,8 +90,11 @@ pub fn Dough.slash(edit self, path: [Vec2]) {
 
 fn Dough.add_cuts(edit self, fresh: [Cut]) {
   claim @cuts.size == min(old @cuts.size + fresh.size, max(old @cuts.size, most_cuts))
+  claim every k, slash in old @cuts { identical(@cuts[k], slash) }
 
   @cuts.extend(fresh[..(most_cuts - @cuts.size).clamp(0, fresh.size)])
 }
+
+pub fn Dough.has_blunted_blade(self) -> Bool { @cuts.size >= most_cuts }
 
 pub fn Dough.cut_links(self) -> List<Link> { @cuts.flat_map(slash => slash.line.links()) }

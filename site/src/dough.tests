@@ -197,3 +197,17 @@ test "a twisted leaf is drawn out into a thin swirl, and stays on the dough" {
   expect after.line.length() > before.line.length() * 2 and width_of(after) < width_of(before) * 0.7
   expect after.line.knots.all(knot => covers(dough, knot.at))
 }
+
+test "a frenzy of slashes in one place blunts the blade, and doesn't burst the dough" {
+  set_time_limit(5m)
+  var dough = risen_for(20)
+  expect not dough.has_blunted_blade()
+  for k in 0..most_cuts + 5 {
+    slash_between(edit dough, vec2(33, 5), vec2(38, F32(k % 7)))
+    dough.step(dough.door, 0.25)
+  }
+
+  wait_on(edit dough, 30)
+  expect dough.cuts.size == 80 and dough.has_blunted_blade() and is_in_one_piece(dough)
+  expect dough.cuts.all(slash => covers(dough, slash.line.center()))
+}

@@ -32,7 +32,7 @@ pub fn press_key(event: KeyEvent) {
   }
 }
 
-pub view Toolbar(phase: Phase, is_camera_free: Bool) {
+pub view Toolbar(phase: Phase, is_camera_free: Bool, is_blade_blunt: Bool) {
   <footer>
     if is_camera_free {
       <button class="small" on.click={controls.send(:follow)}>
@@ -40,7 +40,7 @@ pub view Toolbar(phase: Phase, is_camera_free: Bool) {
         if phase == :crossing { "Back to the van" } else { "Back to the tour" }
       </button>
     }
-    if phase == :crossing { <Tools/> }
+    if phase == :crossing { <Tools is_blade_blunt={is_blade_blunt}/> }
     if phase == :admiring {
       <div class="tray">
         <button class="primary" on.click={controls.send(:let_gulls_in)}>
@@ -53,9 +53,11 @@ pub view Toolbar(phase: Phase, is_camera_free: Bool) {
   <Tooltips/>
 }
 
-view Tools() {
-  for choice in Choice.all {
-    if choice.tool == controls.tool { <p class="hint">{choice.hint}</p> }
+view Tools(is_blade_blunt: Bool) {
+  if is_blade_blunt and controls.tool == :slash {
+    <p class="hint">"The blade is blunt until tomorrow."</p>
+  } else if Choice.all.first_where(choice => choice.tool == controls.tool) is some(chosen) {
+    <p class="hint">{chosen.hint}</p>
   }
   <div class="tray" role="group" aria-label="Tools">
     for choice in Choice.all {

@@ -38,6 +38,9 @@ pub fn World.new(aspect: F32) -> World {
 }
 
 pub fn World.hear(edit self, input: Input) {
+  claim identical(@loaf, old @loaf)
+  claim input is :let_gulls_in or identical(@today, old @today)
+
   match input {
     :press(tool, at) => @hand = Hand(tool, @camera.place_under(at))
     :move(at) => if edit @hand is some(held) { held.move_to(@camera.place_under(at)) }
@@ -79,6 +82,8 @@ fn World.work_dough(edit self, seconds: F32) {
 
 // Call this between frames, since a slash has to wait for the GPU.
 pub fn World.finish_gesture(edit self) {
+  claim if @today.phase != :crossing { identical(@loaf, old @loaf) }
+
   if @hand is some(held) and not held.is_done() { return }
   done = @hand.take() else return
   if done.tool == :slash and @today.phase == :crossing { await @loaf.slash(done.path) }
