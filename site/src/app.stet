@@ -40,7 +40,11 @@ task play {
   loop {
     now = await Window.next_frame()
     world.camera.aspect = fit_to_window(canvas)
-    for input in controls.take_inputs() { world.hear(input) }
+    for input in controls.take_inputs() {
+      world.hear(input)
+      if input is :lift { await world.finish_gesture() }
+    }
+
     world.step((now.round() - last_frame.round()).to_int_clamped(0, longest_step))
     last_frame = now
     show_news(world)

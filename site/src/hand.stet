@@ -12,6 +12,7 @@ pub type Deed = nothing | touch(Touch) | shake(from: Vec2, to: Vec2)
 const longest_pull: F32 = 3.5
 const widest_turn: F32 = 0.15
 
+const shortest_touch: F32 = 0.15
 const path_spacing: F32 = 0.4
 const longest_path = 500
 
@@ -47,7 +48,11 @@ pub fn Hand.lift(edit self) { @is_lifted = true }
 
 // A lifted hand finishes its pull, and even the briefest tap lasts long enough to be felt.
 pub fn Hand.is_done(self) -> Bool {
-  @is_lifted and @age > 0.15 and (@tool != :knead or (@pointer - @finger).length() < 1)
+  @is_lifted and match @tool {
+    :knead => @age > shortest_touch and (@pointer - @finger).length() < 1
+    :twist | :seeds => @age > shortest_touch
+    :slash => true
+  }
 }
 
 pub fn Hand.step(edit self, seconds: F32) -> Deed {

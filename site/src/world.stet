@@ -72,6 +72,7 @@ pub fn World.step(edit self, time: Milliseconds) {
     (@loaf, @flock) = (Dough(@loaf.fallen.whim + 1), gulls.flock())
   }
 
+  if @today.phase != :crossing { @hand = none }
   @camera.step(@today, seconds, is_held: @hand is not none)
 }
 
