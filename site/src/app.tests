@@ -237,3 +237,24 @@ test "the rising dough swallows a post, but not a rock" {
   rock = color(tab, 240, 218)
   expect not is_dough(rock) and not is_sea(rock)
 }
+
+test "two fingers zoom out" {
+  set_time_limit(5m)
+  tab = open_world()
+  tab.finger_down(css("canvas"), 140, 100)
+  tab.finger_down(css("canvas"), 340, 100, finger: 2)
+  tab.finger_move(css("canvas"), 240, 100)
+  look(tab)
+  expect tab.is_visible("Back to the van") and is_grass(color(tab, 170, 60))
+  expect is_near(tab, 364, 127, c => is_van(c))
+}
+
+test "the day begins again if the browser takes its GPU away" {
+  set_time_limit(5m)
+  tab = open_world()
+  wait(1s)
+  tab.lose_gpu()
+  wait(7s)
+  look(tab)
+  expect shows_van(tab) and dough_across(tab, 150) >= 60
+}
