@@ -6,9 +6,9 @@ html, body { margin: 0; height: 100%; overflow: hidden; background: #0c5550; }
 main { user-select: none; -webkit-user-select: none; }
 canvas { position: fixed; inset: 0; width: 100%; height: 100%; touch-action: none; cursor: pointer; }
 
-footer { position: fixed; inset: auto 0.5rem 0.9rem; display: grid; justify-items: center; gap: 0.45rem; pointer-events: none; }
+footer { position: fixed; inset: auto 0.5rem 0.5rem; display: grid; justify-items: center; gap: 0.45rem; pointer-events: none; }
 footer > button { pointer-events: auto; box-shadow: 0 4px 18px #02201c70; }
-.hint { margin: 0; padding: 0.15rem 0.8rem; border-radius: 1rem; text-align: center; color: var(--paper); background: #06302cb0; }
+.hint { order: 1; margin: 0; padding: 0.15rem 0.8rem; border-radius: 1rem; text-align: center; color: var(--paper); background: #06302cb0; }
 .tray { display: flex; gap: 2px; padding: 5px; border-radius: 18px; background: var(--paper); box-shadow: 0 4px 18px #02201c70; pointer-events: auto; }
 .tray button { min-height: 2.6rem; }
 .tray .ghost { color: var(--ink); }

@@ -104,7 +104,7 @@ fn surface_at(pixel: Fragment, loaf: Dough, bulk: Bulk, marks: Marks, shot: Shot
   height = dome * (1.5 + plumpness * (5 + plumpness * 8) + swelling + scar.lift + finish.lift)
   Output {
     color: finish.color.opaque(),
-    second: rgba(height * sqrt(saturate(from_bite / 2)), inside, finish.gloss, skin.doneness),
+    second: rgba(height * sqrt(saturate(from_bite)), inside, finish.gloss, skin.doneness),
   }
 }
 

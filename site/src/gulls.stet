@@ -11,7 +11,8 @@ import ./sheet { Sheet }
 const gull_count = 3000
 
 // `height` runs from 0, on the loaf, to 1. A gull that has no perch wheels for `rest` seconds more.
-// `guess` is two numbers from 0 to 1, which say where it will look next.
+// `guess` is two numbers from 0 to 1, which say where it will look next. It arrives out
+// of a `haze`, so that it doesn't pop into a wide view.
 pub data Gull {
   at: Vec2,
   heading: Vec2,
@@ -22,6 +23,7 @@ pub data Gull {
   has_perch: Bool = false,
   height: F32 = 1,
   rest: F32 = 0,
+  haze: F32 = 1,
 }
 
 // The gulls wait far out to sea, on both sides.
@@ -37,6 +39,7 @@ pub fn flock() -> gpu.Buffer<Gull> {
 pub fn feed(edit gulls: gpu.Buffer<Gull>, bread: Sheet, meal: Feast, seconds: F32) {
   gulls.each((_, edit gull) => {
     gull.rest -= seconds
+    gull.haze = max(gull.haze - seconds, 0)
     if gull.has_perch {
       gull.has_perch = meal.respite(gull.perch, bread.at(gull.perch).depth) > 0
       gull.rest = gull.luck.powi(3) * 22

@@ -21,7 +21,7 @@ pub fn shadow_quad(gull: Gull) -> Quad { Quad.square(shadow_place(gull), 2.6) }
 pub fn shadow_at(gull: Gull, place: Vec2, shot: Shot) -> Rgba {
   at = seen_facing(place - shadow_place(gull), gull.heading)
   outline = min(oval(at, vec2(1, 0.36)), wings(gull, at, span(gull, shot.time)))
-  shadow(outline, 0.15 + gull.height * 0.3) * (1 - gull.height * 0.4)
+  shadow(outline, 0.15 + gull.height * 0.3) * (1 - gull.height * 0.4) * (1 - gull.haze)
 }
 
 pub fn color_at(gull: Gull, place: Vec2, shot: Shot) -> Rgba {
@@ -40,7 +40,7 @@ pub fn color_at(gull: Gull, place: Vec2, shot: Shot) -> Rgba {
     shot.cover(wings(gull, at, reach)),
   )
   coat(edit color, white, shot.cover(head.length() - 0.25))
-  color
+  color * (1 - gull.haze)
 }
 
 // How far each wing reaches. A flapping wing looks shorter at the top and bottom of its stroke.

@@ -23,7 +23,7 @@ pub fn Skin.finish(self, shot: Shot) -> Finish {
   whole = @uneaten(shot)
   if @from_bite > 4 { return whole }
 
-  (bare, fluff) = (shot.cover(@from_bite - 2.6), mottle(@grain * 1.1))
+  (bare, fluff) = (shot.cover(@from_bite - 3.2), mottle(@grain * 1.1))
   Finish {
     color: whole.color.mix(straw.mix(flour, fluff + 0.2), bare),
     gloss: whole.gloss * (1 - bare),

@@ -42,6 +42,7 @@ pub view Toolbar(phase: Phase, is_camera_free: Bool, is_blade_blunt: Bool) {
     }
     if phase == :crossing { <Tools is_blade_blunt={is_blade_blunt}/> }
     if phase == :admiring {
+      <p class="hint">{Choice.look.hint}</p>
       <div class="tray">
         <button class="primary" on.click={controls.send(:let_gulls_in)}>
           <Icon name={icons.bird}/>
@@ -65,6 +66,7 @@ view Tools(is_blade_blunt: Bool) {
         class="ghost"
         aria-pressed={choice.tool == controls.tool}
         data-tip={choice.label}
+        data-tip-side="top"
         data-tip-keys={choice.key}
         on.click={controls.choose(choice.tool)}
       >
