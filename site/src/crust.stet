@@ -6,11 +6,11 @@ import shading {
 }
 import ./coast
 import ./dent { Dent }
-import ./props
 import ./dough { Dough }
 import ./feast { Feast }
 import ./leaf { Leaf }
 import ./paint { Shot, pebble_at }
+import ./props
 import ./sheet { Bulk }
 import ./skin { Skin }
 import ./sky { Sky }

@@ -5,12 +5,12 @@ import ./coast
 import ./cut { Cut }
 import ./day
 import ./dent { Dent }
-import ./flow { Flow, Stir, side_bound, west_bound }
-import ./ribbon { Ribbon }
+import ./flow { Flow, side_bound, west_bound }
 import ./hand { Deed }
+import ./ribbon { Ribbon }
 import ./seeds { Seeds }
 import ./sheet { Sheet }
-import ./strand { Knot, Strand, Link, Tangle }
+import ./strand { Knot, Link, Strand, Tangle }
 import ./yeast { Pocket }
 
 const paces_a_second = coast.paces(day.van_speed * 1000)

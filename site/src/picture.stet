@@ -6,11 +6,11 @@ import shading { Quad, Vec2, black, rgb, transparent }
 import ./air
 import ./crust { Surface }
 import ./feast { Feast }
-import ./gulls { Gull }
-import ./plumage
 import ./ground
+import ./gulls { Gull }
 import ./lighting
 import ./paint { Shot }
+import ./plumage
 import ./props
 import ./scenery
 import ./sky { Sky }

@@ -1,13 +1,13 @@
 // Everything that changes, and the order in which it does.
 import gpu
 import shading { Vec2 }
+import ./camera { Camera }
+import ./coast
+import ./day { Day, Milliseconds }
+import ./dough { Dough }
 import ./feast { Feast }
 import ./gulls { Gull }
 import ./hand { Hand, Tool }
-import ./camera { Camera }
-import ./coast
-import ./dough { Dough }
-import ./day { Day, Milliseconds }
 
 // The van set off this many seconds before the page opened, so there's dough to play with at once.
 const head_start = 26
