@@ -215,6 +215,15 @@ test "a person can look away from the van, and come back to it" {
   wait(4s)
   look(tab)
   expect is_sea(color(tab, 300, 40)) and shows_van(tab)
+
+  tab.click("Twist")
+  tab.press("left")
+  wait(500ms)
+  tab.click("Back to the van")
+  wait(500ms)
+  tab.scroll_by(css("canvas"), 0, 100)
+  wait(500ms)
+  expect tab.is_visible("Back to the van")
 }
 
 // The posts on the north side are the same red as the van.
@@ -235,7 +244,7 @@ test "the rising dough swallows a post, but not a rock" {
   expect not shows_post(tab, 258, 136) and is_dough(color(tab, 258, 136))
   expect is_dough(color(tab, 285, 126))
   rock = color(tab, 240, 218)
-  expect not is_dough(rock) and not is_sea(rock)
+  expect not is_dough(rock) and not is_sea(rock) and brightness(rock) < 450
 }
 
 test "two fingers zoom out" {

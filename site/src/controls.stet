@@ -43,8 +43,10 @@ pub fn turn_wheel(event: PointerEvent) {
   look(gestures.wheel(event, always_zooms: is_upright), event.width, event.height)
 }
 
+// No button has a use for the arrow keys, so they move the camera whatever has the focus.
 pub fn press_key(event: KeyEvent) {
-  if gestures.key(event, 1000, 1000) is some(motion) { look(motion, 1000, 1000) }
+  key = KeyEvent { ..event, target_is_self: true }
+  if gestures.key(key, 1000, 1000) is some(motion) { look(motion, 1000, 1000) }
 }
 
 fn look(motion: Motion, width: F64, height: F64) {

@@ -83,6 +83,8 @@ fn Dough.spill(edit self, door: F32) {
 
 // Only the GPU knows where the dough is, so this waits for it.
 pub fn Dough.slash(edit self, path: [Vec2]) {
+  claim every k, earlier in old @cuts { k < @cuts.size and identical(@cuts[k], earlier) }
+
   probes = gpu.Buffer.filled_by(path.size, k => min(@body.at(path[k]).depth, @door - path[k].x))
   depths = await probes.read()
   @add_cuts(cut.along_path(path, k => depths[k] > 0.35))
