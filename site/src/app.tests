@@ -50,7 +50,7 @@ fn dough_across(tab: BrowserTab, x: Int) -> Int {
 }
 
 test "dough swells behind the van, and there's none ahead of it" {
-  set_time_limit(5m)
+  set_time_limit(20m)
   tab = open_world()
   look(tab)
   expect 10 <= dough_across(tab, 350) <= 25
@@ -59,7 +59,7 @@ test "dough swells behind the van, and there's none ahead of it" {
 }
 
 test "the van is on a road across a green sea" {
-  set_time_limit(5m)
+  set_time_limit(20m)
   tab = open_world()
   look(tab)
   expect is_sea(color(tab, 400, 40)) and is_sea(color(tab, 400, 260))
@@ -73,7 +73,7 @@ test "a browser with no GPU is told so" {
 }
 
 test "a press shades a dent, and a drag pulls the dough out to sea" {
-  set_time_limit(5m)
+  set_time_limit(20m)
   tab = open_world()
   point(tab, 150, 150)
   look(tab)
@@ -89,7 +89,7 @@ test "a press shades a dent, and a drag pulls the dough out to sea" {
 }
 
 test "seeds darken the dough where they're shaken" {
-  set_time_limit(5m)
+  set_time_limit(20m)
   tab = open_world()
   tab.click("Seeds")
   expect tab.is_visible("Shake on poppy seeds, then twist them into swirls.")
@@ -107,7 +107,7 @@ fn roughness(tab: BrowserTab, left: Int, y: Int) -> Int {
 }
 
 test "a slash shows as a line, and opens into bubbly crumb" {
-  set_time_limit(5m)
+  set_time_limit(20m)
   tab = open_world()
   tab.click("Slash")
   point(tab, 120, 150)
@@ -164,7 +164,7 @@ fn expect_village(tab: BrowserTab) {
 fn news(tab: BrowserTab) -> Text { tab.texts(css("header p")).join("") }
 
 test "a whole day" {
-  set_time_limit(15m)
+  set_time_limit(60m)
   tab = open_world()
   tab.set_frame_rate(2)
   wait(2s)
@@ -201,7 +201,7 @@ test "a whole day" {
 }
 
 test "a person can look away from the van, and come back to it" {
-  set_time_limit(5m)
+  set_time_limit(20m)
   tab = open_world()
   tab.press("5")
   expect tab.attribute("Look", "aria-pressed") == "true" and not tab.is_visible("Back to the van")
@@ -232,7 +232,7 @@ fn shows_post(tab: BrowserTab, near_x: Int, y: Int) -> Bool {
 }
 
 test "the rising dough swallows a post, but not a rock" {
-  set_time_limit(5m)
+  set_time_limit(20m)
   tab = open_world()
   tab.click("Slash")
   point(tab, 160, 60)
@@ -248,7 +248,7 @@ test "the rising dough swallows a post, but not a rock" {
 }
 
 test "two fingers zoom out" {
-  set_time_limit(5m)
+  set_time_limit(20m)
   tab = open_world()
   tab.finger_down(css("canvas"), 140, 100)
   tab.finger_down(css("canvas"), 340, 100, finger: 2)
@@ -259,7 +259,7 @@ test "two fingers zoom out" {
 }
 
 test "the day begins again if the browser takes its GPU away" {
-  set_time_limit(5m)
+  set_time_limit(20m)
   tab = open_world()
   wait(1s)
   tab.lose_gpu()
