@@ -70,9 +70,14 @@ pub fn Flow.shift(self, at: Vec2) -> Vec2 {
 // Near a rock, dough can only slide along it. No place is near two of them.
 fn around_rocks(at: Vec2, shift: Vec2) -> Vec2 {
   rock = coast.rocks.first_where(rock => (at.x - rock.at.x).abs() < 20) else return shift
-  (from, to) = (at - shift - rock.at, at - rock.at)
+  to = at - rock.at
+
+  // It slows down too, or one hard pull would take it right across.
+  longest = to.length() * 0.35
+  slowed = if shift.length() > longest { shift.normalize_or_zero() * longest } else { shift }
   nearness = 1 - (to.length() - rock.radius + overhang) / 8
-  if nearness <= 0 { return shift }
+  if nearness <= 0 { return slowed }
+  from = to - slowed
   to - from.normalize_or_zero() * mix(from.length(), to.length(), min(nearness, 1).powi(2))
 }
 

@@ -35,3 +35,18 @@ test "nothing is pushed through a rock" (aside: i8) {
     expect (at - rock.at).length() > rock.radius - overhang - 0.5
   }
 }
+
+// A flick pulls 3.5 paces in a step, which is nearly the width of a small rock's foot.
+test "the dough beside a rock never comes from inside it, or from its far side" {
+  rock = coast.rocks[each(0..coast.rocks.size)]
+  foot = rock.radius - overhang
+  flow = Flow([Stir { at: rock.at, radius: 32, push: vec2(0, each(0.1, 3.5, 9)) }], 640)
+  for out in 0..40 {
+    for turn in 0..64 {
+      to = direction(F32(turn) / 10) * (foot + F32(out) / 4)
+      from = to - flow.shift(rock.at + to)
+      expect from.length() > foot - 0.01 and from.dot(to) > 0
+      expect (flow.carry(rock.at + to) - rock.at).length() > foot - 0.05
+    }
+  }
+}
