@@ -8,6 +8,7 @@ import ./dent { Dent }
 import ./flow { Flow, side_bound, west_bound }
 import ./hand { Deed }
 import ./ribbon { Ribbon }
+import ./rocks
 import ./seeds { Seeds }
 import ./sheet { Sheet }
 import ./strand { Knot, Link, Strand, Tangle }
@@ -61,7 +62,8 @@ pub fn Dough.step(edit self, door: F32, seconds: F32, deed: Deed = :nothing) {
 }
 
 fn Dough.follow(edit self, motion: Flow, seconds: F32) {
-  @gluten.follow(motion, 1200)
+  // Under a rock's overhang, a thin strand would seem to run in at one side and out at the other.
+  @gluten.follow(motion, 1200, berth: rocks.overhang)
   @body.follow(motion, Tangle(@gluten.links(), 3))
   for edit slash in @cuts { slash.follow(motion, seconds) }
   @poppy.follow(motion, @body, Tangle(@cut_links(), seeds.parting_reach), seconds)

@@ -95,6 +95,21 @@ test "a thin ribbon that's wound up like a clock spring doesn't tear" {
   expect is_in_one_piece(dough)
 }
 
+test "a strand that a long twist drags against a rock goes round the outside of it" {
+  set_time_limit(5m)
+  var dough = risen_for(30)
+  rock = coast.rocks[0]
+  finger = rock.at + vec2(9, -25)
+  for _ in 0..25 {
+    work(edit dough, :twist, finger, finger, 10)
+    expect dough.gluten.knots.all(knot => (knot.at - rock.at).length() > rock.radius - 0.01)
+    expect not covers(dough, rock.at)
+  }
+
+  expect dough.gluten.knots.count(knot => (knot.at - rock.at).length() < rock.radius + 0.1) > 3
+  expect is_in_one_piece(dough)
+}
+
 test "rough handling never tears the dough, sheds a seed, or takes it past the van" {
   set_time_limit(5m)
   var rng = random.new(each(1, 2, 3, 4)), dough = risen_for(12)

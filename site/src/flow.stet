@@ -1,14 +1,11 @@
 // How the dough moves in one step. Whatever acts on it adds a Stir, and their sum is one smooth
 // flow. The dough and all that's on it ride that same flow, which is what keeps them together.
-import shading { Vec2, direction, mix, smoothstep }
-import ./coast
+import shading { Vec2, direction, smoothstep }
+import ./rocks
 
 // The flow dies away toward these bounds, so nothing can be carried beyond them.
 pub const west_bound: F32 = -60
 pub const side_bound: F32 = 90
-
-// A rock overhangs its foot by this much, so dough that comes up to the foot leaves no gap.
-pub const overhang: F32 = 2.5
 
 // At its middle, a stir moves the dough by `push`, widens it by the fraction `swell` and turns it
 // by `spin` radians. All three fade to nothing at `radius`.
@@ -64,21 +61,7 @@ pub fn Flow.shift(self, at: Vec2) -> Vec2 {
 
   freedom = smoothstep(@door, @door - 16, at.x) * smoothstep(west_bound, west_bound + 24, at.x)
     * smoothstep(side_bound, side_bound - 24, at.y.abs())
-  around_rocks(at, shift) * freedom
-}
-
-// Near a rock, dough can only slide along it. No place is near two of them.
-fn around_rocks(at: Vec2, shift: Vec2) -> Vec2 {
-  rock = coast.rocks.first_where(rock => (at.x - rock.at.x).abs() < 20) else return shift
-  to = at - rock.at
-
-  // It slows down too, or one hard pull would take it right across.
-  longest = to.length() * 0.35
-  slowed = if shift.length() > longest { shift.normalize_or_zero() * longest } else { shift }
-  nearness = 1 - (to.length() - rock.radius + overhang) / 8
-  if nearness <= 0 { return slowed }
-  from = to - slowed
-  to - from.normalize_or_zero() * mix(from.length(), to.length(), min(nearness, 1).powi(2))
+  rocks.deflect(at, shift) * freedom
 }
 
 // Where this step takes a place. `shift` is known by where things end up, so this solves for that.

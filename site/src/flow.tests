@@ -1,4 +1,5 @@
 import shading { vec2 }
+import ./coast
 
 const middle = vec2(340, 0)
 
@@ -32,14 +33,14 @@ test "nothing is pushed through a rock" (aside: i8) {
   var at = rock.at + vec2(F32(aside) / 20, 12)
   for _ in 0..60 {
     at = flow.carry(at)
-    expect (at - rock.at).length() > rock.radius - overhang - 0.5
+    expect (at - rock.at).length() > rock.radius - rocks.overhang - 0.5
   }
 }
 
 // A flick pulls 3.5 paces in a step, which is nearly the width of a small rock's foot.
 test "the dough beside a rock never comes from inside it, or from its far side" {
   rock = coast.rocks[each(0..coast.rocks.size)]
-  foot = rock.radius - overhang
+  foot = rock.radius - rocks.overhang
   flow = Flow([Stir { at: rock.at, radius: 32, push: vec2(0, each(0.1, 3.5, 9)) }], 640)
   for out in 0..40 {
     for turn in 0..64 {

@@ -1,6 +1,7 @@
 // A line that rides in the dough. It gains knots as it's stretched, so it stays smooth in a swirl.
 import shading { Vec2, saturate }
 import ./flow { Flow }
+import ./rocks
 
 const knot_spacing: F32 = 2
 
@@ -55,22 +56,60 @@ pub fn Strand.measure(edit self) {
 }
 
 // Kneading can stretch a strand without limit, so past `enough_knots` they move further apart.
-pub fn Strand.follow(edit self, motion: Flow, enough_knots: F32) {
-  for edit knot in @knots { knot.at = motion.carry(knot.at) }
+// They keep `berth` paces from the foot of any rock.
+pub fn Strand.follow(edit self, motion: Flow, enough_knots: u16, berth: F32 = 0) {
+  for edit knot in @knots {
+    knot.at = rocks.kept_clear(motion.carry(knot.at), berth: berth)
+  }
 
-  spacing = max(knot_spacing, @length() / enough_knots)
+  spacing = @length() / F32(enough_knots)
+  @space_out(spacing, berth)
+  @take_in_slack(spacing, Int(enough_knots) * 5 / 2)
+}
+
+// A link cuts the corner of a bend, so it's kept short where that corner could be a rock.
+fn longest_link(from: Knot, to: Knot, spacing: F32) -> F32 {
+  if spacing <= knot_spacing { return knot_spacing }
+  max(knot_spacing, min(spacing, rocks.clearance((from.at + to.at) / 2)))
+}
+
+fn Strand.space_out(edit self, spacing: F32, berth: F32) {
   var spaced = List<Knot>()
   for k, knot in @knots {
     if spaced.last() is some(last) {
-      gap = (knot.at - last.at).length()
-      if gap < spacing * 0.25 and k < @knots.size - 1 { continue }
-      if gap > spacing { spaced.push((last + knot) / 2) }
+      (gap, longest) = ((knot.at - last.at).length(), longest_link(last, knot, spacing))
+      if gap < longest * 0.25 and k < @knots.size - 1 { continue }
+      if gap > longest {
+        middle = (last + knot) / 2
+        spaced.push(Knot { ..middle, at: rocks.kept_clear(middle.at, berth: berth) })
+      }
     }
 
     spaced.push(knot)
   }
 
   @knots = spaced
+}
+
+// A strand that's worked against a rock is doubled over again and again, and so are its knots.
+// This skips knots until there are few enough, which draws in each doubled length from its tip.
+fn Strand.take_in_slack(edit self, spacing: F32, most_knots: Int) {
+  var excess = @knots.size - most_knots
+  if excess <= 0 { return }
+
+  var kept = List<Knot>()
+  for knot in @knots {
+    while excess > 0 and kept.size >= 2 {
+      earlier = kept[kept.size - 2]
+      if (knot.at - earlier.at).length() > longest_link(earlier, knot, spacing) { break }
+      kept.truncate(kept.size - 1)
+      excess -= 1
+    }
+
+    kept.push(knot)
+  }
+
+  @knots = kept
 }
 
 fn Link.nearest(self, at: Vec2) -> Knot {
