@@ -1,5 +1,5 @@
 // How the dough, and all that rides in it, is kept out of the rocks.
-import shading { Vec2, mix }
+import shading { Vec2, mix, saturate }
 import ./coast { Rock }
 
 // A rock overhangs its foot by this much, so dough that comes up to the foot leaves no gap.
@@ -22,6 +22,14 @@ pub fn kept_clear(at: Vec2, berth: F32 = 0) -> Vec2 {
   rock = rock_near(at) else return at
   (offset, least) = (at - rock.at, foot_of(rock) + berth)
   if offset.length() < least { rock.at + offset.normalize_or_zero() * least } else { at }
+}
+
+// Whether the straight way from one place to another does more than graze the foot of a rock.
+pub fn is_between(from: Vec2, to: Vec2) -> Bool {
+  rock = rock_near((from + to) / 2) else return false
+  way = to - from
+  nearest = from + way * saturate((rock.at - from).dot(way) / max(way.length_squared(), 0.0001))
+  (nearest - rock.at).length() < foot_of(rock) - 0.25
 }
 
 // Bends the `shift` that brings dough to a place, since near a rock it can only slide along.

@@ -5,6 +5,7 @@ import shading { Quad, Rgba, Vec2, direction, random, smoothstep, sqrt, srgb, ve
 import ./day
 import ./flow { Flow }
 import ./paint { Shot, coat, oval, seen_facing, sunward }
+import ./rocks
 import ./sheet { Sheet }
 import ./strand { Tangle }
 
@@ -52,7 +53,7 @@ pub fn Seeds.follow(edit self, motion: Flow, body: Sheet, cuts: Tangle, seconds:
   @all.each((_, edit seed) => {
     seed.age += seconds
     if seed.is_stuck {
-      seed.at = body.back_from_edge(parted(motion.carry(seed.at), cuts))
+      seed.at = body.back_from_edge(rocks.kept_clear(parted(motion.carry(seed.at), cuts)))
     }
   })
 }

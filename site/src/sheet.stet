@@ -3,6 +3,7 @@ import graphics { Grid }
 import shading { Vec2, direction, floor, smoothstep, vec2 }
 import ./flow { Flow }
 import ./paint { golden_angle }
+import ./rocks
 import ./strand { Tangle }
 
 const cell_size: F32 = 0.625
@@ -56,7 +57,7 @@ pub fn Sheet.back_from_edge(self, place: Vec2) -> Vec2 {
     if deepest > 0.05 { break }
     nearby = place + direction(F32(k) * golden_angle) * (0.1 + F32(k * k) * 0.012)
     depth = @at(nearby).depth
-    if depth > deepest { (best, deepest) = (nearby, depth) }
+    if depth > deepest and not rocks.is_between(place, nearby) { (best, deepest) = (nearby, depth) }
   }
 
   best
