@@ -38,7 +38,7 @@ pub fn deflect(at: Vec2, shift: Vec2) -> Vec2 {
   to = at - rock.at
 
   // It slows down too, or one hard pull would take it right across.
-  longest = to.length() * 0.35
+  longest = to.length() / 2
   slowed = if shift.length() > longest { shift.normalize_or_zero() * longest } else { shift }
   nearness = 1 - (to.length() - foot_of(rock)) / 8
   if nearness <= 0 { return slowed }
