@@ -3,7 +3,9 @@ import shading { Vec2, exp, saturate }
 import ./flow { Flow, Stir }
 import ./strand { Knot, Strand }
 
+// No cut is shorter than this, or has a half width that's less than a hair's.
 const shortest: F32 = 2.5
+const hair: F32 = 0.2
 
 // A cut swells the dough around it until it's this long.
 const full_length: F32 = 58
@@ -12,6 +14,15 @@ const full_length: F32 = 58
 const plumpness: F32 = 0.19
 
 pub type Cut { pub readonly line: Strand, age: F32 = 0 }
+  // However it's squashed, a cut never shrinks to nothing, and is open everywhere but at its tips.
+  claim @line.length() >= 2.5 and @line.knots.size >= 3
+  claim every k in 1..@line.knots.size - 1 { @line.knots[k].half_width >= 0.2 }
+
+fn would_show(line: Strand) -> Bool {
+  line.knots.size >= 3
+    and line.length() >= shortest
+    and line.knots[1..line.knots.size - 1].all(knot => knot.half_width >= hair)
+}
 
 // Makes a cut of each stretch of a blade's path that was on dough.
 pub fn along_path(path: [Vec2], is_on_dough: fn(Int) -> Bool) -> List<Cut> {
@@ -19,7 +30,7 @@ pub fn along_path(path: [Vec2], is_on_dough: fn(Int) -> Bool) -> List<Cut> {
   for end in 0..=path.size {
     if end < path.size and is_on_dough(end) { continue }
     line = hairline(path[start..end])
-    if line.length() >= shortest { cuts.push(Cut { line }) }
+    if would_show(line) { cuts.push(Cut { line }) }
     start = end + 1
   }
 
@@ -45,20 +56,27 @@ pub fn Cut.swell(self, seconds: F32) -> Stir {
 }
 
 pub fn Cut.follow(edit self, motion: Flow, seconds: F32) {
-  for edit knot in @line.knots { knot.half_width *= stretch_across(knot, motion) }
-  @line.follow(motion, 80)
-  @line.measure()
-  @open(seconds)
-  narrow_at_bends(edit @line.knots)
+  var line = @line
+  for edit knot in line.knots { knot.half_width *= stretch_across(knot, motion) }
+  line.follow(motion, 80)
+  line.stretch_to(shortest * 1.1)
+  line.measure()
+  open(edit line, exp(-@age / 20) - exp(-(@age + seconds) / 20))
+  narrow_at_bends(edit line.knots)
+  for k in 1..line.knots.size - 1 {
+    line.knots[k].half_width = max(line.knots[k].half_width, hair)
+  }
+
+  // One step can crush a cut too far to be stretched out again, and then it keeps its last shape.
+  if would_show(line) { @line = line }
+  @age += seconds
 }
 
-fn Cut.open(edit self, seconds: F32) {
+fn open(edit line: Strand, opening: F32) {
   // A leaf that's drawn out past its full length gets thinner again.
-  length = max(@line.length(), shortest)
+  length = max(line.length(), shortest)
   widest = min(length, full_length * (full_length / length).sqrt()) * plumpness
-  opening = exp(-@age / 20) - exp(-(@age + seconds) / 20)
-  @age += seconds
-  for edit knot in @line.knots {
+  for edit knot in line.knots {
     limit = widest * (1 - knot.along * knot.along) * (1 - knot.along * 0.25)
     knot.widening = (limit - knot.half_width).clamp(0, limit * opening * 1.9)
     knot.half_width = min(knot.half_width + knot.widening, limit)

@@ -1,4 +1,6 @@
 import shading { vec2 }
+import ./dent { Dent }
+import ./hand { Hand }
 
 fn opened_for_a_minute(steps_a_second: Int) -> Cut {
   path = List.filled_by(30, k => vec2(335 + F32(k) * 0.4, F32(k * k) * 0.002))
@@ -27,4 +29,30 @@ test "a path that leaves the dough and comes back makes two cuts, and a graze ma
   cuts = along_path(path, k => k <= 10 or 15 <= k <= 16 or k >= 20)
   expect cuts.map(slash => slash.line.length().round()) == [10, 19]
   expect along_path([], _ => true).is_empty()
+}
+
+// Shoves the dough at a small cut, again and again. Returns the cut, and where the dough that was
+// under its middle has gone.
+fn shoved(heading: Vec2, age: F32) -> (Cut, Vec2) {
+  path = List.filled_by(9, k => vec2(335 + F32(k) * 0.4, 0))
+  var slash = Cut { ..along_path(path, _ => true)[0], age }, dents = List<Dent>(), mark = path[4]
+  for _ in 0..12 {
+    var held = Hand(:knead, mark - heading * 22)
+    held.move_to(mark + heading * 3)
+    for _ in 0..40 {
+      touch = if held.step(0.017) is :touch(finger) { some(finger) } else { none }
+      motion = Flow(dent.step(edit dents, touch, 0.017), 640)
+      slash.follow(motion, 0.017)
+      mark = motion.carry(mark)
+    }
+  }
+
+  (slash, mark)
+}
+
+test "a cut that's squashed from its end or its side still shows, and goes with the dough" {
+  (slash, mark) = shoved(each(vec2(1, 0), vec2(0, 1)), each(0, 120))
+  expect slash.line.length() >= 2.5 and area(slash) > 0.5
+  expect (mark - vec2(337, 0)).length() > 50
+  expect slash.line.knots.any(knot => (knot.at - mark).length() < 1.5)
 }

@@ -43,6 +43,16 @@ pub fn Strand.smooth(edit self) {
   }
 }
 
+// A strand that's shorter than `least` is enlarged about its center, with a knot between its tips.
+pub fn Strand.stretch_to(edit self, least: F32) {
+  length = @length()
+  if length >= least { return }
+
+  if @knots.size == 2 { @knots.insert(1, (@knots[0] + @knots[1]) / 2) }
+  (center, scale) = (@center(), least / max(length, 0.1))
+  for edit knot in @knots { knot.at = rocks.kept_clear(center + (knot.at - center) * scale) }
+}
+
 // Brings each knot's `heading` and `along` up to date.
 pub fn Strand.measure(edit self) {
   half_length = max(@length() / 2, 0.001)
