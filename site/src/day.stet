@@ -16,6 +16,10 @@ pub type Phase = crossing | baking | admiring | feasting | homeward
 pub type Length = Int where 0 <= it <= mile
 pub type Milliseconds = Int where 0 <= it <= 60_000
 
+// The dough is moved on by at most this many milliseconds at a time.
+pub const longest_tick = 1000
+pub type Tick = Int where 0 <= it <= longest_tick
+
 pub type Day {
   pub readonly phase: Phase = :crossing,
   pub readonly van: Int = van_lead,

@@ -3,7 +3,7 @@ import gpu
 import shading { Vec2, vec2 }
 import ./coast
 import ./cut { Cut }
-import ./day
+import ./day { Tick }
 import ./dent { Dent }
 import ./flow { Flow, side_bound, west_bound }
 import ./hand { Deed }
@@ -47,17 +47,19 @@ pub fn Dough.new(whim: F32, length: F32 = coast.causeway_length) -> Dough {
 // How many seconds ago the dough that fell this far east did so.
 fn Dough.age_at(self, x: F32) -> F32 { (@door - x) / paces_a_second }
 
-pub fn Dough.step(edit self, door: F32, seconds: F32, deed: Deed = :nothing) {
-  // Neither rising nor kneading ever removes a cut.
+pub fn Dough.step(edit self, door: F32, time: Tick, deed: Deed = :nothing) {
+  // Neither rising nor kneading ever removes a cut or a seed.
   claim @cuts.size == old @cuts.size
+  claim @poppy.count() >= old @poppy.count()
 
+  seconds = F32(time) / 1000
   touch = if deed is :touch(finger) { some(finger) } else { none }
   var stirs = dent.step(edit @dents, touch, seconds)
   for edit pocket in @pockets { stirs.push(pocket.rise(seconds)) }
   for slash in @cuts { stirs.push(slash.swell(seconds)) }
   @pockets.retain(pocket => not pocket.is_spent())
   @follow(Flow(stirs, @door), seconds)
-  if deed is :shake(from, to) { @poppy.shake(from, to, seconds, @body, @door) }
+  if deed is :shake(from, to) { @poppy.shake(from, to, time, @body, @door) }
   @spill(door)
 }
 

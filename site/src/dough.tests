@@ -6,7 +6,7 @@ import ./hand { Hand, Tool }
 const length: F32 = 130
 
 fn wait_on(edit dough: Dough, seconds: Int) {
-  for _ in 0..seconds { dough.step(min(dough.door + paces_a_second, length), 1) }
+  for _ in 0..seconds { dough.step(min(dough.door + paces_a_second, length), 1000) }
 }
 
 fn risen_for(seconds: Int) -> Dough {
@@ -35,7 +35,7 @@ fn origin_at(dough: Dough, at: Vec2) -> Vec2 { dough.body.at(at).origin }
 fn work(edit dough: Dough, tool: Tool, from: Vec2, to: Vec2, steps: Int) {
   var held = Hand(tool, from)
   held.move_to(to)
-  for _ in 0..steps { dough.step(dough.door, 0.1, deed: held.step(0.1)) }
+  for _ in 0..steps { dough.step(dough.door, 100, deed: held.step(0.1)) }
 }
 
 test "a poke dents the dough, which slowly springs back" {
@@ -154,7 +154,7 @@ test "seeds don't stick to the sea, or to the road ahead of the van" {
   var dough = risen_for(10)
   work(edit dough, :seeds, vec2(30, -40), vec2(40, -40), 2)
   work(edit dough, :seeds, coast.road_at(70), coast.road_at(80), 2)
-  expect dough.poppy.count >= 239 and stuck_seeds(dough).is_empty()
+  expect dough.poppy.count() == 240 and stuck_seeds(dough).is_empty()
 }
 
 fn slash_between(edit dough: Dough, from: Vec2, to: Vec2) {
@@ -219,7 +219,7 @@ test "a frenzy of slashes in one place blunts the blade, and doesn't burst the d
   expect not dough.has_blunted_blade()
   for k in 0..most_cuts + 5 {
     slash_between(edit dough, vec2(33, 5), vec2(38, F32(k % 7)))
-    dough.step(dough.door, 0.25)
+    dough.step(dough.door, 250)
   }
 
   wait_on(edit dough, 30)

@@ -8,7 +8,9 @@ pub const overhang: F32 = 2.5
 fn foot_of(rock: Rock) -> F32 { rock.radius - overhang }
 
 // No place is near two rocks.
-fn rock_near(at: Vec2) -> Rock? { coast.rocks.first_where(rock => (at.x - rock.at.x).abs() < 20) }
+fn rock_near(at: Vec2) -> Rock? {
+  coast.rocks.first_where(rock => (at.x - rock.at.x).abs() < 20)
+}
 
 // How far a place is from the foot of any rock. It's negative inside one.
 pub fn clearance(at: Vec2) -> F32 {

@@ -2,7 +2,7 @@
 import gpu
 import math { tau }
 import shading { Quad, Rgba, Vec2, direction, random, smoothstep, sqrt, srgb, vec2 }
-import ./day
+import ./day { Tick }
 import ./flow { Flow }
 import ./paint { Shot, coat, oval, seen_facing, sunward }
 import ./rocks
@@ -12,7 +12,10 @@ import ./strand { Tangle }
 const seeds_a_second = 600
 
 // The jar has enough to be shaken all the way across, so no seed has to make way for another.
-const jar_size = day.mile / day.van_speed * seeds_a_second / 1000 + seeds_a_second
+const jar_lasts = day.mile / day.van_speed + day.longest_tick
+const jar_size = jar_lasts * seeds_a_second / 1000
+
+type Shaken = Int where 0 <= it <= jar_lasts
 
 pub const parting_reach: F32 = 9
 
@@ -22,23 +25,45 @@ const soot = srgb(0x191820)
 // A seed that misses the dough isn't stuck, and is soon lost from sight.
 pub data Seed { at: Vec2, luck: F32, age: F32, is_stuck: Bool }
 
-// Only the first `count` seeds have left the jar. `owed` is the fraction of a seed that's due next.
-pub type Seeds { pub readonly all: gpu.Buffer<Seed>, pub readonly count: Size = 0, owed: F32 = 0 }
+// The jar has been `shaken` for this many milliseconds.
+pub type Seeds { pub readonly all: gpu.Buffer<Seed>, pub readonly shaken: Shaken = 0 }
+  claim @all.size == jar_size
+
+// Only this many of the seeds, at the start of `all`, have left the jar.
+pub fn Seeds.count(self) -> Size {
+  claim result == @shaken * 600 / 1000 and result <= @all.size
+
+  @shaken * seeds_a_second / 1000
+}
 
 pub fn Seeds.new() -> Seeds {
   in_jar = Seed { at: Vec2.zero(), luck: 0, age: 9, is_stuck: false }
   Seeds { all: gpu.Buffer.filled_by(jar_size, _ => in_jar) }
 }
 
-// The jar moves `from` one place `to` another in these seconds. Dough is only found west of `door`.
-pub fn Seeds.shake(edit self, from: Vec2, to: Vec2, seconds: F32, body: Sheet, door: F32) {
-  @owed += seconds * seeds_a_second
-  first = @count
-  @count = min(first + @owed.floor().to_int_clamped(0, jar_size), jar_size)
-  @owed -= @owed.floor()
+// The jar moves `from` one place `to` another in this time. Dough is only found west of `door`.
+pub fn Seeds.shake(edit self, from: Vec2, to: Vec2, time: Tick, body: Sheet, door: F32) {
+  claim @shaken == min(old @shaken + time, jar_lasts)
 
-  last = @count
-  @all.each((k, edit seed) => {
+  first = @count()
+  @shaken = min(@shaken + time, jar_lasts)
+  last = @count()
+  @all.edit_items((edit all) => scatter(edit all, first, last, from, to, body, door))
+}
+
+fn scatter(
+  edit all: [Seed],
+  first: Size,
+  last: Size,
+  from: Vec2,
+  to: Vec2,
+  body: Sheet,
+  door: F32,
+) {
+  // A new seed never takes the place of an old one.
+  claim every k, before in old all { k >= first or identical(all[k], before) }
+
+  gpu.each(edit all, (k, edit seed) => {
     if first <= k < last {
       spread = direction(random(k * 4) * tau) * sqrt(1 - sqrt(random(k * 4 + 1))) * 4.5
       at = from.mix(to, random(k * 4 + 2)) + spread
@@ -49,8 +74,15 @@ pub fn Seeds.shake(edit self, from: Vec2, to: Vec2, seconds: F32, body: Sheet, d
 }
 
 pub fn Seeds.follow(edit self, motion: Flow, body: Sheet, cuts: Tangle, seconds: F32) {
-  if @count == 0 { return }
-  @all.each((_, edit seed) => {
+  if @count() == 0 { return }
+  @all.edit_items((edit all) => carry(edit all, motion, body, cuts, seconds))
+}
+
+fn carry(edit all: [Seed], motion: Flow, body: Sheet, cuts: Tangle, seconds: F32) {
+  // No seed ever comes unstuck.
+  claim every k, before in old all { all[k].is_stuck == before.is_stuck }
+
+  gpu.each(edit all, (_, edit seed) => {
     seed.age += seconds
     if seed.is_stuck {
       seed.at = body.back_from_edge(rocks.kept_clear(parted(motion.carry(seed.at), cuts)))

@@ -12,12 +12,12 @@ fn dough_by_rock(depth_at: pure fn(Vec2) -> F32) -> Sheet {
 fn shaken_north_of_rock() -> Seeds {
   var poppy = Seeds()
   jar = rock.at - vec2(0, foot + 5)
-  poppy.shake(jar, jar, 0.5, dough_by_rock(_ => 1), 640)
+  poppy.shake(jar, jar, 500, dough_by_rock(_ => 1), 640)
   poppy
 }
 
 fn from_rock(poppy: Seeds) -> List<Vec2> {
-  poppy.all.items()[..poppy.count].map(seed => seed.at - rock.at)
+  poppy.all.items()[..poppy.count()].map(seed => seed.at - rock.at)
 }
 
 test "an opening cut pushes seeds up to a rock, but not into it" {
@@ -43,4 +43,18 @@ test "a seed whose wisp of dough has gone goes back to the rest, but not through
   for k, after in from_rock(poppy) {
     expect every share in 0..=50 { before[k].mix(after, F32(share) / 50).length() > foot - 0.3 }
   }
+}
+
+// A crossing takes 147 of the longest ticks.
+test "a jar gives 600 seeds a second for a whole crossing, and none takes another's place" {
+  set_time_limit(120s)
+  (tick, expected) = each((1000, 88_200), (17, 1499), (7, 617), (0, 0))
+  var poppy = Seeds(), fallen = List<Seed>()
+  body = dough_by_rock(_ => 1)
+  for _ in 0..147 {
+    poppy.shake(rock.at - 20, rock.at - 10, tick, body, 640)
+    fallen.extend(poppy.all.items()[fallen.size..poppy.count()])
+  }
+
+  expect fallen.size == expected and poppy.all.items().filter(seed => seed.is_stuck) == fallen
 }

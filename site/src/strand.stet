@@ -50,7 +50,9 @@ pub fn Strand.stretch_to(edit self, least: F32) {
 
   if @knots.size == 2 { @knots.insert(1, (@knots[0] + @knots[1]) / 2) }
   (center, scale) = (@center(), least / max(length, 0.1))
-  for edit knot in @knots { knot.at = rocks.kept_clear(center + (knot.at - center) * scale) }
+  for edit knot in @knots {
+    knot.at = rocks.kept_clear(center + (knot.at - center) * scale)
+  }
 }
 
 // Brings each knot's `heading` and `along` up to date.

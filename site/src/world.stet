@@ -3,7 +3,7 @@ import gpu
 import shading { Vec2 }
 import ./camera { Camera }
 import ./coast
-import ./day { Day, Milliseconds }
+import ./day { Day, Tick }
 import ./dough { Dough }
 import ./feast { Feast }
 import ./gulls { Gull }
@@ -29,6 +29,8 @@ pub type World {
   pub camera: Camera,
   pub readonly hand: Hand? = none,
 }
+  // The jar hasn't been shaken for longer than the van has been driving.
+  claim if @today.phase == :crossing { @loaf.poppy.shaken * day.van_speed <= @today.spilled() }
 
 // `aspect` is the window's width over its height.
 pub fn World.new(aspect: F32) -> World {
@@ -51,10 +53,20 @@ pub fn World.hear(edit self, input: Input) {
   }
 }
 
-pub fn World.step(edit self, time: Milliseconds) {
+pub fn World.step(edit self, time: Tick) {
   // Once the van has arrived, the loaf keeps the shape that it was given, with every cut and seed.
   claim if old @today.phase != :crossing and @today.phase != :crossing {
     identical(@loaf, old @loaf)
+  }
+
+  // Until then it keeps every cut and seed too, and the jar never runs out.
+  claim if old @today.phase == :crossing {
+    @loaf.cuts.size == old @loaf.cuts.size and @loaf.poppy.count() >= old @loaf.poppy.count()
+  }
+
+  claim if old @today.phase == :crossing {
+    @loaf.poppy.shaken
+      == old @loaf.poppy.shaken + (if old @hand?.tool == :seeds { time } else { 0 })
   }
 
   seconds = F32(time) / 1000
@@ -62,7 +74,10 @@ pub fn World.step(edit self, time: Milliseconds) {
   phase = @today.phase
   @today.pass(time)
   match phase {
-    :crossing => @work_dough(seconds)
+    :crossing => {
+      deed = if edit @hand is some(held) { held.step(seconds) } else { :nothing }
+      @loaf.step(coast.paces(@today.spilled()), time, deed: deed)
+    }
     :baking | :admiring => {}
     :feasting => gulls.feed(edit @flock, @loaf.body, Feast.of(@today), seconds)
     :homeward => gulls.scatter(edit @flock, seconds)
@@ -74,11 +89,6 @@ pub fn World.step(edit self, time: Milliseconds) {
 
   if @today.phase != :crossing { @hand = none }
   @camera.step(@today, seconds, is_held: @hand is not none)
-}
-
-fn World.work_dough(edit self, seconds: F32) {
-  deed = if edit @hand is some(held) { held.step(seconds) } else { :nothing }
-  @loaf.step(coast.paces(@today.spilled()), seconds, deed: deed)
 }
 
 // Call this between frames, since a slash has to wait for the GPU.
