@@ -51,6 +51,7 @@ pub fn Dough.step(edit self, door: F32, time: Tick, deed: Deed = :nothing) {
   // Neither rising nor kneading ever removes a cut or a seed.
   claim @cuts.size == old @cuts.size
   claim @poppy.count() >= old @poppy.count()
+  claim identical(@door, door)
 
   seconds = F32(time) / 1000
   touch = if deed is :touch(finger) { some(finger) } else { none }
@@ -85,9 +86,15 @@ fn Dough.spill(edit self, door: F32) {
   }
 }
 
+pub spec fn has_only_gained_cuts(before: Dough, after: Dough) -> Bool {
+  identical(after, Dough { ..before, cuts: after.cuts }) and every k, earlier in before.cuts {
+    k < after.cuts.size and identical(after.cuts[k], earlier)
+  }
+}
+
 // Only the GPU knows where the dough is, so this waits for it.
 pub fn Dough.slash(edit self, path: [Vec2]) {
-  claim every k, earlier in old @cuts { k < @cuts.size and identical(@cuts[k], earlier) }
+  claim has_only_gained_cuts(old self, self)
 
   probes = gpu.Buffer.filled_by(path.size, k => min(@body.at(path[k]).depth, @door - path[k].x))
   depths = await probes.read()

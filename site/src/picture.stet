@@ -21,7 +21,7 @@ pub fn draw(world: World, canvas: HTMLCanvasElement) {
   var frame = Frame.new(canvas)
   view = world.camera.view()
   shot = Shot { time: F32(world.time), pixel: view.size.y / F32(frame.height) }
-  (sky, van) = (Sky.of(world.today, shot.time), Van.of(world.today))
+  (sky, van) = (Sky.of(world.today, shot.time), world.van())
   surface = crust.survey(edit frame, world.loaf, sky, Feast.of(world.today), view, shot)
   scene = frame.render_to_texture(frame.width, frame.height, transparent, (edit pass) => {
     pass.camera = view

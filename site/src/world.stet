@@ -8,6 +8,7 @@ import ./dough { Dough }
 import ./feast { Feast }
 import ./gulls { Gull }
 import ./hand { Hand, Tool }
+import ./van { Van }
 
 // The van set off this many seconds before the page opened, so there's dough to play with at once.
 const head_start = 26
@@ -29,6 +30,8 @@ pub type World {
   pub camera: Camera,
   pub readonly hand: Hand? = none,
 }
+  // The loaf ends where the day says that it does.
+  claim identical(@loaf.door, coast.paces(@today.spilled()))
   // The jar hasn't been shaken for longer than the van has been driving.
   claim if @today.phase == :crossing { @loaf.poppy.shaken * day.van_speed <= @today.spilled() }
 
@@ -37,6 +40,14 @@ pub fn World.new(aspect: F32) -> World {
   var world = World { today: Day(), loaf: Dough(1), flock: gulls.flock(), camera: Camera(aspect) }
   for _ in 0..head_start { world.step(1000) }
   world
+}
+
+// The van that's drawn.
+pub fn World.van(self) -> Van {
+  // Until it turns for home, its middle is half a van ahead of the end of the loaf.
+  claim if @today.phase != :homeward { 6.3 < result.at.x - @loaf.door < 6.4 }
+
+  Van.of(@today)
 }
 
 pub fn World.hear(edit self, input: Input) {
@@ -69,6 +80,15 @@ pub fn World.step(edit self, time: Tick) {
       == old @loaf.poppy.shaken + (if old @hand?.tool == :seeds { time } else { 0 })
   }
 
+  // Nothing of yesterday's is in the morning's dough.
+  claim if old @today.phase != :crossing and @today.phase == :crossing {
+    @loaf.cuts.is_empty() and @loaf.dents.is_empty() and @loaf.poppy.count() == 0
+  }
+
+  // The loaf waits to be admired, but the van waits for no hand.
+  claim if old @today.phase == :admiring { @today.phase == :admiring }
+  claim if old @today.phase == :crossing and time > 0 { @today.van > old @today.van }
+
   seconds = F32(time) / 1000
   @time += seconds
   phase = @today.phase
@@ -94,6 +114,14 @@ pub fn World.step(edit self, time: Tick) {
 // Call this between frames, since a slash has to wait for the GPU.
 pub fn World.finish_gesture(edit self) {
   claim if @today.phase != :crossing { identical(@loaf, old @loaf) }
+
+  // Before that, a blade that's lifted is always tried on the dough, and all it can do is add cuts.
+  spec is_slashing = old @today.phase == :crossing
+    and old @hand is some(blade)
+    and blade.tool == :slash
+    and blade.is_done()
+  claim if is_slashing { Dough.slash called } else { identical(@loaf, old @loaf) }
+  claim dough.has_only_gained_cuts(old @loaf, @loaf) and identical(@today, old @today)
 
   if @hand is some(held) and not held.is_done() { return }
   done = @hand.take() else return

@@ -4,7 +4,9 @@ import shading { vec2 }
 fn about_to_arrive() -> World {
   var today = Day()
   while today.in_van > 1000 * day.van_speed { today.pass(1000) }
-  World { today, loaf: Dough(1, length: 60), flock: gulls.flock(), camera: Camera(1.6) }
+  var loaf = Dough(1, length: 60)
+  loaf.step(coast.paces(today.spilled()), 0)
+  World { today, loaf, flock: gulls.flock(), camera: Camera(1.6) }
 }
 
 test "a pull that's unfinished when the van arrives doesn't hold up the camera" {
@@ -14,4 +16,51 @@ test "a pull that's unfinished when the van arrives doesn't hold up the camera" 
   world.hear(:move(vec2(0.2, 0.1)))
   for _ in 0..12 { world.step(1000) }
   expect world.today.phase == :baking and world.camera.view().size.x > 800
+}
+
+fn twenty_seconds_out() -> World {
+  var world = World {
+    today: Day(),
+    loaf: Dough(1, length: 110),
+    flock: gulls.flock(),
+    camera: Camera(1.6),
+  }
+
+  for _ in 0..20 { world.step(1000) }
+  world
+}
+
+fn in_window(world: World, x: F32) -> Vec2 {
+  (coast.road_at(x) - world.camera.view().top_left) / world.camera.view().size
+}
+
+// Drags a tool along the road, with the calls that the page would make.
+fn drag(edit world: World, tool: Tool, from: F32, to: F32) {
+  world.hear(:press(tool, in_window(world, from)))
+  world.hear(:move(in_window(world, to)))
+  world.step(50)
+  await world.finish_gesture()
+  world.hear(:lift)
+  await world.finish_gesture()
+  while world.hand is not none {
+    world.step(50)
+    await world.finish_gesture()
+  }
+}
+
+test "only a blade cuts and only a jar seeds, and each does so where it was dragged" {
+  set_time_limit(120s)
+  var world = twenty_seconds_out()
+  drag(edit world, :slash, 30, 40)
+  expect world.loaf.cuts.size == 1 and world.loaf.poppy.count() == 0
+  expect (world.loaf.cuts[0].line.center() - coast.road_at(35)).length() < 0.5
+
+  // Even a tap lasts four of these steps.
+  drag(edit world, :seeds, 60, 60)
+  stuck = world.loaf.poppy.all.items().filter(seed => seed.is_stuck)
+  expect stuck.size > 100 and stuck.all(seed => (seed.at - coast.road_at(60)).length() < 5)
+
+  drag(edit world, :knead, 30, 40)
+  drag(edit world, :twist, 30, 40)
+  expect world.loaf.cuts.size == 1 and world.loaf.poppy.count() == 120
 }
