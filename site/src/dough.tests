@@ -1,5 +1,5 @@
 import random
-import shading { Vec2 }
+import shading { Vec2, direction }
 import ./hand { Hand, Tool }
 
 // These tests run the GPU's loops on the CPU, so they use a short causeway.
@@ -225,4 +225,113 @@ test "a frenzy of slashes in one place blunts the blade, and doesn't burst the d
   wait_on(edit dough, 30)
   expect dough.cuts.size == 80 and dough.has_blunted_blade() and is_in_one_piece(dough)
   expect dough.cuts.all(slash => covers(dough, slash.line.center()))
+}
+
+// The frames of a screen that shows 144 or 60 a second.
+fn each_real_tick() -> Tick { each(7, 17) }
+
+// Plays this many milliseconds as the page would, with the van driving on.
+fn play(edit dough: Dough, tick: Tick, time: Int, take held: Hand? = none) {
+  seconds = F32(tick) / 1000
+  for _ in 0..time / tick {
+    deed = if edit held is some(busy) { busy.step(seconds) } else { :nothing }
+    dough.step(min(dough.door + paces_a_second * seconds, length), tick, deed: deed)
+  }
+}
+
+fn flick(from: Vec2, to: Vec2) -> Hand {
+  var held = Hand(:knead, from)
+  held.move_to(to)
+  held
+}
+
+// How many square paces are under just one of two doughs.
+fn area_between(one: Dough, other: Dough) -> Int {
+  places = List.filled_by(190 * 180, k => vec2(F32(k % 190 - 60), F32(k / 190 - 90)))
+  places.count(at => covers(one, at) != covers(other, at))
+}
+
+// Both times are whole numbers of steps, whether those are of 7, 17 or 70 milliseconds.
+fn twisted_and_left(take dough: Dough, tick: Tick) -> Dough {
+  play(edit dough, tick, 1190, held: Hand(:twist, vec2(30, 0)))
+  play(edit dough, tick, 3570)
+  dough
+}
+
+test "at a real screen's rate, the dough, its seeds and a cut rise and twist as at a slow one's" {
+  set_time_limit(10m)
+  var start = risen_for(14)
+  work(edit start, :seeds, vec2(20, 5), vec2(40, 6), 3)
+  slash_between(edit start, vec2(15, 3), vec2(28, 5))
+  (slow, fast) = (twisted_and_left(start, 70), twisted_and_left(start, each_real_tick()))
+  expect area_between(start, fast) > 400 and area_between(slow, fast) < 12
+  (slow_seeds, fast_seeds) = (stuck_seeds(slow), stuck_seeds(fast))
+  expect fast_seeds.size == stuck_seeds(start).size > 150
+  for k, at in fast_seeds { expect (at - slow_seeds[k]).length() < 0.3 }
+
+  (slow_cut, fast_cut) = (slow.cuts[0], fast.cuts[0])
+  expect (fast_cut.line.center() - slow_cut.line.center()).length() < 0.5
+  expect 0.95 < width_of(fast_cut) / width_of(slow_cut) < 1.05
+}
+
+test "at a real screen's rate, a dent springs back" {
+  set_time_limit(10m)
+  var dough = risen_for(80)
+  (tick, poked, beside) = (each_real_tick(), vec2(40, 0), vec2(50, 0))
+  before = origin_at(dough, beside)
+  play(edit dough, tick, 500, held: flick(poked, poked + vec2(3, 0)))
+  expect (origin_at(dough, beside) - before).length() > 2
+  play(edit dough, tick, 1000)
+  expect dough.dents.size == 1 and dough.dents[0].depth > 0.5
+  play(edit dough, tick, 11_500)
+  expect dough.dents.is_empty() and (origin_at(dough, beside) - before).length() < 0.6
+}
+
+// The foot of the first rock reaches three paces from its middle, and the grid blurs that by one.
+fn expect_nothing_in_rock(dough: Dough) {
+  rock = coast.rocks[0]
+  for k in 0..200 {
+    expect not covers(dough, rock.at + direction(F32(k)) * F32(k) / 100)
+  }
+
+  expect stuck_seeds(dough).all(at => (at - rock.at).length() > 2.7)
+  for link in dough.gluten.links() + dough.cut_links() {
+    for k in 0..=8 {
+      expect (link.from.at.mix(link.to.at, F32(k) / 8) - rock.at).length() > 2.7
+    }
+  }
+}
+
+test "at a real screen's rate, flicks at a rock and at the van tear nothing and pass neither" {
+  set_time_limit(10m)
+  var dough = risen_for(22)
+  (tick, rock) = (each_real_tick(), coast.rocks[0])
+  work(edit dough, :seeds, vec2(50, 12), vec2(90, 10), 2)
+  slash_between(edit dough, vec2(52, 11), vec2(72, 11))
+  seed_count = stuck_seeds(dough).size
+  expect seed_count > 80 and dough.cuts.size == 1
+  for k in 0..6 {
+    at_rock = flick(vec2(60 + F32(k), 8), vec2(62, 75))
+    at_van = flick(coast.road_at(dough.door - 20), coast.road_at(dough.door + 40))
+    play(edit dough, tick, 400, held: if k % 2 == 0 { at_rock } else { at_van })
+    if k == 0 { expect covers(dough, rock.at - vec2(0, rock.radius)) }
+
+    expect_nothing_in_rock(dough)
+    expect is_in_one_piece(dough)
+    expect stuck_seeds(dough).count(at => covers(dough, at) and at.x < dough.door) == seed_count
+    expect (dough.gluten.knots + dough.cuts[0].line.knots).all(knot => knot.at.x < dough.door)
+  }
+}
+
+test "a slash across a rock that's wrapped in dough cuts on each side of it" {
+  set_time_limit(5m)
+  var dough = risen_for(60)
+  rock = coast.rocks[0]
+  work(edit dough, :knead, vec2(62, 12), vec2(62, 45), 15)
+  work(edit dough, :twist, rock.at, rock.at, 40)
+  slash_between(edit dough, rock.at - vec2(9, 0), rock.at + vec2(9, 0))
+  expect dough.cuts.size == 2
+  expect_nothing_in_rock(dough)
+  wait_on(edit dough, 20)
+  expect_nothing_in_rock(dough)
 }
