@@ -267,3 +267,117 @@ test "the day begins again if the browser takes its GPU away" {
   look(tab)
   expect shows_van(tab) and dough_across(tab, 150) >= 60
 }
+
+// Puts two fingers down `from` pixels to each side of a place, and moves them to `to` pixels on
+// each side of the window's middle.
+fn pinch(tab: BrowserTab, x: F64, y: F64, from: F64, to: F64) {
+  tab.finger_down(css("canvas"), x - from, y)
+  tab.finger_down(css("canvas"), x + from, y, finger: 2)
+  tab.finger_move(css("canvas"), 240 - to, 150)
+  tab.finger_move(css("canvas"), 240 + to, 150, finger: 2)
+  tab.finger_up()
+  tab.finger_up(finger: 2)
+}
+
+fn drag(tab: BrowserTab, from: (Int, Int), to: (Int, Int), held_for: Duration = 0s) {
+  point(tab, from.0, from.1)
+  tab.pointer_down()
+  point(tab, to.0, to.1)
+  wait(held_for)
+  tab.pointer_up()
+}
+
+// The camera goes by way of its furthest zoom and its south-west corner, so it always ends up
+// showing the very same stretch, near the mainland.
+fn frame_stretch(tab: BrowserTab) {
+  tab.press("5")
+  pinch(tab, 240, 150, 200, 5)
+  drag(tab, (10, 200), (470, 80))
+  pinch(tab, 314, 106, 20, 140)
+}
+
+// How far down the window the loaf begins, in each of some columns. It's none where there's no
+// loaf.
+fn north_edge(tab: BrowserTab) -> List<Int?> {
+  [60, 170, 200, 215, 240, 265, 285, 310].map(x => {
+    List.filled_by(62, k => k * 2).first_where(y => is_loaf(color(tab, x, y)))
+  })
+}
+
+fn is_loaf(c: TestColor) -> Bool { c.r > c.g > c.b }
+
+fn has_fold(edge: [Int?]) -> Bool { edge.any(y => y is some(top) and top < 60) }
+
+// Seeds are slate blue under cloud, and nearer gray in the sun.
+fn is_seed(c: TestColor) -> Bool {
+  brightness(c) < 400 and (c.g - c.r).abs() < 20 and c.b > c.g - 15
+}
+
+// Which of a grid of pixels round a place are seeds.
+fn seeds_near(tab: BrowserTab, x: Int, y: Int) -> List<(Int, Int)> {
+  grid = List.filled_by(121, k => (x - 20 + k % 11 * 4, y - 24 + k / 11 * 4))
+  grid.filter(((across, down)) => is_seed(color(tab, across, down)))
+}
+
+// Which of eight places are bubbly. The first four are just inside the leaf, and the rest outside.
+fn crumb(tab: BrowserTab) -> List<Bool> {
+  inside = [(58, 166), (136, 166), (98, 152), (98, 190)]
+  outside = [(14, 166), (182, 166), (98, 126), (98, 216)]
+  (inside[..] + outside).map(((x, y)) => roughness(tab, x, y) > 900)
+}
+
+fn look_at_stretch(tab: BrowserTab) {
+  frame_stretch(tab)
+  look(tab)
+}
+
+test "a fold, a leaf and seeds are baked in place, are all eaten, and aren't in tomorrow's dough" {
+  set_time_limit(60m)
+  tab = open_world()
+  tab.set_frame_rate(2)
+  wait(50s)
+  frame_stretch(tab)
+  tab.press("1")
+  drag(tab, (240, 130), (240, 0), held_for: 6s)
+  wait(1500ms)
+  tab.press("4")
+  drag(tab, (80, 170), (140, 170))
+  wait(59s)
+  tab.press("3")
+  drag(tab, (430, 108), (430, 108), held_for: 2s)
+  wait(1s)
+
+  // These seeds miss the dough, and are still in the air when the van arrives.
+  drag(tab, (120, 30), (120, 30), held_for: 1s)
+  wait(1s)
+  look_at_stretch(tab)
+  expect news(tab) == "Here comes the sun." and not is_near(tab, 240, 30, c => is_crust(c))
+  (edge, leaf, seeds) = (north_edge(tab), crumb(tab), seeds_near(tab, 430, 108))
+  expect has_fold(edge) and seeds.size > 30
+  expect leaf == [true, true, true, true, false, false, false, false]
+
+  wait(14s)
+  look_at_stretch(tab)
+  expect is_near(tab, 240, 30, c => is_crust(c))
+  for k, y in north_edge(tab) {
+    expect y is some(baked) and edge[k] is some(raw) and (baked - raw).abs() <= 2
+  }
+
+  expect crumb(tab) == leaf
+  expect seeds_near(tab, 430, 108).count(at => seeds.has(at)) > seeds.size * 3 / 4
+  expect seeds_near(tab, 120, 30).is_empty()
+
+  tab.click("Let in the gulls")
+  wait(38s)
+  look_at_stretch(tab)
+  expect north_edge(tab).all(y => y is none) and is_sea(color(tab, 240, 40))
+  expect every x in 50..170 by 10 { is_road(color(tab, x, 195)) }
+  expect seeds_near(tab, 430, 108).is_empty() and seeds_near(tab, 120, 30).is_empty()
+
+  wait(90s)
+  look_at_stretch(tab)
+  morning = north_edge(tab)
+  expect morning.all(y => y is not none) and not has_fold(morning)
+  expect is_dough(color(tab, 110, 170)) and not crumb(tab).has(true)
+  expect is_dough(color(tab, 430, 116)) and seeds_near(tab, 430, 108).is_empty()
+}

@@ -46,6 +46,9 @@ pub fn Day.new() -> Day { Day {} }
 // How much has left the van today.
 pub fn Day.spilled(self) -> Length { mile - @in_van }
 
+// How many milliseconds the sun has spent in baking today's loaf.
+pub fn Day.baking_time(self) -> Int { (@baked + @eaten) / sun_speed }
+
 pub fn Day.pass(edit self, time: Milliseconds) {
   // The loaf can be admired for ever, and waiting never lets the gulls in.
   claim if old @phase == :admiring { identical(self, old self) }

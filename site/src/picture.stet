@@ -47,13 +47,20 @@ pub fn draw(world: World, canvas: HTMLCanvasElement) {
 
 fn draw_loaf(edit pass: RenderPass, world: World, surface: Surface, shot: Shot) {
   pass.fill_with_alpha(:premultiplied, pixel => lighting.color_at(pixel, surface, shot))
+
+  // The loaf stops changing when the van arrives, but a seed that's in the air still has to fall.
+  since_arrival = F32(world.today.baking_time()) / 1000
   pass.draw_quads(
     world.loaf.poppy.all,
     :premultiplied,
-    seed => seed.quad(shot),
+    seed => seed.older_by(since_arrival).quad(shot),
     (pixel, seed) => {
       is_eaten = seed.is_stuck and not surface.covers(pixel)
-      if is_eaten { transparent } else { seed.color_at(pixel.position_2d(), shot) }
+      if is_eaten {
+        transparent
+      } else {
+        seed.older_by(since_arrival).color_at(pixel.position_2d(), shot)
+      }
     },
   )
   if world.hand is some(held) and held.tool == :slash { draw_blade(edit pass, held.path, shot) }

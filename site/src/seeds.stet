@@ -100,6 +100,8 @@ fn parted(at: Vec2, cuts: Tangle) -> Vec2 {
 // A seed falls from above, so it starts large and away from its shadow.
 fn Seed.height(self) -> F32 { smoothstep(0.12 + @luck * 0.2, 0, @age) }
 
+pub fn Seed.older_by(self, seconds: F32) -> Seed { Seed { ..self, age: @age + seconds } }
+
 pub fn Seed.quad(self, shot: Shot) -> Quad {
   Quad.square(@at, if @is_stuck or @age < 1 { 0.5 + shot.pixel + @height() * 4 } else { 0 })
 }
