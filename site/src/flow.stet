@@ -33,7 +33,7 @@ fn strip_at(x: F32) -> Int {
 
 // The stirs that reach strip k are `stirs[starts[k]..starts[k + 1]]`. `door` is how far east the
 // van's back door is, and nothing moves there.
-pub type Flow { stirs: List<Stir>, starts: List<u16>, door: F32 }
+pub type Flow { stirs: List<Stir>, starts: List<u16>, pub readonly door: F32 }
 
 pub fn Flow.new(all: [Stir], door: F32) -> Flow {
   var strips = List.filled(strip_count, List<Stir>())

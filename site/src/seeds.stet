@@ -85,7 +85,8 @@ fn carry(edit all: [Seed], motion: Flow, body: Sheet, cuts: Tangle, seconds: F32
   gpu.each(edit all, (_, edit seed) => {
     seed.age += seconds
     if seed.is_stuck {
-      seed.at = body.back_from_edge(rocks.kept_clear(parted(motion.carry(seed.at), cuts)))
+      seed.at =
+        body.back_from_edge(rocks.kept_clear(parted(motion.carry(seed.at), cuts)), motion.door)
     }
   })
 }

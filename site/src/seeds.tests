@@ -45,6 +45,13 @@ test "a seed whose wisp of dough has gone goes back to the rest, but not through
   }
 }
 
+test "a seed that goes back to the dough never goes to the part of the ribbon that's still in the van" {
+  var poppy = shaken_north_of_rock()
+  to_the_north = dough_by_rock(at => (-14 - at.y).clamp(-1, 1))
+  poppy.follow(Flow([], rock.at.x + 5), to_the_north, Tangle([], parting_reach), 0.5)
+  expect from_rock(poppy).all(at => at.y < -14 and at.x < 5)
+}
+
 // A crossing takes 147 of the longest ticks.
 test "a jar gives 600 seeds a second for a whole crossing, and none takes another's place" {
   set_time_limit(120s)

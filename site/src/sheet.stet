@@ -50,14 +50,15 @@ pub fn Sheet.at(self, place: Vec2) -> Cell {
 }
 
 // The grid can't hold a very thin wisp of dough, which shrinks back into the rest. This moves a
-// place that's on the very edge a little way in, so that it goes back too.
-pub fn Sheet.back_from_edge(self, place: Vec2) -> Vec2 {
+// place that's on the very edge a little way in, so that it goes back too. Dough is only found
+// west of `door`.
+pub fn Sheet.back_from_edge(self, place: Vec2, door: F32) -> Vec2 {
   var best = place, deepest = @at(place).depth
   for k in 1..=40 {
     if deepest > 0.05 { break }
     nearby = place + direction(F32(k) * golden_angle) * (0.1 + F32(k * k) * 0.012)
     depth = @at(nearby).depth
-    if depth > deepest and not rocks.is_between(place, nearby) { (best, deepest) = (nearby, depth) }
+    if depth > deepest and nearby.x < door and not rocks.is_between(place, nearby) { (best, deepest) = (nearby, depth) }
   }
 
   best
