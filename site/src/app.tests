@@ -55,6 +55,7 @@ test "dough swells behind the van, and there's none ahead of it" {
   look(tab)
   expect 10 <= dough_across(tab, 350) <= 25
   expect dough_across(tab, 150) >= 60
+  expect every x in 350..=385 by 5 { dough_across(tab, x) > 0 }  // It reaches right up to the van.
   expect every y in 155..=175 { not is_dough(color(tab, 420, y)) }
 }
 

@@ -7,9 +7,13 @@ pub const overhang: F32 = 2.5
 
 fn foot_of(rock: Rock) -> F32 { rock.radius - overhang }
 
-// No place is near two rocks.
+const reach: F32 = 20
+
+// No place is in reach of two rocks.
+expect every k in 1..coast.rocks.size { coast.rocks[k].at.x - coast.rocks[k - 1].at.x > reach * 2 }
+
 fn rock_near(at: Vec2) -> Rock? {
-  coast.rocks.first_where(rock => (at.x - rock.at.x).abs() < 20)
+  coast.rocks.first_where(rock => (at.x - rock.at.x).abs() < reach)
 }
 
 // How far a place is from the foot of any rock. It's negative inside one.
