@@ -20,16 +20,27 @@ Dough escapes from a bread van and rises over the causeway behind it, while you 
 - Nothing bakes until the van has arrived. Nothing is eaten until all is baked and the gulls are let in, and waiting never lets them in.
 - Every other part of the day moves on as time passes.
 
-**Proved,** of the loaf itself (world.stet and dough.stet):
-- From the van's arrival until the next morning, no step or input changes the loaf's shape, cuts or seeds. Browning and bites are only drawn over it.
-- Rising and kneading never change the number of cuts, and a new cut never replaces an old one.
+**Proved,** of the world, for every step and input (world.stet, dough.stet and seeds.stet):
+- The loaf ends where the day says that it does. Until the van turns for home, the one that's given to the picture is between 6.3 and 6.4 paces further east, which is half its length. No hand holds it up.
+- From the van's arrival until the next morning, nothing changes the loaf's shape, cuts or seeds. Browning and bites are only drawn over it.
+- During the crossing, a step never changes the number of cuts. A lifted blade is always tried on the dough, and all that it can do is add cuts. Finding where it cuts is only tested.
+- The jar counts out 600 seeds for each second that it's held, and lasts the whole crossing. That count never falls during the day. That each of them lands is only tested.
+- Each morning's dough has no cuts or dents, and a full jar.
+
+**Proved of the source,** but not promised of a browser's GPU (seeds.stet): the loop that moves the seeds never unsticks one, and the loop that adds some leaves the earlier ones as they were.
+
+**Checked on every step** (cut.stet): a cut is at least 2.5 paces long, and 0.4 wide everywhere but at its tips. It's proved that no cut escapes this check, and one that would fail it keeps its last shape. That a squashed cut is stretched out again, and so goes on moving with the dough, is only tested.
 
 **Only tested,** since the motion is in floating point:
-- Rough handling doesn't tear the dough in two, shed a seed or push anything past the van's door. Nothing passes through a rock.
+- Rough handling doesn't part the dough between the van and its tail, shed a seed or push anything past the van's door.
+- Neither the dough, its gluten, a cut's line nor a seed passes through a rock. They can slip under its overhang, and a wide leaf can open around it.
 - A seed stays on the bit of dough that it fell on, unless a cut parts them. A cut stays on the dough as it grows and is twisted.
 - A dent springs back, and a long pull stays.
+- In the 7 and 17 ms steps of a real screen, the dough rises and twists as it does in longer ones, a dent springs back, and flicks at a rock or the van break none of the rules above. These tests run the GPU's loops on the CPU. The page's own take steps of 250 ms or more.
 - The sun reaches all of the loaf, gulls land only on bread, and they leave none.
-- The picture follows the rules. app.tests plays a whole day on a software GPU, and looks for the van, the dough, a dent, seeds, a leaf, posts, a rock, the village, the crust and the gulls.
+- The picture follows the rules. app.tests plays a whole day on a software GPU, and looks for the van, the dough, a dent, seeds, a leaf, posts, a rock, the village, the crust and the gulls. On another day it makes a fold, a leaf and a patch of seeds, and sees them baked in place, eaten, and missing from the next morning's dough.
+
+The dough's grid can't hold a wisp that's under a pace or so wide. So hard kneading, most of all against a rock, can leave a scrap of dough adrift beside the loaf. A wisp's seeds hop to dough nearby, and its part of a cut no longer shows.
 
 It hasn't been run on a real GPU, so its frame rate there is unknown. If the browser takes the GPU away, the day starts again.
 
@@ -37,8 +48,8 @@ It hasn't been run on a real GPU, so its frame rate there is unknown. If the bro
 
 It's all in site/src, and world.stet is the place to start.
 
-- **Motion.** Yeast, fingers and cuts each add a *stir* to one smooth *flow* (flow.stet). The dough's body (sheet.stet), its seeds and its cuts all ride that same flow, and so stay together. dough.stet puts them in order.
+- **Motion.** Yeast, fingers and cuts each add a *stir* to one smooth *flow* (flow.stet). The dough's body (sheet.stet), its seeds and its cuts all ride that same flow, and so stay together. rocks.stet keeps them out of the rocks, and dough.stet puts them in order.
 - **Drawing.** picture.stet lists the passes. crust.stet works out the dough's height at each pixel, skin.stet colors it and lighting.stet lights it. There are no images or models.
 - **The page** is app.stet, controls.stet, toolbar.stet and headline.stet. It uses Stet's look, icons, tooltips, shortcuts and extra/gestures. It doesn't use extra/zoomable, which would scale the finished canvas and take the drags that the tools need.
 
-To check it, run `stet prove` and `stet test`. The tests take a few minutes, as the page's draw in software.
+To check it, run `stet prove` and `stet test`. The tests take about ten minutes, as the page's draw in software.
