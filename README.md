@@ -21,7 +21,7 @@ Dough escapes from a bread van and rises over the causeway behind it, while you 
 - Every other part of the day moves on as time passes.
 
 **Proved,** of the world, for every step and input (world.stet, dough.stet and seeds.stet):
-- The loaf ends where the day says that it does. Until the van turns for home, the one that's given to the picture is between 6.3 and 6.4 paces further east, which is half its length. No hand holds it up.
+- The van's door, where the loaf is cut off, is where the day says that it is. Until it turns for home, the van that's given to the picture is between 6.3 and 6.4 paces further east, which is half its length. No hand holds it up. That the dough is drawn right up to the door is only tested.
 - From the van's arrival until the next morning, nothing changes the loaf's shape, cuts or seeds. Browning and bites are only drawn over it.
 - During the crossing, a step never changes the number of cuts. A lifted blade is always tried on the dough, and all that it can do is add cuts. Finding where it cuts is only tested.
 - The jar counts out 600 seeds for each second that it's held, and lasts the whole crossing. That count never falls during the day. That each of them lands is only tested.

@@ -58,7 +58,9 @@ pub fn Sheet.back_from_edge(self, place: Vec2, door: F32) -> Vec2 {
     if deepest > 0.05 { break }
     nearby = place + direction(F32(k) * golden_angle) * (0.1 + F32(k * k) * 0.012)
     depth = @at(nearby).depth
-    if depth > deepest and nearby.x < door and not rocks.is_between(place, nearby) { (best, deepest) = (nearby, depth) }
+    if depth > deepest and nearby.x < door and not rocks.is_between(place, nearby) {
+      (best, deepest) = (nearby, depth)
+    }
   }
 
   best
