@@ -335,3 +335,52 @@ test "a slash across a rock that's wrapped in dough cuts on each side of it" {
   wait_on(edit dough, 20)
   expect_nothing_in_rock(dough)
 }
+
+// How many square paces of dough one can't walk to from the van.
+fn area_adrift(dough: Dough) -> F32 {
+  van = dough.fallen.middle(dough.door)
+  var unreached = Set<(Int, Int)>(), waiting: List<(Int, Int)> = [(0, 0)]
+  for x in ((west_bound - van.x) * 2).to_int_clamped()..=0 {
+    for y in -200..200 {
+      if covers(dough, van + vec2(F32(x), F32(y)) / 2) { unreached.add((x, y)) }
+    }
+  }
+
+  while waiting.pop() is some((x, y)) {
+    if not unreached.has((x, y)) { continue }
+    _ = unreached.swap_remove((x, y))
+    waiting.extend([(x - 1, y), (x + 1, y), (x, y - 1), (x, y + 1)])
+  }
+
+  F32(unreached.size) / 4
+}
+
+fn has_cuts_on_dough(dough: Dough) -> Bool {
+  dough.cut_links().all(link => covers(dough, link.from.at) and covers(dough, link.to.at))
+}
+
+test "a pull that grazes a rock leaves no scrap adrift" {
+  set_time_limit(5m)
+  var dough = risen_for(60)
+  rock = coast.rocks[0]
+  work(edit dough, :knead, rock.at - vec2(25, 5), rock.at + vec2(50, 10), 30)
+  expect covers(dough, rock.at + vec2(30, 0)) and area_adrift(dough) == 0
+}
+
+test "a cut that's wound into a thin wisp keeps the dough that it's on" {
+  set_time_limit(5m)
+  var dough = risen_for(25)
+  slash_between(edit dough, vec2(35, -30), vec2(45, 3))
+  work(edit dough, :twist, vec2(40, -20), vec2(40, -20), 170)
+  expect dough.cuts[0].line.length() > 100 and has_cuts_on_dough(dough)
+}
+
+test "a cut that's pulled round a rock doesn't trail in the sea behind it" {
+  set_time_limit(5m)
+  var dough = risen_for(30)
+  rock = coast.rocks[0]
+  slash_between(edit dough, vec2(58, 17), vec2(66, 17))
+  work(edit dough, :knead, rock.at - vec2(0, 12), rock.at + vec2(0, 50), 30)
+  wait_on(edit dough, 30)
+  expect dough.cuts[0].line.center().y > rock.at.y and has_cuts_on_dough(dough)
+}
