@@ -70,21 +70,32 @@ test "a twist on a rock winds the dough round to its far side" {
   expect covers(dough, far_side) and not covers(dough, rock.at)
 }
 
-// Whether one can walk on dough from the van to the first of it that fell.
-fn is_in_one_piece(dough: Dough) -> Bool {
-  (van, tail) = (dough.fallen.middle(dough.door), dough.gluten.knots[0].at)
-  var reached = Set.of([(0, 0)]), waiting: List<(Int, Int)> = [(0, 0)]
-  while waiting.pop() is some((x, y)) {
-    at = van + vec2(F32(x), F32(y)) / 2
-    if x > 0 or not covers(dough, at) { continue }
-    if (at - tail).length() < 1 { return true }
-    for next in [(x - 1, y), (x + 1, y), (x, y - 1), (x, y + 1)] {
-      if not reached.has(next) { waiting.push(next) }
-      reached.add(next)
+// How many square paces of dough one can't walk to from the van.
+fn area_adrift(dough: Dough) -> F32 {
+  van = dough.fallen.middle(dough.door)
+  var unreached = Set<(Int, Int)>(), waiting: List<(Int, Int)> = [(0, 0)]
+  for x in ((west_bound - van.x) * 2).to_int_clamped()..=0 {
+    for y in -200..200 {
+      if covers(dough, van + vec2(F32(x), F32(y)) / 2) { unreached.add((x, y)) }
     }
   }
 
-  false
+  while waiting.pop() is some((x, y)) {
+    if not unreached.has((x, y)) { continue }
+    _ = unreached.swap_remove((x, y))
+    waiting.extend([(x - 1, y), (x + 1, y), (x, y - 1), (x, y + 1)])
+  }
+
+  F32(unreached.size) / 4
+}
+
+// All of the dough hangs together, from the van to the first of it that fell.
+fn is_in_one_piece(dough: Dough) -> Bool {
+  covers(dough, dough.gluten.knots[0].at) and area_adrift(dough) == 0
+}
+
+fn has_cuts_on_dough(dough: Dough) -> Bool {
+  dough.cut_links().all(link => covers(dough, link.from.at) and covers(dough, link.to.at))
 }
 
 test "a thin ribbon that's wound up like a clock spring doesn't tear" {
@@ -317,7 +328,7 @@ test "at a real screen's rate, flicks at a rock and at the van tear nothing and 
     if k == 0 { expect covers(dough, rock.at - vec2(0, rock.radius)) }
 
     expect_nothing_in_rock(dough)
-    expect is_in_one_piece(dough)
+    expect is_in_one_piece(dough) and has_cuts_on_dough(dough)
     expect stuck_seeds(dough).count(at => covers(dough, at) and at.x < dough.door) == seed_count
     expect (dough.gluten.knots + dough.cuts[0].line.knots).all(knot => knot.at.x < dough.door)
   }
@@ -334,29 +345,6 @@ test "a slash across a rock that's wrapped in dough cuts on each side of it" {
   expect_nothing_in_rock(dough)
   wait_on(edit dough, 20)
   expect_nothing_in_rock(dough)
-}
-
-// How many square paces of dough one can't walk to from the van.
-fn area_adrift(dough: Dough) -> F32 {
-  van = dough.fallen.middle(dough.door)
-  var unreached = Set<(Int, Int)>(), waiting: List<(Int, Int)> = [(0, 0)]
-  for x in ((west_bound - van.x) * 2).to_int_clamped()..=0 {
-    for y in -200..200 {
-      if covers(dough, van + vec2(F32(x), F32(y)) / 2) { unreached.add((x, y)) }
-    }
-  }
-
-  while waiting.pop() is some((x, y)) {
-    if not unreached.has((x, y)) { continue }
-    _ = unreached.swap_remove((x, y))
-    waiting.extend([(x - 1, y), (x + 1, y), (x, y - 1), (x, y + 1)])
-  }
-
-  F32(unreached.size) / 4
-}
-
-fn has_cuts_on_dough(dough: Dough) -> Bool {
-  dough.cut_links().all(link => covers(dough, link.from.at) and covers(dough, link.to.at))
 }
 
 test "a pull that grazes a rock leaves no scrap adrift" {
@@ -383,4 +371,21 @@ test "a cut that's pulled round a rock doesn't trail in the sea behind it" {
   work(edit dough, :knead, rock.at - vec2(0, 12), rock.at + vec2(0, 50), 30)
   wait_on(edit dough, 30)
   expect dough.cuts[0].line.center().y > rock.at.y and has_cuts_on_dough(dough)
+}
+
+// Wisps are drawn from the dough's edge, and most easily beside a rock.
+test "whatever is done along its edge, the dough stays in one piece, with every cut on it" {
+  set_time_limit(10m)
+  var rng = random.new(each(0..6)), dough = risen_for(26 + rng.below(35))
+  for x in [F32(45), 62, 79] { slash_between(edit dough, vec2(x, 10), vec2(x + 3, 40)) }
+  expect dough.cuts.size == 3
+  for _ in 0..4 {
+    from = coast.rocks[0].at + vec2(F32(rng.float()) * 60 - 30, F32(rng.float()) * 30 - 20)
+    to = from + direction(F32(rng.float()) * 3.2) * 70
+    (tool, steps) = if rng.below(3) == 0 { (Tool.twist, 70) } else { (Tool.knead, 22) }
+    work(edit dough, tool, from, to, steps)
+    wait_on(edit dough, 2)
+    expect is_in_one_piece(dough)
+    expect has_cuts_on_dough(dough)
+  }
 }
