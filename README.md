@@ -32,15 +32,15 @@ Dough escapes from a bread van and rises over the causeway behind it, while you 
 **Checked on every step** (cut.stet): a cut is at least 2.5 paces long, and 0.4 wide everywhere but at its tips. It's proved that no cut escapes this check, and one that would fail it keeps its last shape. That a squashed cut is stretched out again, and so goes on moving with the dough, is only tested.
 
 **Only tested,** since the motion is in floating point:
-- Rough handling doesn't part the dough between the van and its tail, shed a seed or push anything past the van's door.
-- Neither the dough, its gluten, a cut's line nor a seed passes through a rock. They can slip under its overhang, and a wide leaf can open around it.
-- A seed stays on the bit of dough that it fell on, unless a cut parts them. A cut stays on the dough as it grows and is twisted.
+- Rough handling doesn't tear a piece off the dough, shed a seed or push anything past the van's door.
+- Neither the dough, its gluten, a cut's line nor a seed passes through a rock. Dough and seeds can slip under its overhang, and a wide leaf can open around it.
+- A seed stays on the bit of dough that it fell on, unless a cut parts them. A cut stays on the dough as it grows, is wound into a wisp or is pulled round a rock.
 - A dent springs back, and a long pull stays.
 - In the 7 and 17 ms steps of a real screen, the dough rises and twists as it does in longer ones, a dent springs back, and flicks at a rock or the van break none of the rules above. These tests run the GPU's loops on the CPU. The page's own take steps of 250 ms or more.
 - The sun reaches all of the loaf, gulls land only on bread, and they leave none.
 - The picture follows the rules. app.tests plays a whole day on a software GPU, and looks for the van, the dough, a dent, seeds, a leaf, posts, a rock, the village, the crust and the gulls. On another day it makes a fold, a leaf and a patch of seeds, and sees them baked in place, eaten, and missing from the next morning's dough.
 
-The dough's grid can't hold a wisp that's under a pace or so wide. So hard kneading, most of all against a rock, can leave a scrap of dough adrift beside the loaf. A wisp's seeds hop to dough nearby, and its part of a cut no longer shows.
+The dough is held together by strands: the gluten down its middle, and a hem just inside its edge. They have two limits. A sliver from outside the hem, most likely from under a rock, can still come away, and its seeds may hop to dough nearby. And a cut has only 200 knots, so one that's kneaded for a minute or more can cut a corner over the sea, where it doesn't show.
 
 It hasn't been run on a real GPU, so its frame rate there is unknown. If the browser takes the GPU away, the day starts again.
 

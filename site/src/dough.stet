@@ -1,6 +1,7 @@
 // The day's dough, and all that rides in it.
 import gpu
-import shading { Vec2, vec2 }
+import math { pi }
+import shading { Vec2, direction, vec2 }
 import ./coast
 import ./cut { Cut }
 import ./day { Tick }
@@ -8,7 +9,6 @@ import ./dent { Dent }
 import ./flow { Flow, side_bound, west_bound }
 import ./hand { Deed }
 import ./ribbon { Ribbon }
-import ./rocks
 import ./seeds { Seeds }
 import ./sheet { Sheet }
 import ./strand { Knot, Link, Strand, Tangle }
@@ -21,7 +21,8 @@ const most_cuts = 80
 
 // The sheet holds the whole ribbon from the start, but what lies east of the van's `door` hasn't
 // fallen yet, so it's neither moved nor drawn. A strand of `gluten` runs from end to end, and the
-// dough is never thinner than that, so it can't be torn.
+// dough is never thinner than that. A `hem` runs from the door, round the tail and back, just
+// inside the edge. Any piece that could come away has some of the hem in it, so none does.
 pub type Dough {
   pub readonly fallen: Ribbon,
   pub readonly body: Sheet,
@@ -30,6 +31,7 @@ pub type Dough {
   pub readonly cuts: List<Cut> = [],
   pub readonly dents: List<Dent> = [],
   gluten: Strand = Strand {},
+  hem: Strand = Strand {},
   pockets: List<Pocket> = [],
   next_pocket: F32 = ribbon.start,
 }
@@ -65,9 +67,9 @@ pub fn Dough.step(edit self, door: F32, time: Tick, deed: Deed = :nothing) {
 }
 
 fn Dough.follow(edit self, motion: Flow, seconds: F32) {
-  // Under a rock's overhang, a thin strand would seem to run in at one side and out at the other.
-  @gluten.follow(motion, 1200, berth: rocks.overhang)
-  @body.follow(motion, Tangle(@gluten.links(), 3))
+  @gluten.follow(motion, 1200)
+  @hem.follow(motion, 2400)
+  @body.follow(motion, Tangle(@gluten.links(), 3), Tangle(@hem.links(), sheet.mending_reach))
   for edit slash in @cuts { slash.follow(motion, seconds) }
   @poppy.follow(motion, @body, Tangle(@cut_links(), seeds.parting_reach), seconds)
   for edit pocket in @pockets { pocket.at = motion.carry(pocket.at) }
@@ -76,7 +78,7 @@ fn Dough.follow(edit self, motion: Flow, seconds: F32) {
 
 fn Dough.spill(edit self, door: F32) {
   for x in max(@door, ribbon.start).ceil().to_int_clamped()..door.ceil().to_int_clamped() {
-    @gluten.knots.push(Knot { at: @fallen.middle(F32(x)) })
+    @lay_knots(F32(x))
   }
 
   @door = door
@@ -84,6 +86,18 @@ fn Dough.spill(edit self, door: F32) {
     @pockets.extend(yeast.pockets_at(@fallen, @next_pocket, @age_at(@next_pocket)))
     @next_pocket += yeast.spacing
   }
+}
+
+fn Dough.lay_knots(edit self, x: F32) {
+  @gluten.knots.push(Knot { at: @fallen.middle(x) })
+  if @hem.knots.is_empty() {
+    for k in -2..=2 {
+      @hem.knots.push(Knot { at: @fallen.hem(x, direction(pi - F32(k) * pi / 6)) })
+    }
+  }
+
+  @hem.knots.insert(0, Knot { at: @fallen.hem(x, vec2(0, -1)) })
+  @hem.knots.push(Knot { at: @fallen.hem(x, vec2(0, 1)) })
 }
 
 pub spec fn has_only_gained_cuts(before: Dough, after: Dough) -> Bool {

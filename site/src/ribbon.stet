@@ -15,9 +15,17 @@ pub fn Ribbon.middle(self, x: F32) -> Vec2 {
   coast.road_at(x) + vec2(0, swing * smoothstep(causeway_length, causeway_length - 20, x))
 }
 
+// A place that's just inside the ribbon's edge, in this direction from its middle.
+pub fn Ribbon.hem(self, x: F32, outward: Vec2) -> Vec2 {
+  @middle(x) + outward * (@half_width_at(x) * 0.92)
+}
+
+fn Ribbon.half_width_at(self, x: F32) -> F32 {
+  half_width * (0.85 + noise(vec2(x / 9, @whim + 5)) * 0.3)
+}
+
 // This is 1 along the middle and 0 at the edge, and falls to -1 outside.
 pub fn Ribbon.depth_at(self, at: Vec2) -> F32 {
-  width = half_width * (0.85 + noise(vec2(at.x / 9, @whim + 5)) * 0.3)
-  outward = (at - @middle(max(at.x, start))).length() / width
+  outward = (at - @middle(max(at.x, start))).length() / @half_width_at(at.x)
   2 * exp(-0.693 * outward * outward) - 1
 }

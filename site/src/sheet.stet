@@ -8,6 +8,12 @@ import ./strand { Tangle }
 
 const cell_size: F32 = 0.625
 
+// The dough is kept this deep along its core, and along its hem.
+const core_depth: F32 = 0.25
+const hem_depth: F32 = 0.08
+
+pub const mending_reach: F32 = 2
+
 // `depth` is 1 along the middle of the dough and 0 at its edge, and falls to -1 outside it.
 // `origin` is where this dough fell from the van, so a pattern that's made from it moves with it.
 pub data Cell { depth: F32, origin: Vec2 }
@@ -28,8 +34,8 @@ pub fn Sheet.new(top_left: Vec2, bottom_right: Vec2, depth_at: pure fn(Vec2) -> 
   Sheet { cells, spare: cells, top_left }
 }
 
-// However thin the flow stretches the dough, it still covers its `core`.
-pub fn Sheet.follow(edit self, motion: Flow, core: Tangle) {
+// However thin the flow stretches the dough, it still covers its `core` and its `hem`.
+pub fn Sheet.follow(edit self, motion: Flow, core: Tangle, hem: Tangle) {
   @spare.update((column, row, edit cell) => {
     in_grid = vec2(F32(column), F32(row))
     at = @top_left + in_grid * cell_size
@@ -37,8 +43,21 @@ pub fn Sheet.follow(edit self, motion: Flow, core: Tangle) {
     cell = @cells.at(column, row)
     if shift != Vec2.zero() {
       cell = blend(@cells, in_grid - shift / cell_size, sharp_weights)
-      least = 0.25 - (at - core.nearest(at).at).length_squared() / 6
-      cell.depth = max(cell.depth, least).clamp(-1, 1.1)
+      if cell.depth < core_depth {
+        to_hem = hem.nearest(at).at - at
+        if to_hem.length() < mending_reach {
+          // Where there's dough just across the hem, this is an ordinary edge, and it's left alone.
+          least = hem_depth - to_hem.length_squared() / 12
+          across = at + to_hem * 2
+          was_at = (across - motion.shift(across) - @top_left) / cell_size
+          surplus = max(blend(@cells, was_at, smooth_weights).depth - least, 0)
+          cell.depth = max(cell.depth, least - surplus)
+        }
+
+        cell.depth = max(cell.depth, core_depth - (at - core.nearest(at).at).length_squared() / 6)
+      }
+
+      cell.depth = cell.depth.clamp(-1, 1.1)
     }
   })
 
@@ -49,9 +68,8 @@ pub fn Sheet.at(self, place: Vec2) -> Cell {
   blend(@cells, (place - @top_left) / cell_size, smooth_weights)
 }
 
-// The grid can't hold a very thin wisp of dough, which shrinks back into the rest. This moves a
-// place that's on the very edge a little way in, so that it goes back too. Dough is only found
-// west of `door`.
+// Outside the hem, the grid can blur away the very edge of the dough. This moves a place that's
+// there a little way in, so that it stays on the rest. Dough is only found west of `door`.
 pub fn Sheet.back_from_edge(self, place: Vec2, door: F32) -> Vec2 {
   var best = place, deepest = @at(place).depth
   for k in 1..=40 {

@@ -12,7 +12,7 @@ fn bar_depth(at: Vec2) -> F32 {
 fn after(stir: Stir, steps: Int) -> Sheet {
   var body = Sheet(vec2(-65, -14), vec2(630, 14), bar_depth)
   motion = Flow([stir], 640)
-  for _ in 0..steps { body.follow(motion, Tangle([], 3)) }
+  for _ in 0..steps { body.follow(motion, Tangle([], 3), Tangle([], 3)) }
   body
 }
 

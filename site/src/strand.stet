@@ -50,9 +50,7 @@ pub fn Strand.stretch_to(edit self, least: F32) {
 
   if @knots.size == 2 { @knots.insert(1, (@knots[0] + @knots[1]) / 2) }
   (center, scale) = (@center(), least / max(length, 0.1))
-  for edit knot in @knots {
-    knot.at = rocks.kept_clear(center + (knot.at - center) * scale)
-  }
+  for edit knot in @knots { knot.at = outside_rocks(center + (knot.at - center) * scale) }
 }
 
 // Brings each knot's `heading` and `along` up to date.
@@ -68,16 +66,16 @@ pub fn Strand.measure(edit self) {
 }
 
 // Kneading can stretch a strand without limit, so past `enough_knots` they move further apart.
-// They keep `berth` paces from the foot of any rock.
-pub fn Strand.follow(edit self, motion: Flow, enough_knots: u16, berth: F32 = 0) {
-  for edit knot in @knots {
-    knot.at = rocks.kept_clear(motion.carry(knot.at), berth: berth)
-  }
-
+pub fn Strand.follow(edit self, motion: Flow, enough_knots: u16) {
+  for edit knot in @knots { knot.at = outside_rocks(motion.carry(knot.at)) }
   spacing = @length() / F32(enough_knots)
-  @space_out(spacing, berth)
+  @space_out(spacing)
   @take_in_slack(spacing, Int(enough_knots) * 5 / 2)
 }
+
+// Under a rock's overhang, a strand would seem to run in at one side and out at the other. All
+// strands keep the same berth, so that a cut which is hooked on a rock stays inside the hem.
+fn outside_rocks(at: Vec2) -> Vec2 { rocks.kept_clear(at, berth: rocks.overhang) }
 
 // A link cuts the corner of a bend, so it's kept short where that corner could be a rock.
 fn longest_link(from: Knot, to: Knot, spacing: F32) -> F32 {
@@ -85,7 +83,7 @@ fn longest_link(from: Knot, to: Knot, spacing: F32) -> F32 {
   max(knot_spacing, min(spacing, rocks.clearance((from.at + to.at) / 2)))
 }
 
-fn Strand.space_out(edit self, spacing: F32, berth: F32) {
+fn Strand.space_out(edit self, spacing: F32) {
   var spaced = List<Knot>()
   for k, knot in @knots {
     if spaced.last() is some(last) {
@@ -93,7 +91,7 @@ fn Strand.space_out(edit self, spacing: F32, berth: F32) {
       if gap < longest * 0.25 and k < @knots.size - 1 { continue }
       if gap > longest {
         middle = (last + knot) / 2
-        spaced.push(Knot { ..middle, at: rocks.kept_clear(middle.at, berth: berth) })
+        spaced.push(Knot { ..middle, at: outside_rocks(middle.at) })
       }
     }
 

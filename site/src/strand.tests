@@ -28,21 +28,21 @@ fn reach_under(line: Strand, rock: Rock) -> F32 {
   line.links().map(link => rock.radius - (link.nearest(rock.at).at - rock.at).length()).max() else 0
 }
 
-// A cut has few knots and no berth, and the gluten has many and a wide one.
-data Trial { rock: Rock, enough_knots: u16, berth: F32, line: Strand, dents: List<Dent> = [] }
+// A cut has few knots, and the gluten has many.
+data Trial { rock: Rock, enough_knots: u16, line: Strand, dents: List<Dent> = [] }
 
 fn each_strand_beside(rock: Rock) -> Trial {
-  (enough_knots, berth): (u16, F32) = each((80, 0), (1200, rocks.overhang))
+  enough_knots: u16 = each(80, 1200)
   knots = List.filled_by(60, k => Knot { at: rock.at + vec2(F32(k - 30), -8) })
-  Trial { rock, enough_knots, berth, line: Strand { knots } }
+  Trial { rock, enough_knots, line: Strand { knots } }
 }
 
-// Returns how far the strand is inside its berth, where a link between two knots may sag a little.
+// Returns how far the strand is under the rock, where a link between two knots may sag a little.
 fn Trial.step(edit self, edit held: Hand, seconds: F32) -> F32 {
   before = copy @line
   touch = if held.step(seconds) is :touch(finger) { some(finger) } else { none }
-  @line.follow(Flow(dent.step(edit @dents, touch, seconds), 640), @enough_knots, berth: @berth)
-  sag = reach_under(@line, @rock) - rocks.overhang + @berth
+  @line.follow(Flow(dent.step(edit @dents, touch, seconds), 640), @enough_knots)
+  sag = reach_under(@line, @rock)
   expect sag < 0.3 and not has_jumped(before, @line, @rock)
   sag
 }
