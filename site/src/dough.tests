@@ -389,3 +389,10 @@ test "whatever is done along its edge, the dough stays in one piece, with every 
     expect has_cuts_on_dough(dough)
   }
 }
+
+test "a slash that begins far out to sea still cuts the dough when it gets there" {
+  set_time_limit(120s)
+  var dough = risen_for(20)
+  slash_between(edit dough, vec2(300, 4), vec2(30, 4))
+  expect not dough.cuts.is_empty()
+}
