@@ -56,3 +56,16 @@ test "a cut that's squashed from its end or its side still shows, and goes with 
   expect (mark - vec2(337, 0)).length() > 50
   expect slash.line.knots.any(knot => (knot.at - mark).length() < 1.5)
 }
+
+// The corners are anywhere on a stretch that has no rocks.
+test "every part of a stroke that's on dough is cut, however long it is" (corners: List<(u8, i8)>) {
+  places = corners[..min(corners.size, 12)].map(((x, y)) => vec2(F32(x) - 300, F32(y)))
+  var held = Hand(:slash, vec2(-400, 0))
+  for place in places { held.move_to(place) }
+  var cuts = along_path(held.path, _ => true)
+  for edit slash in cuts { slash.follow(Flow([], 640), 0.017) }
+
+  // A cut rounds off the corners.
+  lines = strand.Tangle(cuts.flat_map(slash => slash.line.links()), 9)
+  for place in places { expect (lines.nearest(place).at - place).length() < 5 }
+}
