@@ -24,11 +24,14 @@ fn would_show(line: Strand) -> Bool {
     and line.knots[1..line.knots.size - 1].all(knot => knot.half_width >= hair)
 }
 
+// A cut's knots couldn't follow a stretch of more places than this, so another cut carries on.
+const longest_stretch = 400
+
 // Makes a cut of each stretch of a blade's path that was on dough.
 pub fn along_path(path: [Vec2], is_on_dough: fn(Int) -> Bool) -> List<Cut> {
   var cuts = List<Cut>(), start = 0
   for end in 0..=path.size {
-    if end < path.size and is_on_dough(end) { continue }
+    if end < path.size and is_on_dough(end) and end - start < longest_stretch { continue }
     line = hairline(path[start..end])
     if would_show(line) { cuts.push(Cut { line }) }
     start = end + 1

@@ -14,7 +14,6 @@ const widest_turn: F32 = 0.15
 
 const shortest_touch: F32 = 0.15
 const path_spacing: F32 = 0.4
-const longest_path = 500
 
 const twist_speed: F32 = 1.7
 const twist_radius: F32 = 34
@@ -38,7 +37,7 @@ pub fn Hand.move_to(edit self, at: Vec2) {
   if @is_lifted { return }
   @circling = (@circling + (@pointer - @finger).cross(at - @finger)).clamp(-60, 30)
   @pointer = at
-  while @tool == :slash and @path.size < longest_path and (at - @finger).length() > path_spacing {
+  while @tool == :slash and (at - @finger).length() > path_spacing {
     @finger += (at - @finger).normalize_or_zero() * path_spacing
     @path.push(@finger)
   }
