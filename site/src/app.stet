@@ -40,16 +40,11 @@ task play {
   loop {
     now = await Window.next_frame()
     world.camera.aspect = fit_to_window(canvas)
-    for input in controls.take_inputs() {
-      world.hear(input)
-      if input is :lift { await world.finish_gesture() }
-    }
-
-    world.step((now.round() - last_frame.round()).to_int_clamped(0, longest_step))
+    time = (now.round() - last_frame.round()).to_int_clamped(0, longest_step)
+    await world.play(controls.take_inputs(), time)
     last_frame = now
     show_news(world)
     picture.draw(world, canvas)
-    await world.finish_gesture()
   }
 }
 

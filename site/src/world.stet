@@ -50,7 +50,18 @@ pub fn World.van(self) -> Van {
   Van.of(@today)
 }
 
-pub fn World.hear(edit self, input: Input) {
+// One frame: what the person has done since the last, and then the time that has passed.
+pub fn World.play(edit self, inputs: [Input], time: Tick) {
+  for input in inputs {
+    @hear(input)
+    await @finish_gesture()
+  }
+
+  @step(time)
+  await @finish_gesture()
+}
+
+fn World.hear(edit self, input: Input) {
   claim identical(@loaf, old @loaf)
   claim input is :let_gulls_in or identical(@today, old @today)
 
@@ -64,7 +75,7 @@ pub fn World.hear(edit self, input: Input) {
   }
 }
 
-pub fn World.step(edit self, time: Tick) {
+fn World.step(edit self, time: Tick) {
   // Once the van has arrived, the loaf keeps the shape that it was given, with every cut and seed.
   claim if old @today.phase != :crossing and @today.phase != :crossing {
     identical(@loaf, old @loaf)
@@ -111,8 +122,8 @@ pub fn World.step(edit self, time: Tick) {
   @camera.step(@today, seconds, is_held: @hand is not none)
 }
 
-// Call this between frames, since a slash has to wait for the GPU.
-pub fn World.finish_gesture(edit self) {
+// This is apart from the step, since a slash has to wait for the GPU.
+fn World.finish_gesture(edit self) {
   claim if @today.phase != :crossing { identical(@loaf, old @loaf) }
 
   // Before that, a blade that's lifted is always tried on the dough, and all it can do is add cuts.

@@ -34,18 +34,11 @@ fn in_window(world: World, x: F32) -> Vec2 {
   (coast.road_at(x) - world.camera.view().top_left) / world.camera.view().size
 }
 
-// Drags a tool along the road, with the calls that the page would make.
+// Drags a tool along the road.
 fn drag(edit world: World, tool: Tool, from: F32, to: F32) {
-  world.hear(:press(tool, in_window(world, from)))
-  world.hear(:move(in_window(world, to)))
-  world.step(50)
-  await world.finish_gesture()
-  world.hear(:lift)
-  await world.finish_gesture()
-  while world.hand is not none {
-    world.step(50)
-    await world.finish_gesture()
-  }
+  await world.play([:press(tool, in_window(world, from)), :move(in_window(world, to))], 50)
+  await world.play([:lift], 50)
+  while world.hand is not none { await world.play([], 50) }
 }
 
 test "only a blade cuts and only a jar seeds, and each does so where it was dragged" {
