@@ -57,3 +57,11 @@ test "only a blade cuts and only a jar seeds, and each does so where it was drag
   drag(edit world, :twist, 30, 40)
   expect world.loaf.cuts.size == 1 and world.loaf.poppy.count() == 120
 }
+
+test "a slash that's still being drawn when the van arrives is baked into the loaf" {
+  var world = about_to_arrive()
+  await world.play([:press(:slash, in_window(world, 30)), :move(in_window(world, 40))], 0)
+  await world.play([], 1000)
+  await world.play([:lift], 1000)
+  expect world.today.phase == :baking and world.loaf.cuts.size == 1
+}
