@@ -46,6 +46,10 @@ pub fn Day.new() -> Day { Day {} }
 // How much has left the van today.
 pub fn Day.spilled(self) -> Length { mile - @in_van }
 
+pub fn Day.arrives_within(self, time: Milliseconds) -> Bool {
+  @phase == :crossing and @in_van <= time * van_speed
+}
+
 // How many milliseconds the sun has spent in baking today's loaf.
 pub fn Day.baking_time(self) -> Int { (@baked + @eaten) / sun_speed }
 

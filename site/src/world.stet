@@ -52,6 +52,9 @@ pub fn World.van(self) -> Van {
 
 // One frame: what the person has done since the last, and then the time that has passed.
 pub fn World.play(edit self, inputs: [Input], time: Tick) {
+  // A blade's line is always tried on the dough before it goes.
+  claim if old @holds_blade() and not @holds_blade() { Dough.slash called }
+
   for input in inputs {
     @hear(input)
     await @finish_gesture()
@@ -61,7 +64,13 @@ pub fn World.play(edit self, inputs: [Input], time: Tick) {
   await @finish_gesture()
 }
 
+fn World.holds_blade(self) -> Bool { @today.phase == :crossing and @hand?.tool == :slash }
+
 fn World.hear(edit self, input: Input) {
+  // A new hand never takes the place of a blade.
+  proved require not (@holds_blade() and input is :press(_, _))
+  claim @holds_blade() or not old @holds_blade()
+
   claim identical(@loaf, old @loaf)
   claim input is :let_gulls_in or identical(@today, old @today)
 
@@ -76,6 +85,10 @@ fn World.hear(edit self, input: Input) {
 }
 
 fn World.step(edit self, time: Tick) {
+  // Nor does the van's arrival take one away.
+  proved require not (@holds_blade() and @today.arrives_within(time))
+  claim @holds_blade() or not old @holds_blade()
+
   // Once the van has arrived, the loaf keeps the shape that it was given, with every cut and seed.
   claim if old @today.phase != :crossing and @today.phase != :crossing {
     identical(@loaf, old @loaf)
@@ -127,10 +140,8 @@ fn World.finish_gesture(edit self) {
   claim if @today.phase != :crossing { identical(@loaf, old @loaf) }
 
   // Before that, a blade that's lifted is always tried on the dough, and all it can do is add cuts.
-  spec is_slashing = old @today.phase == :crossing
-    and old @hand is some(blade)
-    and blade.tool == :slash
-    and blade.is_done()
+  spec is_slashing = old @holds_blade() and old @hand is some(blade) and blade.is_done()
+  claim @holds_blade() == (old @holds_blade() and not is_slashing)
   claim if is_slashing { Dough.slash called } else { identical(@loaf, old @loaf) }
   claim dough.has_only_gained_cuts(old @loaf, @loaf) and identical(@today, old @today)
 
