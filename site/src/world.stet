@@ -56,11 +56,20 @@ pub fn World.play(edit self, inputs: [Input], time: Tick) {
   claim if old @holds_blade() and not @holds_blade() { Dough.slash called }
 
   for input in inputs {
+    invariant @holds_blade() or not old @holds_blade() or Dough.slash called
+
+    if input is :press(_, _) { await @let_go() }
     @hear(input)
     await @finish_gesture()
   }
 
+  if @today.arrives_within(time) { await @let_go() }
   @step(time)
+  await @finish_gesture()
+}
+
+fn World.let_go(edit self) {
+  if edit @hand is some(held) { held.lift() }
   await @finish_gesture()
 }
 
