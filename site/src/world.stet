@@ -81,7 +81,11 @@ fn World.hear(edit self, input: Input) {
   claim @holds_blade() or not old @holds_blade()
 
   claim identical(@loaf, old @loaf)
-  claim input is :let_gulls_in or identical(@today, old @today)
+  claim if input is :let_gulls_in and old @today.phase == :admiring {
+    @today.phase == :feasting and @today.eaten == 0
+  } else {
+    identical(@today, old @today)
+  }
 
   match input {
     :press(tool, at) => @hand = Hand(tool, @camera.place_under(at))
@@ -120,7 +124,10 @@ fn World.step(edit self, time: Tick) {
 
   // The loaf waits to be admired, but the van waits for no hand.
   claim if old @today.phase == :admiring { @today.phase == :admiring }
-  claim if old @today.phase == :crossing and time > 0 { @today.van > old @today.van }
+  claim if old @today.phase != :feasting { @today.phase != :feasting }
+  claim if old @today.phase == :crossing {
+    @today.van == min(old @today.van + time * day.van_speed, day.mile + day.van_lead)
+  }
 
   seconds = F32(time) / 1000
   @time += seconds
