@@ -259,6 +259,23 @@ test "two fingers zoom out" {
   expect is_near(tab, 364, 127, c => is_van(c))
 }
 
+test "two fingers that land a moment apart shake on no seeds" {
+  set_time_limit(20m)
+  tab = open_world()
+  tab.click("Seeds")
+  wait(1s)
+  tab.finger_down(css("canvas"), 150, 150)
+  wait(60ms)
+  tab.finger_down(css("canvas"), 250, 150, finger: 2)
+  tab.finger_move(css("canvas"), 262, 150, finger: 2)
+  tab.finger_up()
+  tab.finger_up(finger: 2)
+  wait(1s)
+  tab.tap(css("canvas"))
+  look(tab)
+  expect seeds_near(tab, 150, 150).is_empty() and not seeds_near(tab, 240, 150).is_empty()
+}
+
 test "the day begins again if the browser takes its GPU away" {
   set_time_limit(20m)
   tab = open_world()
