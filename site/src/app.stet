@@ -41,7 +41,7 @@ task play {
     now = await Window.next_frame()
     world.camera.aspect = fit_to_window(canvas)
     time = (now.round() - last_frame.round()).to_int_clamped(0, longest_step)
-    await world.play(controls.take_inputs(), time)
+    await world.play(controls.take_inputs(now), time)
     last_frame = now
     show_news(world)
     picture.draw(world, canvas)

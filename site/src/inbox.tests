@@ -1,0 +1,43 @@
+fn finger(id: Int, x: F64, time_stamp: F64) -> PointerEvent {
+  PointerEvent { id, x, y: 100, width: 400, height: 200, touch: true, time_stamp }
+}
+
+fn presses(heard: [Input]) -> Int { heard.count(input => input is :press(_, _)) }
+
+test "a pinch only looks, though its first finger is early and slides" (
+  tool: Tool,
+  head_start: u8,
+  slide: i8,
+) {
+  var inbox = Inbox()
+  (gap, x) = (F64(head_start) / 2, 130 + F64(slide))
+  inbox.press(finger(1, 130, 1000), tool)
+  inbox.move(finger(1, x, 1000 + gap))
+  var heard = inbox.take_inputs(1000 + gap)
+  inbox.press(finger(2, 300, 1000 + gap), tool)
+  inbox.move(finger(2, 380, 1200))
+  heard.append(inbox.take_inputs(1500))
+  inbox.lift(finger(2, 380, 1500))
+  inbox.move(finger(1, 50, 1600))
+  inbox.lift(finger(1, 50, 1600))
+  heard.append(inbox.take_inputs(2000))
+  expect presses(heard) == 0 and heard.any(input => input is :look(_, _, _))
+}
+
+test "one finger's tap or drag is heard whole, in order and soon" (tool: Tool, held_for: u8) {
+  var inbox = Inbox()
+  now = 1000 + F64(held_for)
+  inbox.press(finger(1, 100, 1000), tool)
+  inbox.move(finger(1, 200, now))
+  var heard = inbox.take_inputs(now)
+  expect held_for < 150 or heard.size == 2
+  inbox.lift(finger(1, 200, now))
+  heard.append(inbox.take_inputs(now))
+  expect heard == [:press(tool, vec2(0.25, 0.5)), :move(vec2(0.5, 0.5)), :lift]
+}
+
+test "a mouse is heard at once" {
+  var inbox = Inbox()
+  inbox.press(PointerEvent { ..finger(1, 100, 1000), touch: false }, :knead)
+  expect presses(inbox.take_inputs(1000)) == 1
+}
