@@ -4,15 +4,27 @@ import extra/gestures { Motion, Pointers }
 import ./hand { Tool }
 import ./world { Input }
 
+// The two fingers of a pinch land within this many milliseconds of each other.
+const pinch_gap = 150.0
+
+// A finger that has just landed may be the first of a pinch, so what it does is `in_doubt` until
+// the time `sure_at`, or until it's lifted.
 pub type Inbox {
   inputs: List<Input> = [],
+  in_doubt: List<Input> = [],
+  sure_at: F64 = 0,
   pointers: Pointers = Pointers.new(),
   is_looking: Bool = false,
 }
 
 pub fn Inbox.new() -> Inbox { Inbox {} }
 
-pub fn Inbox.take_inputs(edit self, now: F64) -> List<Input> { replace(edit @inputs, []) }
+pub fn Inbox.take_inputs(edit self, now: F64) -> List<Input> {
+  if now >= @sure_at { @end_doubt() }
+  replace(edit @inputs, [])
+}
+
+fn Inbox.end_doubt(edit self) { @inputs.append(replace(edit @in_doubt, [])) }
 
 pub fn Inbox.send(edit self, input: Input) { @inputs.push(input) }
 
@@ -20,7 +32,13 @@ pub fn Inbox.send(edit self, input: Input) { @inputs.push(input) }
 pub fn Inbox.press(edit self, event: PointerEvent, tool: Tool?) {
   @pointers.press(event)
   @is_looking = tool is none or @pointers.count() > 1 or event.button != 0
-  @send(if tool is some(held) and not @is_looking { :press(held, place_of(event)) } else { :lift })
+  @in_doubt.clear()
+  if tool is some(held) and not @is_looking {
+    @in_doubt.push(:press(held, place_of(event)))
+    if event.touch { @sure_at = event.time_stamp + pinch_gap } else { @end_doubt() }
+  } else {
+    @send(:lift)
+  }
 }
 
 pub fn Inbox.move(edit self, event: PointerEvent) {
@@ -28,11 +46,15 @@ pub fn Inbox.move(edit self, event: PointerEvent) {
     @look(motion, event.width, event.height)
   }
 
-  if @pointers.count() == 1 { @send(:move(place_of(event))) }
+  if @pointers.count() == 1 {
+    edit queue = if @in_doubt.is_empty() { @inputs } else { @in_doubt }
+    queue.push(:move(place_of(event)))
+  }
 }
 
 pub fn Inbox.lift(edit self, event: PointerEvent) {
   @pointers.lift(event)
+  @end_doubt()
   @send(:lift)
 }
 
