@@ -276,14 +276,22 @@ test "two fingers that land a moment apart shake on no seeds" {
   expect seeds_near(tab, 150, 150).is_empty() and not seeds_near(tab, 240, 150).is_empty()
 }
 
-test "the day begins again if the browser takes its GPU away" {
-  set_time_limit(20m)
-  tab = open_world()
-  wait(1s)
+// The page finds it again within seven seconds.
+fn lose_gpu(tab: BrowserTab) {
   tab.lose_gpu()
   wait(7s)
+}
+
+test "the crossing goes on, with its seeds, if the browser takes its GPU away" {
+  set_time_limit(20m)
+  tab = open_world()
+  tab.press("3")
+  drag(tab, (280, 150), (280, 150), held_for: 1s)
+  wait(10s)
+  lose_gpu(tab)
   look(tab)
-  expect shows_van(tab) and dough_across(tab, 150) >= 60
+  expect shows_van(tab) and dough_across(tab, 100) >= 60
+  expect any x in [150, 170, 190] { seeds_near(tab, x, 150).size > 15 }
 }
 
 // Puts two fingers down `from` pixels to each side of a place, and moves them to `to` pixels on
