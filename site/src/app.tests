@@ -382,7 +382,10 @@ test "a fold, a leaf and seeds are baked in place, are all eaten, and aren't in 
   expect has_fold(edge) and seeds.size > 30
   expect leaf == [true, true, true, true, false, false, false, false]
 
+  // Wherever the day has got to, a browser that takes its GPU away changes none of this.
+  lose_gpu(tab)
   wait(14s)
+  lose_gpu(tab)
   look_at_stretch(tab)
   expect is_near(tab, 240, 30, c => is_crust(c))
   for k, y in north_edge(tab) {
@@ -394,13 +397,20 @@ test "a fold, a leaf and seeds are baked in place, are all eaten, and aren't in 
   expect seeds_near(tab, 120, 30).is_empty()
 
   tab.click("Let in the gulls")
-  wait(38s)
+  wait(20s)
+  lose_gpu(tab)
+  wait(18s)
   look_at_stretch(tab)
   expect north_edge(tab).all(y => y is none) and is_sea(color(tab, 240, 40))
   expect every x in 50..170 by 10 { is_road(color(tab, x, 195)) }
   expect seeds_near(tab, 430, 108).is_empty() and seeds_near(tab, 120, 30).is_empty()
 
-  wait(90s)
+  wait(25s)
+  expect news(tab) == "The road is clear for tomorrow."
+  lose_gpu(tab)
+  wait(65s)
+  lose_gpu(tab)
+  wait(4s)
   look_at_stretch(tab)
   morning = north_edge(tab)
   expect morning.all(y => y is not none) and not has_fold(morning)
