@@ -42,7 +42,9 @@ Dough escapes from a bread van and rises over the causeway behind it, while you 
 
 The dough is held together by strands: the gluten down its middle, and a hem just inside its edge. They have two limits. A sliver from outside the hem, most likely from under a rock, can still come away, and its seeds may hop to dough nearby. And a cut has only 200 knots, so one that's kneaded for a minute or more can cut a corner over the sea, where it doesn't show.
 
-It hasn't been run on a real GPU, so its frame rate there is unknown. If the browser takes the GPU away, the day starts again.
+If the browser takes the GPU away, the day goes on from a copy in memory. One is made when the van arrives, so a finished loaf is safe. Before that, one is made every ten seconds, or as soon after as the dough is let go, and what was done since is lost. Each takes a few frames. Nothing outlasts a reload.
+
+It hasn't been run on a real GPU, so its frame rate there is unknown.
 
 ## The code
 

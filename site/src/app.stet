@@ -7,7 +7,7 @@ import ./day { Day }
 import ./headline { Headline }
 import ./picture
 import ./toolbar { Toolbar }
-import ./world { World }
+import ./world { SavedWorld, World }
 
 // A hidden tab gets no frames, so no step is longer than this many milliseconds.
 const longest_step = 500
@@ -15,6 +15,7 @@ const most_pixels = 2_400_000
 
 var screen: HTMLCanvasElement? = none
 var has_gpu: Bool? = none
+var saved: SavedWorld? = none
 var today = Day()
 var is_camera_free = false
 var is_blade_blunt = false
@@ -35,7 +36,12 @@ task find_gpu {
 task play {
   run while @has_gpu == true and @screen is some(canvas)
 
-  var world = World(fit_to_window(canvas))
+  var world = if @saved is some(saved) {
+    saved.restore(@today)
+  } else {
+    World(fit_to_window(canvas))
+  }
+
   var last_frame = await Window.next_frame()
   loop {
     now = await Window.next_frame()
@@ -45,6 +51,7 @@ task play {
     last_frame = now
     show_news(world)
     picture.draw(world, canvas)
+    if @saved?.is_behind(world) else true { @saved = await world.save() }
   }
 }
 

@@ -9,8 +9,8 @@ import ./dent { Dent }
 import ./flow { Flow, side_bound, west_bound }
 import ./hand { Deed }
 import ./ribbon { Ribbon }
-import ./seeds { Seeds }
-import ./sheet { Sheet }
+import ./seeds { SavedSeeds, Seeds }
+import ./sheet { SavedSheet, Sheet }
 import ./strand { Knot, Link, Strand, Tangle }
 import ./yeast { Pocket }
 
@@ -44,6 +44,32 @@ pub fn Dough.new(whim: F32, length: F32 = coast.causeway_length) -> Dough {
     poppy: Seeds(),
     body: Sheet(top_left - 5, bottom_right + 5, at => fallen.depth_at(at)),
   }
+}
+
+// All of a Dough, with nothing on the GPU.
+pub type SavedDough {
+  fallen: Ribbon,
+  body: SavedSheet,
+  pub readonly poppy: SavedSeeds,
+  pub readonly door: F32,
+  cuts: List<Cut>,
+  dents: List<Dent>,
+  gluten: Strand,
+  hem: Strand,
+  pockets: List<Pocket>,
+  next_pocket: F32,
+}
+
+pub fn Dough.save(self) -> SavedDough {
+  Dough { fallen, door, cuts, dents, gluten, hem, pockets, next_pocket, .. } = self
+  (body, poppy) = (await @body.save(), await @poppy.save())
+  SavedDough { fallen, body, poppy, door, cuts, dents, gluten, hem, pockets, next_pocket }
+}
+
+pub fn SavedDough.restore(self) -> Dough {
+  SavedDough { fallen, door, cuts, dents, gluten, hem, pockets, next_pocket, .. } = self
+  (body, poppy) = (@body.restore(), @poppy.restore())
+  Dough { fallen, body, poppy, door, cuts, dents, gluten, hem, pockets, next_pocket }
 }
 
 // How many seconds ago the dough that fell this far east did so.

@@ -41,6 +41,13 @@ pub fn Seeds.new() -> Seeds {
   Seeds { all: gpu.Buffer.filled_by(jar_size, _ => in_jar) }
 }
 
+pub type SavedSeeds { all: List<Seed>, pub readonly shaken: Shaken }
+  claim @all.size == jar_size
+
+pub fn Seeds.save(self) -> SavedSeeds { SavedSeeds { all: await @all.read(), shaken: @shaken } }
+
+pub fn SavedSeeds.restore(self) -> Seeds { Seeds { all: gpu.Buffer.of(@all), shaken: @shaken } }
+
 // The jar moves `from` one place `to` another in this time. Dough is only found west of `door`.
 pub fn Seeds.shake(edit self, from: Vec2, to: Vec2, time: Tick, body: Sheet, door: F32) {
   claim @shaken == min(old @shaken + time, jar_lasts)

@@ -1,5 +1,6 @@
 // The body of the dough, as a grid over the map that the GPU keeps and moves.
-import graphics { Grid }
+import gpu
+import graphics { Extent, Grid }
 import shading { Vec2, direction, floor, smoothstep, vec2 }
 import ./flow { Flow }
 import ./paint { golden_angle }
@@ -32,6 +33,19 @@ pub fn Sheet.new(top_left: Vec2, bottom_right: Vec2, depth_at: pure fn(Vec2) -> 
   })
 
   Sheet { cells, spare: cells, top_left }
+}
+
+pub type SavedSheet { cells: List<Cell>, columns: Extent, rows: Extent, top_left: Vec2 }
+
+pub fn Sheet.save(self) -> SavedSheet {
+  cells = await @cells.cells.read()
+  SavedSheet { cells, columns: @cells.width, rows: @cells.height, top_left: @top_left }
+}
+
+pub fn SavedSheet.restore(self) -> Sheet {
+  var cells = Grid.filled(@columns, @rows, Cell { depth: -1, origin: @top_left })
+  cells.cells = gpu.Buffer.of(@cells)
+  Sheet { cells, spare: cells, top_left: @top_left }
 }
 
 // However thin the flow stretches the dough, it still covers its `core` and its `hem`.

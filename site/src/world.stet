@@ -4,7 +4,7 @@ import shading { Vec2 }
 import ./camera { Camera }
 import ./coast
 import ./day { Day, Tick }
-import ./dough { Dough }
+import ./dough { Dough, SavedDough }
 import ./feast { Feast }
 import ./gulls { Gull }
 import ./hand { Hand, Tool }
@@ -12,6 +12,9 @@ import ./van { Van }
 
 // The van set off this many seconds before the page opened, so there's dough to play with at once.
 const head_start = 26
+
+// In milliseconds.
+const between_saves = 10_000
 
 // A pointer's place runs from (0, 0) to (1, 1) across the window.
 pub type Input =
@@ -40,6 +43,28 @@ pub fn World.new(aspect: F32) -> World {
   var world = World { today: Day(), loaf: Dough(1), flock: gulls.flock(), camera: Camera(aspect) }
   for _ in 0..head_start { world.step(1000) }
   world
+}
+
+// What it takes to carry on with a day, if the browser takes its GPU away.
+pub type SavedWorld { today: Day, loaf: SavedDough, camera: Camera }
+  claim identical(@loaf.door, coast.paces(@today.spilled()))
+  claim if @today.phase == :crossing { @loaf.poppy.shaken * day.van_speed <= @today.spilled() }
+
+pub fn World.save(self) -> SavedWorld {
+  SavedWorld { today: @today, loaf: await @loaf.save(), camera: @camera }
+}
+
+// Saving takes a few frames, so it's seldom done, and never while a hand would feel it.
+pub fn SavedWorld.is_behind(self, world: World) -> Bool {
+  if @today.phase != :crossing { return world.today.phase == :crossing }
+  world.today.phase != :crossing
+    or (world.hand is none and world.today.van - @today.van >= between_saves * day.van_speed)
+}
+
+// Once the van has arrived the loaf doesn't change, so the day goes on from the `latest` moment.
+pub fn SavedWorld.restore(self, latest: Day) -> World {
+  today = if @today.phase != :crossing and latest.phase != :crossing { latest } else { @today }
+  World { today, loaf: @loaf.restore(), flock: gulls.flock(), camera: @camera }
 }
 
 // The van that's drawn.

@@ -65,3 +65,47 @@ test "a slash that's still being drawn when the van arrives is baked into the lo
   await world.play([:lift], 1000)
   expect world.today.phase == :baking and world.loaf.cuts.size == 1
 }
+
+fn expect_alike(one: World, other: World) {
+  expect one.today == other.today and one.camera == other.camera
+  expect await one.loaf.save() == await other.loaf.save()
+  expect one.loaf.poppy.all.items() == other.loaf.poppy.all.items()
+  for x in 0..110 {
+    at = coast.road_at(F32(x)) + vec2(0, F32(x % 9))
+    expect one.loaf.body.at(at) == other.loaf.body.at(at)
+  }
+}
+
+test "a world that's saved and restored carries on exactly as it would have" {
+  set_time_limit(120s)
+  var world = twenty_seconds_out()
+  for tool in Tool.all { drag(edit world, tool, 30, 45) }
+  var restored = (await world.save()).restore(world.today)
+  for _ in 0..2 {
+    expect_alike(world, restored)
+    for tool in Tool.all {
+      drag(edit world, tool, 60, 50)
+      drag(edit restored, tool, 60, 50)
+    }
+  }
+}
+
+test "a crossing is saved every ten seconds unless it's held, and a finished loaf just once" {
+  set_time_limit(120s)
+  var world = twenty_seconds_out(), saved = await world.save()
+  for _ in 0..9 { await world.play([], 1000) }
+  expect not saved.is_behind(world)
+  await world.play([:press(:slash, vec2(0, 0))], 1000)
+  expect not saved.is_behind(world)
+  await world.play([:lift], 0)
+  expect saved.is_behind(world)
+
+  world = about_to_arrive()
+  saved = await world.save()
+  await world.play([], 1000)
+  expect saved.is_behind(world)
+  saved = await world.save()
+  for _ in 0..20 { await world.play([], 1000) }
+  expect not saved.is_behind(world) and saved.restore(world.today).today.phase == :admiring
+  expect saved.is_behind(twenty_seconds_out())
+}
