@@ -276,6 +276,23 @@ test "two fingers that land a moment apart shake on no seeds" {
   expect seeds_near(tab, 150, 150).is_empty() and not seeds_near(tab, 240, 150).is_empty()
 }
 
+test "seeds can be shaken on with only a keyboard" {
+  set_time_limit(20m)
+  tab = open_world()
+  tab.press("3")
+  tab.press("tab")
+  tab.key_down("space")
+  wait(1s)
+  tab.press("left")
+  wait(1s)
+  tab.key_up("space")
+  wait(500ms)
+  tab.press("left")
+  look(tab)
+  expect brightness(color(tab, 336, 150)) < 330 and brightness(color(tab, 288, 150)) < 330
+  expect is_dough(color(tab, 240, 150))
+}
+
 // The page finds it again within seven seconds.
 fn lose_gpu(tab: BrowserTab) {
   tab.lose_gpu()
