@@ -63,6 +63,10 @@ pub fn Inbox.turn_wheel(edit self, event: PointerEvent) {
   @look(gestures.wheel(event, always_zooms: is_upright), event.width, event.height)
 }
 
+pub fn Inbox.press_space(edit self, tool: Tool?) {}
+
+pub fn Inbox.lift_space(edit self) {}
+
 // No button has a use for the arrow keys, so they move the camera whatever has the focus.
 pub fn Inbox.press_key(edit self, event: KeyEvent) {
   key = KeyEvent { ..event, target_is_self: true }

@@ -1,3 +1,5 @@
+import ./camera { Camera }
+
 fn finger(id: Int, x: F64, time_stamp: F64) -> PointerEvent {
   PointerEvent { id, x, y: 100, width: 400, height: 200, touch: true, time_stamp }
 }
@@ -40,4 +42,35 @@ test "a mouse is heard at once" {
   var inbox = Inbox()
   inbox.press(PointerEvent { ..finger(1, 100, 1000), touch: false }, :knead)
   expect presses(inbox.take_inputs(1000)) == 1
+}
+
+test "the keys can do with any tool what a mouse can" (tool: Tool, arrows: List<u8>) {
+  var inbox = Inbox(), camera = Camera(1.6), stroke = List<Vec2>(), is_lifted = false
+  camera.look(vec2(0.5, 0.5), Vec2.zero(), 11)
+  var wanted: List<Vec2> = [camera.place_under(vec2(0.5, 0.5))]
+  inbox.press_space(tool)
+  for arrow in arrows[..min(arrows.size, 10)] {
+    inbox.press_key(KeyEvent {
+      key: ["ArrowLeft", "ArrowRight", "ArrowUp", "ArrowDown"][arrow % 4],
+    })
+
+    wanted.push(
+      wanted[wanted.size - 1] + [vec2(-8, 0), vec2(8, 0), vec2(0, -5), vec2(0, 5)][arrow % 4]
+    )
+  }
+
+  // Once it's let go, the arrows only look.
+  inbox.lift_space()
+  inbox.press_key(KeyEvent { key: "ArrowLeft" })
+  for input in inbox.take_inputs(0) {
+    match input {
+      :press(held, at) if held == tool and stroke.is_empty() => stroke.push(camera.place_under(at))
+      :move(at) => stroke.push(camera.place_under(at))
+      :look(at, by, scale) => camera.look(at, by, scale)
+      else => is_lifted = input is :lift
+    }
+  }
+
+  expect stroke.size == wanted.size and is_lifted
+  for k, at in stroke { expect (at - wanted[k]).length() < 0.01 }
 }
