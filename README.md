@@ -12,6 +12,8 @@ Dough escapes from a bread van and rises over the causeway behind it, while you 
 | 4 | Slash | A cut opens into a bubbly leaf. The blade is good for 80 cuts a day. |
 | 5 | Look | Drag to look around. The wheel, two fingers, the right button and the arrow keys do so with any tool. |
 
+With no mouse, Tab to the ring in the middle of the window. Hold Space to use the tool there, and drag it with the arrow keys.
+
 ## Its rules
 
 **Proved,** of the day's bookkeeping in whole numbers (day.stet):

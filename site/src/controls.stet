@@ -28,4 +28,10 @@ pub fn turn_wheel(event: PointerEvent) {
   @unheard.turn_wheel(event)
 }
 
+pub fn press_space(event: KeyEvent) {
+  if not event.repeat { @unheard.press_space(@tool) }
+}
+
+pub fn lift_space() { @unheard.lift_space() }
+
 pub fn press_key(event: KeyEvent) { @unheard.press_key(event) }

@@ -7,6 +7,9 @@ import ./world { Input }
 // The two fingers of a pinch land within this many milliseconds of each other.
 const pinch_gap = 150.0
 
+// The space bar uses a tool in the middle of the window, and the arrow keys move the map under it.
+const sight = vec2(0.5, 0.5)
+
 // A finger that has just landed may be the first of a pinch, so what it does is `in_doubt` until
 // the time `sure_at`, or until it's lifted.
 pub type Inbox {
@@ -15,6 +18,7 @@ pub type Inbox {
   sure_at: F64 = 0,
   pointers: Pointers = Pointers.new(),
   is_looking: Bool = false,
+  is_space_down: Bool = false,
 }
 
 pub fn Inbox.new() -> Inbox { Inbox {} }
@@ -30,6 +34,7 @@ pub fn Inbox.send(edit self, input: Input) { @inputs.push(input) }
 
 // A second finger or another button moves the camera, and so does any drag with no tool.
 pub fn Inbox.press(edit self, event: PointerEvent, tool: Tool?) {
+  @lift_space()
   @pointers.press(event)
   @is_looking = tool is none or @pointers.count() > 1 or event.button != 0
   @in_doubt.clear()
@@ -63,14 +68,22 @@ pub fn Inbox.turn_wheel(edit self, event: PointerEvent) {
   @look(gestures.wheel(event, always_zooms: is_upright), event.width, event.height)
 }
 
-pub fn Inbox.press_space(edit self, tool: Tool?) {}
+pub fn Inbox.press_space(edit self, tool: Tool?) {
+  held = tool else return
+  @is_space_down = true
+  @send(:press(held, sight))
+}
 
-pub fn Inbox.lift_space(edit self) {}
+pub fn Inbox.lift_space(edit self) {
+  if replace(edit @is_space_down, false) { @send(:lift) }
+}
 
 // No button has a use for the arrow keys, so they move the camera whatever has the focus.
 pub fn Inbox.press_key(edit self, event: KeyEvent) {
   key = KeyEvent { ..event, target_is_self: true }
-  if gestures.key(key, 1000, 1000) is some(motion) { @look(motion, 1000, 1000) }
+  motion = gestures.key(key, 1000, 1000) else return
+  @look(motion, 1000, 1000)
+  if @is_space_down { @send(:move(sight)) }
 }
 
 fn Inbox.look(edit self, motion: Motion, width: F64, height: F64) {

@@ -54,7 +54,21 @@ pub view Toolbar(phase: Phase, is_camera_free: Bool, is_blade_blunt: Bool) {
   <Tooltips/>
 }
 
+// This only shows while it has the focus.
+view Sight() {
+  <button
+    type="button"
+    class="sight"
+    on.keydown.space={controls.press_space(event)}
+    on.keyup.space={controls.lift_space()}
+    on.blur={controls.lift_space()}
+  >
+    <span class="hint">"Hold Space to use the tool here. The arrow keys move it."</span>
+  </button>
+}
+
 view Tools(is_blade_blunt: Bool) {
+  <Sight/>
   if is_blade_blunt and controls.tool == :slash {
     <p class="hint">"The blade is blunt until tomorrow."</p>
   } else if Choice.all.first_where(choice => choice.tool == controls.tool) is some(chosen) {
