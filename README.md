@@ -9,7 +9,7 @@ Dough escapes from a bread van and rises over the causeway behind it, while you 
 | 1 | Knead | Press to make a dent, which slowly springs back. Drag to pull the dough into folds. |
 | 2 | Twist | Hold to wind it up, or hold on a rock to wind it round that. Circle counterclockwise to go the other way. |
 | 3 | Seeds | Shake on poppy seeds, which stretch into swirls. |
-| 4 | Slash | A cut opens into a bubbly leaf. The blade is good for 80 cuts a day. |
+| 4 | Slash | A cut opens into a bubbly leaf. The blade is good for 80 cuts a day, and a stroke makes one each time it crosses the dough, or every 160 paces along it. |
 | 5 | Look | Drag to look around. The wheel, two fingers, the right button and the arrow keys do so with any tool. |
 
 With no mouse, Tab to the ring in the middle of the window. Hold Space to use the tool there, and drag it with the arrow keys.
@@ -23,15 +23,15 @@ With no mouse, Tab to the ring in the middle of the window. Hold Space to use th
 - Every other part of the day moves on as time passes.
 
 **Proved,** of the world, for every step and input (world.stet, dough.stet and seeds.stet):
-- The van's door, where the loaf is cut off, is where the day says that it is. Until it turns for home, the van that's given to the picture is between 6.3 and 6.4 paces further east, which is half its length. No hand holds it up. That the dough is drawn right up to the door is only tested.
-- From the van's arrival until the next morning, nothing changes the loaf's shape, cuts or seeds. Browning and bites are only drawn over it.
-- During the crossing, a step never changes the number of cuts. A lifted blade is always tried on the dough, and all that it can do is add cuts. Finding where it cuts is only tested.
+- The van's door, where the loaf is cut off, is where the day says that it is. Until it turns for home, the van that's given to the picture is between 6.3 and 6.4 paces further east, which is half its length. No hand slows it down, and nothing but the button lets in the gulls. That the dough is drawn right up to the door is only tested.
+- From the van's arrival until the next morning, nothing changes the loaf's shape, cuts or seeds. Browning and bites are only drawn over it. That it comes back the same after the GPU is lost is only tested.
+- During the crossing, a step never changes the number of cuts. A blade's line never goes without being tried on the dough, whether it's lifted, replaced or overtaken by the van's arrival, and all that it can do is add cuts. That it cuts all of the dough under it, however long the stroke, is only tested.
 - The jar counts out 600 seeds for each second that it's held, and lasts the whole crossing. That count never falls during the day. That each of them lands is only tested.
 - Each morning's dough has no cuts or dents, and a full jar.
 
 **Proved of the source,** but not promised of a browser's GPU (seeds.stet): the loop that moves the seeds never unsticks one, and the loop that adds some leaves the earlier ones as they were.
 
-**Checked on every step** (cut.stet): a cut is at least 2.5 paces long, and 0.4 wide everywhere but at its tips. It's proved that no cut escapes this check, and one that would fail it keeps its last shape. That a squashed cut is stretched out again, and so goes on moving with the dough, is only tested.
+**Checked on every step** (cut.stet): a cut is at least 2.5 paces long, and 0.4 wide everywhere but at its tips. It's proved that no cut escapes this check, and one that would fail it keeps its last shape. That a squashed cut is stretched out again, and so goes on moving with the dough, is only tested, and so is there being dough under it.
 
 **Only tested,** since the motion is in floating point:
 - Rough handling doesn't tear a piece off the dough, shed a seed or push anything past the van's door.
@@ -39,6 +39,7 @@ With no mouse, Tab to the ring in the middle of the window. Hold Space to use th
 - A seed stays on the bit of dough that it fell on, unless a cut parts them. A cut stays on the dough as it grows, is wound into a wisp or is pulled round a rock.
 - A dent springs back, and a long pull stays.
 - In the 7 and 17 ms steps of a real screen, the dough rises and twists as it does in longer ones, a dent springs back, and flicks at a rock or the van break none of the rules above. These tests run the GPU's loops on the CPU. The page's own take steps of 250 ms or more.
+- A pinch whose fingers land within 150 ms of each other uses no tool, and the keys can use any.
 - The sun reaches all of the loaf, gulls land only on bread, and they leave none.
 - The picture follows the rules. app.tests plays a whole day on a software GPU, and looks for the van, the dough, a dent, seeds, a leaf, posts, a rock, the village, the crust and the gulls. On another day it makes a fold, a leaf and a patch of seeds, and sees them baked in place, eaten, and missing from the next morning's dough.
 
@@ -54,6 +55,6 @@ It's all in site/src, and world.stet is the place to start.
 
 - **Motion.** Yeast, fingers and cuts each add a *stir* to one smooth *flow* (flow.stet). The dough's body (sheet.stet), its seeds and its cuts all ride that same flow, and so stay together. rocks.stet keeps them out of the rocks, and dough.stet puts them in order.
 - **Drawing.** picture.stet lists the passes. crust.stet works out the dough's height at each pixel, skin.stet colors it and lighting.stet lights it. There are no images or models.
-- **The page** is app.stet, controls.stet, toolbar.stet and headline.stet. It uses Stet's look, icons, tooltips, shortcuts and extra/gestures. It doesn't use extra/zoomable, which would scale the finished canvas and take the drags that the tools need.
+- **The page** is app.stet, controls.stet, toolbar.stet and headline.stet. inbox.stet turns pointers and keys into the world's inputs. The page uses Stet's look, icons, tooltips, shortcuts and extra/gestures. It doesn't use extra/zoomable, which would scale the finished canvas and take the drags that the tools need.
 
 To check it, run `stet prove` and `stet test`. The tests take about ten minutes, as the page's draw in software.
