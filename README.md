@@ -43,7 +43,7 @@ With no mouse, Tab to the ring in the middle of the window. Hold Space to use th
 - The sun reaches all of the loaf, gulls land only on bread, and they leave none.
 - The picture follows the rules. app.tests plays a whole day on a software GPU, and looks for the van, the dough, a dent, seeds, a leaf, posts, a rock, the village, the crust and the gulls. On another day it makes a fold, a leaf and a patch of seeds, and sees them baked in place, eaten, and missing from the next morning's dough.
 
-The dough is held together by strands: the gluten down its middle, and a hem just inside its edge. They have two limits. A sliver from outside the hem, most likely from under a rock, can still come away, and its seeds may hop to dough nearby. And a cut has only 200 knots, so one that's kneaded for a minute or more can cut a corner over the sea, where it doesn't show.
+The dough is held together by strands: the gluten down its middle, and a hem just inside each edge. They have two limits. A sliver from outside a hem, most likely from under a rock, can still come away, and its seeds may hop to dough nearby. And a cut has only 200 knots, so one that's kneaded for a minute or more can cut a corner over the sea, where it doesn't show.
 
 If the browser takes the GPU away, the day goes on from a copy in memory. One is made when the van arrives, so a finished loaf is safe. Before that, one is made every ten seconds, or as soon after as the dough is let go, and what was done since is lost. Each takes a few frames. Nothing outlasts a reload.
 

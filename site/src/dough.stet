@@ -21,8 +21,8 @@ const most_cuts = 80
 
 // The sheet holds the whole ribbon from the start, but what lies east of the van's `door` hasn't
 // fallen yet, so it's neither moved nor drawn. A strand of `gluten` runs from end to end, and the
-// dough is never thinner than that. A `hem` runs from the door, round the tail and back, just
-// inside the edge. Any piece that could come away has some of the hem in it, so none does.
+// dough is never thinner than that. Two `hems` run from the tail to the door, just inside each
+// edge. Any piece but a sliver has some of a hem in it, which keeps it from coming away.
 pub type Dough {
   pub readonly fallen: Ribbon,
   pub readonly body: Sheet,
@@ -31,7 +31,7 @@ pub type Dough {
   pub readonly cuts: List<Cut> = [],
   pub readonly dents: List<Dent> = [],
   gluten: Strand = Strand {},
-  hem: Strand = Strand {},
+  hems: [Strand; 2] = [Strand {}, Strand {}],
   pockets: List<Pocket> = [],
   next_pocket: F32 = ribbon.start,
 }
@@ -55,21 +55,21 @@ pub type SavedDough {
   cuts: List<Cut>,
   dents: List<Dent>,
   gluten: Strand,
-  hem: Strand,
+  hems: [Strand; 2],
   pockets: List<Pocket>,
   next_pocket: F32,
 }
 
 pub fn Dough.save(self) -> SavedDough {
-  Dough { fallen, door, cuts, dents, gluten, hem, pockets, next_pocket, .. } = self
+  Dough { fallen, door, cuts, dents, gluten, hems, pockets, next_pocket, .. } = self
   (body, poppy) = (await @body.save(), await @poppy.save())
-  SavedDough { fallen, body, poppy, door, cuts, dents, gluten, hem, pockets, next_pocket }
+  SavedDough { fallen, body, poppy, door, cuts, dents, gluten, hems, pockets, next_pocket }
 }
 
 pub fn SavedDough.restore(self) -> Dough {
-  SavedDough { fallen, door, cuts, dents, gluten, hem, pockets, next_pocket, .. } = self
+  SavedDough { fallen, door, cuts, dents, gluten, hems, pockets, next_pocket, .. } = self
   (body, poppy) = (@body.restore(), @poppy.restore())
-  Dough { fallen, body, poppy, door, cuts, dents, gluten, hem, pockets, next_pocket }
+  Dough { fallen, body, poppy, door, cuts, dents, gluten, hems, pockets, next_pocket }
 }
 
 // How many seconds ago the dough that fell this far east did so.
@@ -94,8 +94,9 @@ pub fn Dough.step(edit self, door: F32, time: Tick, deed: Deed = :nothing) {
 
 fn Dough.follow(edit self, motion: Flow, seconds: F32) {
   @gluten.follow(motion, 1200)
-  @hem.follow(motion, 2400)
-  @body.follow(motion, Tangle(@gluten.links(), 3), Tangle(@hem.links(), sheet.mending_reach))
+  for edit hem in @hems { hem.follow(motion, 1200) }
+  hem_links = @hems.flat_map(hem => hem.links())
+  @body.follow(motion, Tangle(@gluten.links(), 3), Tangle(hem_links, sheet.mending_reach))
   for edit slash in @cuts { slash.follow(motion, seconds) }
   @poppy.follow(motion, @body, Tangle(@cut_links(), seeds.parting_reach), seconds)
   for edit pocket in @pockets { pocket.at = motion.carry(pocket.at) }
@@ -116,14 +117,13 @@ fn Dough.spill(edit self, door: F32) {
 
 fn Dough.lay_knots(edit self, x: F32) {
   @gluten.knots.push(Knot { at: @fallen.middle(x) })
-  if @hem.knots.is_empty() {
-    for k in -2..=2 {
-      @hem.knots.push(Knot { at: @fallen.hem(x, direction(pi - F32(k) * pi / 6)) })
+  for side, edit hem in @hems {
+    // Each begins at the tip of the tail, and takes three knots to turn to its own side.
+    for k in min(hem.knots.size, 3)..=3 {
+      angle = pi + (F32(side) * 2 - 1) * F32(k) * pi / 6
+      hem.knots.push(Knot { at: @fallen.hem(x, direction(angle)) })
     }
   }
-
-  @hem.knots.insert(0, Knot { at: @fallen.hem(x, vec2(0, -1)) })
-  @hem.knots.push(Knot { at: @fallen.hem(x, vec2(0, 1)) })
 }
 
 pub spec fn has_only_gained_cuts(before: Dough, after: Dough) -> Bool {

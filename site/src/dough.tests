@@ -396,3 +396,23 @@ test "a slash that begins far out to sea still cuts the dough when it gets there
   slash_between(edit dough, vec2(300, 4), vec2(30, 4))
   expect not dough.cuts.is_empty()
 }
+
+test "dough that falls after a great deal of kneading has the shape that it would have had" {
+  set_time_limit(5m)
+  var kneaded = risen_for(14), plain = copy kneaded
+
+  // It would take a minute of frenzy to draw the hems out this long.
+  for edit hem in kneaded.hems {
+    slack = List.filled_by(2500, k => Knot { at: vec2(F32(k % 2) * 12 + 8, 2) })
+    hem.knots = slack + hem.knots
+  }
+
+  for _ in 0..60 {
+    play(edit kneaded, 500, 500)
+    play(edit plain, 500, 500)
+  }
+
+  for x in 80..120 by 5 {
+    expect (width_at(kneaded, F32(x)) - width_at(plain, F32(x))).abs() <= 1
+  }
+}

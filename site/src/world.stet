@@ -13,7 +13,7 @@ import ./van { Van }
 // The van set off this many seconds before the page opened, so there's dough to play with at once.
 const head_start = 26
 
-// In milliseconds.
+// The crossing is saved this many milliseconds apart.
 const between_saves = 10_000
 
 // A pointer's place runs from (0, 0) to (1, 1) across the window.
@@ -123,7 +123,7 @@ fn World.hear(edit self, input: Input) {
 }
 
 fn World.step(edit self, time: Tick) {
-  // Nor does the van's arrival take one away.
+  // The van's arrival never takes a blade away.
   proved require not (@holds_blade() and @today.arrives_within(time))
   claim @holds_blade() or not old @holds_blade()
 
