@@ -34,7 +34,7 @@ With no mouse, Tab to the ring in the middle of the window. Hold Space to use th
 **Checked on every step** (cut.stet): a cut is at least 2.5 paces long, and 0.4 wide everywhere but at its tips. It's proved that no cut escapes this check, and one that would fail it keeps its last shape. That a squashed cut is stretched out again, and so goes on moving with the dough, is only tested, and so is there being dough under it.
 
 **Only tested,** since the motion is in floating point:
-- Rough handling doesn't tear a piece off the dough, shed a seed or push anything past the van's door.
+- Rough handling doesn't tear more than a sliver off the dough, shed a seed or push anything past the van's door.
 - Neither the dough, its gluten, a cut's line nor a seed passes through a rock. Dough and seeds can slip under its overhang, and a wide leaf can open around it.
 - A seed stays on the bit of dough that it fell on, unless a cut parts them. A cut stays on the dough as it grows, is wound into a wisp or is pulled round a rock.
 - A dent springs back, and a long pull stays.
@@ -43,7 +43,7 @@ With no mouse, Tab to the ring in the middle of the window. Hold Space to use th
 - The sun reaches all of the loaf, gulls land only on bread, and they leave none.
 - The picture follows the rules. app.tests plays a whole day on a software GPU, and looks for the van, the dough, a dent, seeds, a leaf, posts, a rock, the village, the crust and the gulls. On another day it makes a fold, a leaf and a patch of seeds, and sees them baked in place, eaten, and missing from the next morning's dough.
 
-The dough is held together by strands: the gluten down its middle, and a hem just inside each edge. They have two limits. A sliver from outside a hem, most likely from under a rock, can still come away, and its seeds may hop to dough nearby. And a cut has only 200 knots, so one that's kneaded for a minute or more can cut a corner over the sea, where it doesn't show.
+The dough is held together by strands: the gluten down its middle, and a hem just inside each edge. They have two limits. A sliver from outside a hem, most likely from under a rock, can still come away, and its seeds may hop to dough nearby. And a cut has only 200 knots, so one that's kneaded hard for long enough can cut a corner over the sea, where it doesn't show.
 
 If the browser takes the GPU away, the day goes on from a copy in memory. One is made when the van arrives, so a finished loaf is safe. Before that, one is made every ten seconds, or as soon after as the dough is let go, and what was done since is lost. Each takes a few frames. Nothing outlasts a reload.
 
@@ -57,4 +57,4 @@ It's all in site/src, and world.stet is the place to start.
 - **Drawing.** picture.stet lists the passes. crust.stet works out the dough's height at each pixel, skin.stet colors it and lighting.stet lights it. There are no images or models.
 - **The page** is app.stet, controls.stet, toolbar.stet and headline.stet. inbox.stet turns pointers and keys into the world's inputs. The page uses Stet's look, icons, tooltips, shortcuts and extra/gestures. It doesn't use extra/zoomable, which would scale the finished canvas and take the drags that the tools need.
 
-To check it, run `stet prove` and `stet test`. The tests take about ten minutes, as the page's draw in software.
+To check it, run `stet prove` and `stet test`. The tests take about fifteen minutes, as the page's draw in software.
