@@ -14,6 +14,17 @@ Dough escapes from a bread van and rises over the causeway behind it, while you 
 
 With no mouse, Tab to the ring in the middle of the window. Hold Space to use the tool there, and drag it with the arrow keys.
 
+A cut that doubles back, as a ring or a W does, opens less wide than a straight one, so that the drawing shows. While the van is out of sight during the crossing, a marker at the window's edge points to it. If you've moved the camera when the baking ends, it stays until you choose "Back to the tour", or the next morning comes.
+
+## The shelf
+
+- **Keeping.** When the van arrives, the loaf goes on a shelf in this browser, once. All of its tabs share the shelf. A loaf comes back just as it was baked, and the page removes one only when you throw it away.
+- **Opening.** If the newest loaf has never had the gulls let in, and can be read, the page opens on it. Otherwise it's a new morning.
+- **A browser that's full,** or refuses, loses nothing that it has. Until the gulls are let in, the page says that this loaf isn't kept, and offers "Try again".
+- **"Shelf"** lists the loaves, newest first, by the time of their arrival in this device's time zone. "Throw away" asks first. Today's loaf then stays on the causeway, and isn't kept again. A loaf that can't be read says so, and can be thrown away.
+- **Visiting.** Choose a loaf to see it on the causeway, where no tool or gull can reach it. "Back to today" or Escape leaves the shelf or the visit. While either is open, today stands still, once any tool has been let go.
+- **"Save picture",** while admiring or visiting, downloads a PNG of the whole loaf that's 2,400 pixels wide, and is named for the arrival.
+
 ## Its rules
 
 **Proved,** of the day's bookkeeping in whole numbers (day.stet):
