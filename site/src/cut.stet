@@ -1,5 +1,5 @@
 // A slash in the dough, which opens into a leaf as the dough rises.
-import shading { Vec2, exp, saturate }
+import shading { Vec2, exp, mix, saturate }
 import ./flow { Flow, Stir }
 import ./strand { Knot, Strand }
 
@@ -13,7 +13,15 @@ const full_length: F32 = 58
 // A leaf's half width is at most this share of its length.
 const plumpness: F32 = 0.19
 
-pub type Cut { pub readonly line: Strand, age: F32 = 0 }
+// Two parts of a stroke that are closer than this are one line, drawn over again.
+const blade_width: F32 = 1.5
+
+// A drawing's line has at most this half width.
+const boldest: F32 = 3.2
+
+// A stroke that doubles back is a drawing, which a leaf would swallow. So it opens into an even
+// band, and `band` is the half width that there's room for.
+pub type Cut { pub readonly line: Strand, band: F32? = none, age: F32 = 0 }
   // However it's squashed, a cut never shrinks to nothing, and is open everywhere but at its tips.
   claim @line.length() >= 2.5 and @line.knots.size >= 3
   claim every k in 1..@line.knots.size - 1 { @line.knots[k].half_width >= 0.2 }
@@ -33,7 +41,10 @@ pub fn along_path(path: [Vec2], is_on_dough: fn(Int) -> Bool) -> List<Cut> {
   for end in 0..=path.size {
     if end < path.size and is_on_dough(end) and end - start < longest_stretch { continue }
     line = hairline(path[start..end])
-    if would_show(line) { cuts.push(Cut { line }) }
+    if would_show(line) {
+      cuts.push(Cut { line, band: if is_drawing(line) { band_for(line) } else { none } })
+    }
+
     start = end + 1
   }
 
@@ -45,7 +56,35 @@ fn hairline(path: [Vec2]) -> Strand {
 
   // An unsteady hand would give the leaf kinks.
   for _ in 0..40 { line.smooth() }
+  line.measure()
   line
+}
+
+fn is_drawing(line: Strand) -> Bool { usual_room(line) is some(room) and room < line.length() / 3 }
+
+fn band_for(line: Strand) -> F32 { min((usual_room(line) else 99) / 2, boldest) }
+
+// Half of the line has no more room than this, so a hook at the end of a slash doesn't count.
+fn usual_room(line: Strand) -> F32? {
+  (samples, half_length) = (15, line.length() / 2)
+  spread = List.filled_by(samples, k => line.knots[line.knots.size * (k * 2 + 1) / (samples * 2)])
+  spread.filter_map(knot => room_beside(knot, line.knots, half_length)).sorted().get(samples / 2)
+}
+
+// The radius of the widest circle that fits between a knot and where its line has doubled back.
+fn room_beside(knot: Knot, knots: [Knot], half_length: F32) -> F32? {
+  knots
+    .filter_map(other => {
+      way = other.at - knot.at
+      aside = knot.heading.cross(way).abs()
+      is_round_a_bend = (other.along - knot.along).abs() * half_length > way.length() * 1.2
+      if is_round_a_bend and aside > blade_width {
+        way.length_squared() / (2 * aside)
+      } else {
+        none
+      }
+    })
+    .min()
 }
 
 // Dough rises fastest where its skin is broken, so a cut goes on growing for the whole crossing.
@@ -64,7 +103,10 @@ pub fn Cut.follow(edit self, motion: Flow, seconds: F32) {
   line.follow(motion, 80)
   line.stretch_to(shortest * 1.1)
   line.measure()
-  open(edit line, exp(-@age / 20) - exp(-(@age + seconds) / 20))
+
+  // Dough rises unevenly, so a drawing's room keeps changing.
+  @band = @band.map(before => mix(band_for(line), before, exp(-seconds)))
+  open(edit line, @band, exp(-@age / 20) - exp(-(@age + seconds) / 20))
   narrow_at_bends(edit line.knots)
   for k in 1..line.knots.size - 1 {
     line.knots[k].half_width = max(line.knots[k].half_width, hair)
@@ -75,12 +117,12 @@ pub fn Cut.follow(edit self, motion: Flow, seconds: F32) {
   @age += seconds
 }
 
-fn open(edit line: Strand, opening: F32) {
+fn open(edit line: Strand, band: F32?, opening: F32) {
   // A leaf that's drawn out past its full length gets thinner again.
   length = max(line.length(), shortest)
   widest = min(length, full_length * (full_length / length).sqrt()) * plumpness
   for edit knot in line.knots {
-    limit = widest * (1 - knot.along * knot.along) * (1 - knot.along * 0.25)
+    limit = band else (widest * (1 - knot.along * knot.along) * (1 - knot.along * 0.25))
     knot.widening = (limit - knot.half_width).clamp(0, limit * opening * 1.9)
     knot.half_width = min(knot.half_width + knot.widening, limit)
   }

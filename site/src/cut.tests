@@ -1,4 +1,5 @@
-import shading { vec2 }
+import math { tau }
+import shading { direction, vec2 }
 import ./dent { Dent }
 import ./hand { Hand }
 
@@ -68,4 +69,43 @@ test "every part of a stroke that's on dough is cut, however long it is" (corner
   // A cut rounds off the corners.
   lines = strand.Tangle(cuts.flat_map(slash => slash.line.links()), 9)
   for place in places { expect (lines.nearest(place).at - place).length() < 5 }
+}
+
+fn drawn_through(places: [Vec2]) -> Cut {
+  var held = Hand(:slash, places[0])
+  for place in places { held.move_to(place) }
+  var slash = along_path(held.path, _ => true)[0]
+  for _ in 0..120 { slash.follow(Flow([slash.swell(0.5)], 640), 0.5) }
+  slash
+}
+
+fn half_widths(slash: Cut) -> List<F32> { slash.line.knots.map(knot => knot.half_width) }
+
+test "a ring of any size keeps a hole and has no gap, even if it's gone round twice" {
+  (radius, turns) = (each(F32(3), 9, 20), each(F32(1), 1.2, 2))
+  if radius * turns * tau > 160 { return }
+
+  middle = vec2(340, 30)
+  ring =
+    drawn_through(List.filled_by(61, k => middle + direction(F32(k) / 60 * turns * tau) * radius))
+  lines = strand.Tangle(ring.line.links(), 99)
+  edge = lines.nearest(middle)
+  expect (edge.at - middle).length() - edge.half_width > radius / 2
+  for k in 0..36 {
+    around = middle + direction(F32(k) / 36 * tau) * (edge.at - middle).length()
+    expect (lines.nearest(around).at - around).length() < lines.nearest(around).half_width
+  }
+}
+
+test "a slash keeps its wide leaf, though it's shaky, bowed, hooked or gone over again" {
+  strokes: List<List<Vec2>> = [
+    List.filled_by(11, k => vec2(F32(k) * 3, F32(k % 2) * 1.5)),
+    List.filled_by(11, k => direction(F32(k) * 0.15) * 20),
+    [vec2(0, 0), vec2(30, 0), vec2(27, 3)],
+    [vec2(0, 0), vec2(20, 0), vec2(0, 1)],
+  ]
+
+  slash = drawn_through(strokes[each(0..4)].map(at => at + vec2(325, 20)))
+  expect half_widths(slash).max() is some(widest) and widest > 6
+  expect half_widths(slash)[0] == 0
 }

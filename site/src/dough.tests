@@ -1,3 +1,4 @@
+import math { tau }
 import random
 import shading { Vec2, direction }
 import ./hand { Hand, Tool }
@@ -415,4 +416,55 @@ test "dough that falls after a great deal of kneading has the shape that it woul
   for x in 80..120 by 5 {
     expect (width_at(kneaded, F32(x)) - width_at(plain, F32(x))).abs() <= 1
   }
+}
+
+fn slash_through(edit dough: Dough, places: [Vec2]) {
+  var held = Hand(:slash, places[0])
+  for place in places { held.move_to(place) }
+  await dough.slash(held.path)
+}
+
+// Whether there's dough at a place, with no cut within half a pace.
+fn is_uncut(dough: Dough, at: Vec2) -> Bool {
+  knot = Tangle(dough.cut_links(), 30).nearest(at)
+  covers(dough, at) and (knot.at - at).length() > knot.half_width + 0.5
+}
+
+// Halfway up a W, there's a stretch of uncut dough between each two of its four legs.
+fn has_three_notches(dough: Dough, letter: Cut) -> Bool {
+  knots = letter.line.knots
+  (west, east, y) = (knots[0].at.x, knots[knots.size - 1].at.x, letter.line.center().y)
+  row = List.filled_by(100, k => is_uncut(dough, vec2(west + (east - west) * F32(k) / 99, y)))
+  legs = List.filled_by(100, k => not row[k] and (k == 0 or row[k - 1]))
+  legs.count(is_start => is_start) == 4
+}
+
+test "a minute after they're cut, a ring is a ring, a W is a W and a nick is a wide leaf" {
+  set_time_limit(5m)
+  var dough = risen_for(70)
+  slash_through(edit dough, List.filled_by(37, k => vec2(30, 4) + direction(F32(k) / 36 * tau) * 9))
+  slash_through(edit dough, List.filled_by(5, k => vec2(52 + F32(k) * 7.5, F32(k % 2) * 14)))
+  slash_between(edit dough, vec2(98, 7), vec2(106, 10))
+  wait_on(edit dough, 60)
+
+  [ring, letter, nick] = dough.cuts else panic("there should be three cuts")
+  middle = ring.line.center()
+  for k in 0..24 {
+    outward = direction(F32(k) / 24 * tau)
+    expect is_uncut(dough, middle + outward * 4) and not is_uncut(dough, middle + outward * 9)
+  }
+
+  expect ring.line.knots.all(knot => 2 < knot.half_width < 4)
+  expect ring.line.links().all(link => link.from.heading.dot(link.to.heading) > 0.97)
+  expect has_three_notches(dough, letter) and width_of(letter) > 2
+  expect width_of(nick) > 7 and width_of(nick) > nick.line.length() * 0.33
+}
+
+test "a W that's cut before the dough has risen keeps its notches as it grows" {
+  set_time_limit(5m)
+  var dough = risen_for(each(14, 20))
+  corners = List.filled_by(5, k => coast.road_at(16 + F32(k) * 4) + vec2(0, F32(k % 2) * 7 - 3.5))
+  slash_through(edit dough, corners)
+  wait_on(edit dough, 60)
+  expect dough.cuts.size == 1 and has_three_notches(dough, dough.cuts[0])
 }

@@ -37,10 +37,12 @@ fn corner_of(link: Link, corner: Size) -> Vec2 {
 }
 
 // Each link has the wedge between the lines that cross its two knots, so the wedges meet exactly.
+// The first and the last go on past their tips, which rounds the ends of a drawing.
 fn place_on(link: Link, at: Vec2) -> Output? {
   past = (at - link.from.at).dot(link.from.heading)
   short = (link.to.at - at).dot(link.to.heading)
-  if min(past, short) < -0.01 { return none }
+  if past < -0.01 and link.from.along > -0.999 { return none }
+  if short < -0.01 and link.to.along < 0.999 { return none }
 
   knot = link.from + (link.to - link.from) * shading.saturate(past / max(past + short, 0.0001))
   inside = knot.half_width - (at - knot.at).length()
