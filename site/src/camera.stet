@@ -18,10 +18,12 @@ const pause_before_tour: F32 = 5
 
 // `aspect` is the window's width over its height. `eagerness` runs from 0, when the camera is
 // still, to 1. The day has been in this `phase` for `phase_seconds`. A camera that `is_free`
-// stays where the person put it, until the next phase.
+// stays where the person put it, until the next phase. If that's the end of the baking, it
+// `is_watching` the loaf, and stays until the morning.
 pub type Camera {
   pub aspect: F32,
   pub readonly is_free: Bool = false,
+  is_watching: Bool = false,
   framing: Framing = whole_loaf,
   eagerness: F32 = 1,
   phase: Phase = :crossing,
@@ -49,13 +51,19 @@ pub fn Camera.look(edit self, at: Vec2, by: Vec2, scale: F32) {
   (@is_free, @eagerness) = (true, 0.3)
 }
 
-pub fn Camera.follow(edit self) { @is_free = false }
+pub fn Camera.follow(edit self) { (@is_free, @is_watching) = (false, false) }
 
 // The camera waits while the dough is held, or it would drag the hand along.
 pub fn Camera.step(edit self, today: Day, seconds: F32, is_held: Bool = false) {
+  // The end of the baking never takes the camera from where it was put.
+  claim if old @is_free and old @phase == :baking and today.phase != :crossing {
+    @is_free and identical(@framing, old @framing)
+  }
+
   was_wide = @is_wide()
   if today.phase != @phase {
-    (@phase, @phase_seconds, @is_free, @eagerness) = (today.phase, 0, false, 0)
+    @is_watching = today.phase != :crossing and (@is_watching or (@is_free and @phase == :baking))
+    (@phase, @phase_seconds, @is_free, @eagerness) = (today.phase, 0, @is_watching, 0)
   }
 
   @phase_seconds += seconds

@@ -29,3 +29,34 @@ test "no drag or zoom loses the causeway" {
   middle = camera.place_under(vec2(0.5, 0.5))
   expect -60 < middle.x < 780 and middle.y.abs() < 90 and 30 < camera.view().size.x < 1000
 }
+
+fn pass_until(phase: Phase, edit today: Day, edit camera: Camera) {
+  while today.phase != phase {
+    today.let_gulls_in()
+    today.pass(1000)
+    camera.step(today, 1)
+  }
+}
+
+test "a camera that's moved during the baking stays until it's sent back, or the morning comes" {
+  var today = Day(), camera = Camera(1.6)
+  pass_until(:baking, edit today, edit camera)
+  camera.look(vec2(0.2, 0.5), Vec2.zero(), 3)
+  chosen = camera.view()
+  pass_until(each(:admiring, :feasting, :homeward), edit today, edit camera)
+  camera.step(today, 60)
+  expect camera.is_free and camera.view() == chosen
+
+  if each(true, false) { camera.follow() } else { pass_until(:crossing, edit today, edit camera) }
+  camera.step(today, 5)
+  expect not camera.is_free and camera.view() != chosen
+}
+
+test "a camera that's moved at any other time is taken back when the day moves on" {
+  var today = Day(), camera = Camera(1.6)
+  (moved_in, next) = each((Phase.crossing, Phase.baking), (Phase.admiring, Phase.feasting))
+  pass_until(moved_in, edit today, edit camera)
+  camera.look(vec2(0.2, 0.5), Vec2.zero(), 3)
+  pass_until(next, edit today, edit camera)
+  expect not camera.is_free
+}
