@@ -22,6 +22,10 @@ header { position: fixed; inset: 0.9rem auto auto 1.2rem; color: var(--paper); t
 header h1 { margin: 0; font: italic 700 clamp(1.3rem, 3vw, 1.9rem) / 1.2 var(--font-heading); }
 header p { margin: 0; font-size: 1rem; font-variant-numeric: tabular-nums; }
 
+.rim { position: fixed; inset: 1.6rem; pointer-events: none; }
+.marker { position: absolute; display: grid; place-items: center; width: 2rem; height: 2rem; margin: -1rem; color: var(--paper); isolation: isolate; }
+.marker span { position: absolute; inset: 0; z-index: -1; border: 2px solid var(--paper); border-radius: 50% 50% 0; background: #d4402e; box-shadow: 0 0 8px #02201c90; transform: rotate(-45deg); }
+
 @media (max-width: 520px) {
   .tray button { flex-direction: column; gap: 0; height: auto; padding: 0.35rem 0.7rem; font-size: 0.8rem; }
 }

@@ -2,9 +2,11 @@
 import browser
 import gpu
 import graphics
+import ./camera { Bearing }
 import ./controls
 import ./day { Day }
 import ./headline { Headline }
+import ./marker { VanMarker }
 import ./picture
 import ./toolbar { Toolbar }
 import ./world { SavedWorld, World }
@@ -19,6 +21,7 @@ var saved: SavedWorld? = none
 var today = Day()
 var is_camera_free = false
 var is_blade_blunt = false
+var van_bearing: Bearing? = none
 
 // A browser may take its GPU away, as after a long sleep, and then have none for a while.
 task find_gpu {
@@ -59,6 +62,7 @@ fn show_news(world: World) {
   @today = world.today
   @is_camera_free = world.camera.is_free
   @is_blade_blunt = world.loaf.has_blunted_blade()
+  @van_bearing = world.van_bearing()
 }
 
 // Returns the canvas's new width over its height.
@@ -89,6 +93,7 @@ view Page() {
         is_camera_free={@is_camera_free}
         is_blade_blunt={@is_blade_blunt}
       />
+      if @van_bearing is some(bearing) { <VanMarker bearing={bearing}/> }
     }
   </main>
 }

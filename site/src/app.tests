@@ -1,4 +1,4 @@
-import test_tabs { BrowserTab, TestColor, css, open_blank_tab, open_tab, wait }
+import test_tabs { BrowserTab, TestColor, css, open_blank_tab, open_tab, role, wait }
 
 with test_tabs
 
@@ -201,6 +201,8 @@ test "a whole day" {
   expect tab.is_visible("Knead") and shows_van(tab) and dough_across(tab, 150) >= 60
 }
 
+fn van_marker() -> Text { role(:img, "The van is this way.") }
+
 test "a person can look away from the van, and come back to it" {
   set_time_limit(20m)
   tab = open_world()
@@ -212,10 +214,12 @@ test "a person can look away from the van, and come back to it" {
   tab.pointer_up()
   look(tab)
   expect is_grass(color(tab, 300, 40)) and not shows_van(tab)
+  marker = tab.bounding_box(van_marker())
+  expect 430 < marker.x < 480 - marker.width and 110 < marker.y < 170
   tab.click("Back to the van")
   wait(4s)
   look(tab)
-  expect is_sea(color(tab, 300, 40)) and shows_van(tab)
+  expect is_sea(color(tab, 300, 40)) and shows_van(tab) and not tab.is_visible(van_marker())
 
   tab.click("Twist")
   tab.press("left")

@@ -42,6 +42,21 @@ pub fn Camera.place_under(self, in_window: Vec2) -> Vec2 {
   @view().top_left + @view().size * in_window
 }
 
+// `edge` is a place in the window, and `heading` is the direction from there to something outside.
+pub data Bearing { edge: Vec2, heading: Vec2 }
+
+// This is none if any of a round thing may be in the window.
+pub fn Camera.bearing_of(self, at: Vec2, radius: F32) -> Bearing? {
+  (offset, size) = (at - @framing.center, @view().size)
+  if (offset.abs() - size / 2).max(Vec2.zero()).length() <= radius { return none }
+
+  share = offset / size
+  Bearing {
+    edge: share / (2 * max(share.x.abs(), share.y.abs())) + 0.5,
+    heading: offset.normalize_or_zero(),
+  }
+}
+
 // Drags the map `by` a share of the window, to `at`, and enlarges it about that point.
 pub fn Camera.look(edit self, at: Vec2, by: Vec2, scale: F32) {
   held = @place_under(at - by)

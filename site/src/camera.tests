@@ -60,3 +60,16 @@ test "a camera that's moved at any other time is taken back when the day moves o
   pass_until(next, edit today, edit camera)
   expect not camera.is_free
 }
+
+test "a bearing is on the window's edge, and points to what's outside it" (x: i16, y: i16) {
+  camera = settled(Day(), each(0.45, 1.6, 3))
+  in_window = vec2(F32(x), F32(y)) / 50 + 0.5
+  at = camera.place_under(in_window)
+  if 0 <= in_window.x <= 1 and 0 <= in_window.y <= 1 { expect camera.bearing_of(at, 3) is none }
+  if -0.1 < in_window.x < 1.1 and -0.1 < in_window.y < 1.1 { return }
+
+  bearing = camera.bearing_of(at, 3) else panic("it has no bearing")
+  from_middle = (bearing.edge - 0.5).abs()
+  expect (max(from_middle.x, from_middle.y) - 0.5).abs() < 0.001
+  expect (at - camera.place_under(bearing.edge)).normalize_or_zero().dot(bearing.heading) > 0.999
+}

@@ -11,6 +11,8 @@ const glass = srgb(0x27485a)
 const rubber = srgb(0x1c1c20)
 const crust = srgb(0xcf8a35)
 
+pub const half_width: F32 = 3.3
+
 pub data Van { at: Vec2, heading: Vec2, is_door_open: Bool }
 
 pub fn Van.of(today: Day) -> Van {
@@ -40,7 +42,7 @@ pub fn Van.color_at(self, place: Vec2, shot: Shot) -> Rgba {
 
   // Most parts come in pairs, so they're drawn on one side and mirrored.
   side = vec2(at.x, at.y.abs())
-  body = min(box(at + vec2(1.5, 0), vec2(4.9, 3.3), 0.8), box(at, vec2(6.4, 2.9), 1.8))
+  body = min(box(at + vec2(1.5, 0), vec2(4.9, half_width), 0.8), box(at, vec2(6.4, 2.9), 1.8))
   wheels = box(vec2(at.x.abs(), side.y) - vec2(3.8, 3), vec2(1.15, 0.6), 0.35)
   mirrors = box(side - vec2(2.9, 3.7), vec2(0.22, 0.55), 0.2)
   windshield = max(((at + vec2(3, 0)).length() - 6.6).abs() - 0.65, max(side.y - 2.5, -at.x))

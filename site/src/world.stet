@@ -1,7 +1,7 @@
 // Everything that changes, and the order in which it does.
 import gpu
 import shading { Vec2 }
-import ./camera { Camera }
+import ./camera { Bearing, Camera }
 import ./coast
 import ./day { Day, Tick }
 import ./dough { Dough, SavedDough }
@@ -73,6 +73,11 @@ pub fn World.van(self) -> Van {
   claim if @today.phase != :homeward { 6.3 < result.at.x - @loaf.door < 6.4 }
 
   Van.of(@today)
+}
+
+// Where the van is, if it's out of sight during the crossing.
+pub fn World.van_bearing(self) -> Bearing? {
+  if @today.phase == :crossing { @camera.bearing_of(@van().at, van.half_width) } else { none }
 }
 
 // One frame: what the person has done since the last, and then the time that has passed.

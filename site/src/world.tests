@@ -109,3 +109,18 @@ test "a crossing is saved every ten seconds unless it's held, and a finished loa
   expect not saved.is_behind(world) and saved.restore(world.today).today.phase == :admiring
   expect saved.is_behind(twenty_seconds_out())
 }
+
+test "a van that a held hand loses is marked on the right, but only until it arrives" {
+  set_time_limit(120s)
+  var world = twenty_seconds_out()
+  expect world.van_bearing() is none
+  await world.play([:press(:slash, vec2(0, 0))], 1000)
+  for _ in 0..12 { await world.play([], 1000) }
+  expect world.van_bearing() is some(bearing) and bearing.edge.x > 0.99 and bearing.heading.x > 0.9
+
+  world = about_to_arrive()
+  await world.play([:look(vec2(0.1, 0.5), Vec2.zero(), 9)], 0)
+  expect world.van_bearing() is not none
+  await world.play([], 1000)
+  expect world.van_bearing() is none
+}
