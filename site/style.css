@@ -18,9 +18,9 @@ footer > .sight { position: fixed; inset: 0; width: 1.6rem; height: 1.6rem; min-
 .sight .hint { position: absolute; top: 4rem; width: max-content; max-width: 90vw; white-space: normal; }
 .alert { position: fixed; inset: 40% 1rem auto; width: fit-content; margin: auto; }
 
-header { position: fixed; inset: 0.9rem auto auto 1.2rem; color: var(--paper); text-shadow: 0 1px 2px #02201c, 0 0 14px #02201ca0; pointer-events: none; }
-header h1 { margin: 0; font: italic 700 clamp(1.3rem, 3vw, 1.9rem) / 1.2 var(--font-heading); }
-header p { margin: 0; font-size: 1rem; font-variant-numeric: tabular-nums; }
+main > header { position: fixed; inset: 0.5rem auto auto 0.5rem; padding: 0.4rem 0.8rem 0.5rem; border-radius: var(--radius); color: var(--paper); background: #06302ce6; pointer-events: none; }
+main > header h1 { margin: 0; font: italic 700 clamp(1.3rem, 3vw, 1.9rem) / 1.2 var(--font-heading); }
+main > header p { margin: 0; font-size: 1rem; font-variant-numeric: tabular-nums; }
 
 .rim { position: fixed; inset: 1.6rem; pointer-events: none; }
 .marker { position: absolute; display: grid; place-items: center; width: 2rem; height: 2rem; margin: -1rem; color: var(--paper); isolation: isolate; }
