@@ -1,4 +1,5 @@
 // A slash in the dough, which opens into a leaf as the dough rises.
+import bytes { Bytes }
 import shading { Vec2, exp, mix, saturate }
 import ./flow { Flow, Stir }
 import ./strand { Knot, Strand }
@@ -25,6 +26,8 @@ pub type Cut { pub readonly line: Strand, band: F32? = none, age: F32 = 0 }
   // However it's squashed, a cut never shrinks to nothing, and is open everywhere but at its tips.
   claim @line.length() >= 2.5 and @line.knots.size >= 3
   claim every k in 1..@line.knots.size - 1 { @line.knots[k].half_width >= 0.2 }
+
+pub Cut is Bytes
 
 fn would_show(line: Strand) -> Bool {
   line.knots.size >= 3

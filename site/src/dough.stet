@@ -1,4 +1,5 @@
 // The day's dough, and all that rides in it.
+import bytes { Bytes }
 import gpu
 import math { pi }
 import shading { Vec2, direction, vec2 }
@@ -59,6 +60,8 @@ pub type SavedDough {
   pockets: List<Pocket>,
   next_pocket: F32,
 }
+
+pub SavedDough is Bytes
 
 pub fn Dough.save(self) -> SavedDough {
   Dough { fallen, door, cuts, dents, gluten, hems, pockets, next_pocket, .. } = self

@@ -1,4 +1,5 @@
 // Poppy seeds, which the GPU carries along with the dough.
+import bytes { Bytes }
 import gpu
 import math { tau }
 import shading { Quad, Rgba, Vec2, direction, random, smoothstep, sqrt, srgb, vec2 }
@@ -43,6 +44,8 @@ pub fn Seeds.new() -> Seeds {
 
 pub type SavedSeeds { all: List<Seed>, pub readonly shaken: Shaken }
   claim @all.size == jar_size
+
+pub SavedSeeds is Bytes
 
 pub fn Seeds.save(self) -> SavedSeeds { SavedSeeds { all: await @all.read(), shaken: @shaken } }
 

@@ -1,6 +1,7 @@
 // The body of the dough, as a grid over the map that the GPU keeps and moves.
+import bytes { Bytes }
 import gpu
-import graphics { Extent, Grid }
+import graphics { Grid }
 import shading { Vec2, direction, floor, smoothstep, vec2 }
 import ./flow { Flow }
 import ./paint { golden_angle }
@@ -35,7 +36,13 @@ pub fn Sheet.new(top_left: Vec2, bottom_right: Vec2, depth_at: pure fn(Vec2) -> 
   Sheet { cells, spare: cells, top_left }
 }
 
+// This is graphics.Extent, which the copy of a type in saved/ can't import.
+type Extent = Int where 1 <= it <= 16384
+
 pub type SavedSheet { cells: List<Cell>, columns: Extent, rows: Extent, top_left: Vec2 }
+  where cells.size == columns * rows
+
+pub SavedSheet is Bytes
 
 pub fn Sheet.save(self) -> SavedSheet {
   cells = await @cells.cells.read()
