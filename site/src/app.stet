@@ -6,6 +6,7 @@ import ./camera { Bearing }
 import ./controls
 import ./day { Day }
 import ./headline { Headline }
+import ./keeper
 import ./marker { VanMarker }
 import ./picture
 import ./toolbar { Toolbar }
@@ -17,6 +18,7 @@ const most_pixels = 2_400_000
 
 var screen: HTMLCanvasElement? = none
 var has_gpu: Bool? = none
+var has_opened = false
 var saved: SavedWorld? = none
 var today = Day()
 var is_camera_free = false
@@ -36,8 +38,13 @@ task find_gpu {
   }
 }
 
+task open {
+  @saved = await keeper.resume()
+  @has_opened = true
+}
+
 task play {
-  run while @has_gpu == true and @screen is some(canvas)
+  run while @has_opened and @has_gpu == true and @screen is some(canvas)
 
   var world = if @saved is some(saved) {
     saved.restore(@today)
@@ -52,9 +59,16 @@ task play {
     time = (now.round() - last_frame.round()).to_int_clamped(0, longest_step)
     await world.play(controls.take_inputs(now), time)
     last_frame = now
+    if @today.phase == :admiring and world.today.phase == :feasting { keeper.give_to_gulls() }
     show_news(world)
     picture.draw(world, canvas)
-    if @saved?.is_behind(world) else true { @saved = await world.save() }
+    if @saved?.is_behind(world) else true {
+      fresh = await world.save()
+      @saved = fresh
+
+      // After the crossing, a day is only saved this once.
+      if world.today.phase != :crossing { keeper.keep(fresh.loaf) }
+    }
   }
 }
 

@@ -3,7 +3,7 @@ import test_tabs { BrowserTab, TestColor, css, open_blank_tab, open_tab, role, w
 with test_tabs
 
 // The window shows 192 paces by 120, so a pace is two and a half pixels.
-fn open_world() -> BrowserTab {
+pub fn open_world() -> BrowserTab {
   tab = open_blank_tab()
   tab.add_gpu()
   tab.resize(480, 300)
@@ -14,13 +14,13 @@ fn open_world() -> BrowserTab {
 }
 
 // Drawing in software is slow, so a test only draws the frames that it looks at.
-fn look(tab: BrowserTab) {
+pub fn look(tab: BrowserTab) {
   tab.set_gpu_drawing(true)
   wait(500ms)
   tab.set_gpu_drawing(false)
 }
 
-fn color(tab: BrowserTab, x: Int, y: Int) -> TestColor {
+pub fn color(tab: BrowserTab, x: Int, y: Int) -> TestColor {
   tab.color_at(css("canvas"), F64(x), F64(y))
 }
 
@@ -128,7 +128,7 @@ test "a slash shows as a line, and opens into bubbly crumb" {
   expect roughness(tab, 145, 143) > 600
 }
 
-fn is_crust(c: TestColor) -> Bool { c.r > 130 and c.r > c.g + 45 and c.g > c.b + 35 }
+pub fn is_crust(c: TestColor) -> Bool { c.r > 130 and c.r > c.g + 45 and c.g > c.b + 35 }
 
 fn crust_across(tab: BrowserTab, x: Int) -> Int {
   List.filled_by(60, k => k * 5).count(y => is_crust(color(tab, x, y))) * 5
@@ -144,7 +144,7 @@ fn gulls_along(tab: BrowserTab, y: Int) -> Int {
 }
 
 // Whether any pixel within six of a place is of this kind.
-fn is_near(tab: BrowserTab, x: Int, y: Int, is_kind: fn(TestColor) -> Bool) -> Bool {
+pub fn is_near(tab: BrowserTab, x: Int, y: Int, is_kind: fn(TestColor) -> Bool) -> Bool {
   for down in -3..=3 {
     for across in -3..=3 {
       if is_kind(color(tab, x + across * 2, y + down * 2)) { return true }
@@ -162,7 +162,7 @@ fn expect_village(tab: BrowserTab) {
   expect is_near(tab, 218, 263, c => c.r > c.g + 15 and c.g > c.b)  // A boat's planks.
 }
 
-fn news(tab: BrowserTab) -> Text { tab.texts(css("header p")).join("") }
+pub fn news(tab: BrowserTab) -> Text { tab.texts(css("header p")).join("") }
 
 test "a whole day" {
   set_time_limit(60m)
@@ -298,7 +298,7 @@ test "seeds can be shaken on with only a keyboard" {
 }
 
 // The page finds it again within seven seconds.
-fn lose_gpu(tab: BrowserTab) {
+pub fn lose_gpu(tab: BrowserTab) {
   tab.lose_gpu()
   wait(7s)
 }
@@ -326,7 +326,7 @@ fn pinch(tab: BrowserTab, x: F64, y: F64, from: F64, to: F64) {
   tab.finger_up(finger: 2)
 }
 
-fn drag(tab: BrowserTab, from: (Int, Int), to: (Int, Int), held_for: Duration = 0s) {
+pub fn drag(tab: BrowserTab, from: (Int, Int), to: (Int, Int), held_for: Duration = 0s) {
   point(tab, from.0, from.1)
   tab.pointer_down()
   point(tab, to.0, to.1)
@@ -336,7 +336,7 @@ fn drag(tab: BrowserTab, from: (Int, Int), to: (Int, Int), held_for: Duration = 
 
 // The camera goes by way of its furthest zoom and its south-west corner, so it always ends up
 // showing the very same stretch, near the mainland.
-fn frame_stretch(tab: BrowserTab) {
+pub fn frame_stretch(tab: BrowserTab) {
   tab.press("5")
   pinch(tab, 240, 150, 200, 5)
   drag(tab, (10, 200), (470, 80))
@@ -345,7 +345,7 @@ fn frame_stretch(tab: BrowserTab) {
 
 // How far down the window the loaf begins, in each of some columns. It's none where there's no
 // loaf.
-fn north_edge(tab: BrowserTab) -> List<Int?> {
+pub fn north_edge(tab: BrowserTab) -> List<Int?> {
   [60, 170, 200, 215, 240, 265, 285, 310].map(x => {
     List.filled_by(62, k => k * 2).first_where(y => is_loaf(color(tab, x, y)))
   })
@@ -353,7 +353,7 @@ fn north_edge(tab: BrowserTab) -> List<Int?> {
 
 fn is_loaf(c: TestColor) -> Bool { c.r > c.g > c.b }
 
-fn has_fold(edge: [Int?]) -> Bool { edge.any(y => y is some(top) and top < 60) }
+pub fn has_fold(edge: [Int?]) -> Bool { edge.any(y => y is some(top) and top < 60) }
 
 // Seeds are slate blue under cloud, and nearer gray in the sun.
 fn is_seed(c: TestColor) -> Bool {
@@ -373,7 +373,7 @@ fn crumb(tab: BrowserTab) -> List<Bool> {
   (inside[..] + outside).map(((x, y)) => roughness(tab, x, y) > 900)
 }
 
-fn look_at_stretch(tab: BrowserTab) {
+pub fn look_at_stretch(tab: BrowserTab) {
   frame_stretch(tab)
   look(tab)
 }

@@ -46,12 +46,21 @@ pub fn World.new(aspect: F32) -> World {
 }
 
 // What it takes to carry on with a day, if the browser takes its GPU away.
-pub type SavedWorld { today: Day, loaf: SavedDough, camera: Camera }
+pub type SavedWorld { today: Day, pub readonly loaf: SavedDough, camera: Camera }
   claim identical(@loaf.door, coast.paces(@today.spilled()))
   claim if @today.phase == :crossing { @loaf.poppy.shaken * day.van_speed <= @today.spilled() }
 
 pub fn World.save(self) -> SavedWorld {
   SavedWorld { today: @today, loaf: await @loaf.save(), camera: @camera }
+}
+
+// A day on which this loaf is baked and waiting. It's none unless the loaf reaches the island.
+pub fn SavedWorld.waiting(take loaf: SavedDough) -> SavedWorld? {
+  claim (result is none) == (loaf.door != coast.causeway_length)
+  claim if result is some(saved) { identical(saved.loaf, loaf) and saved.today.phase == :admiring }
+
+  if loaf.door != coast.causeway_length { return none }
+  SavedWorld { today: Day.waiting(), loaf, camera: Camera(1) }
 }
 
 // Saving takes a few frames, so it's seldom done, and never while a hand would feel it.
