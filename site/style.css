@@ -22,6 +22,17 @@ main > header { position: fixed; inset: 0.5rem auto auto 0.5rem; padding: 0.4rem
 main > header h1 { margin: 0; font: italic 700 clamp(1.3rem, 3vw, 1.9rem) / 1.2 var(--font-heading); }
 main > header p { margin: 0; font-size: 1rem; font-variant-numeric: tabular-nums; }
 
+.to-shelf { position: fixed; inset: 0.5rem 0.5rem auto auto; min-height: 2.6rem; color: var(--ink); background: var(--paper); box-shadow: 0 4px 18px #02201c70; }
+dialog.shelf { width: min(30rem, 100vw); max-width: none; padding: 0; color: var(--ink); background: var(--paper); }
+.shelf > div { display: flex; flex-direction: column; height: 100%; }
+.shelf header { display: flex; align-items: center; justify-content: space-between; padding: 0.75rem 1rem; }
+.shelf h2 { margin: 0; font: italic 700 1.5rem var(--font-heading); }
+.shelf p { margin: 0 1rem 1rem; }
+.shelf ul { margin: 0; padding: 0.3rem 1rem; overflow: auto; list-style: none; }
+.loaf { display: grid; grid-template-columns: 1fr auto; align-items: center; gap: 0.3rem; margin: 0; padding-bottom: 1rem; }
+.loaf > .portrait { grid-column: 1 / -1; display: grid; place-items: center; width: 100%; height: auto; aspect-ratio: 4; margin: 0; padding: 0; overflow: hidden; border-radius: 10px; color: var(--paper); background: #0c5550; }
+.portrait img { width: 100%; }
+
 .rim { position: fixed; inset: 1.6rem; pointer-events: none; }
 .marker { position: absolute; display: grid; place-items: center; width: 2rem; height: 2rem; margin: -1rem; color: var(--paper); isolation: isolate; }
 .marker span { position: absolute; inset: 0; z-index: -1; border: 2px solid var(--paper); border-radius: 50% 50% 0; background: #d4402e; box-shadow: 0 0 8px #02201c90; transform: rotate(-45deg); }

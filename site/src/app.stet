@@ -2,13 +2,16 @@
 import browser
 import gpu
 import graphics
+import icons { Icon }
 import ./camera { Bearing }
 import ./controls
 import ./day { Day }
 import ./headline { Headline }
 import ./keeper
 import ./marker { VanMarker }
+import ./outing
 import ./picture
+import ./shelf_list { ShelfList }
 import ./toolbar { Toolbar }
 import ./world { SavedWorld, World }
 
@@ -57,7 +60,12 @@ task play {
     now = await Window.next_frame()
     world.camera.aspect = fit_to_window(canvas)
     time = (now.round() - last_frame.round()).to_int_clamped(0, longest_step)
-    await world.play(controls.take_inputs(now), time)
+    if outing.is_away {
+      await world.stand_still(controls.take_left_behind())
+    } else {
+      await world.play(controls.take_left_behind() + controls.take_inputs(now), time)
+    }
+
     last_frame = now
     if @today.phase == :admiring and world.today.phase == :feasting { keeper.give_to_gulls() }
     show_news(world)
@@ -109,5 +117,10 @@ view Page() {
       />
       if @van_bearing is some(bearing) { <VanMarker bearing={bearing}/> }
     }
+    <button type="button" class="to-shelf" on.click={outing.go_to(:shelf)}>
+      <Icon name={icons.library}/>
+      "Shelf"
+    </button>
+    if outing.place is :shelf { <ShelfList/> }
   </main>
 }

@@ -8,7 +8,16 @@ pub var tool: Tool? = Tool.knead
 
 var unheard = Inbox()
 
+// What was done to today just before the person left it.
+var left_behind = List<Input>()
+
 pub fn take_inputs(now: F64) -> List<Input> { @unheard.take_inputs(now) }
+
+pub fn take_left_behind() -> List<Input> { replace(edit @left_behind, []) }
+
+pub fn leave_today() { @left_behind.append(@unheard.let_go()) }
+
+pub fn forget_unheard() { @unheard = Inbox() }
 
 pub fn send(input: Input) { @unheard.send(input) }
 

@@ -44,7 +44,9 @@ pub type Day {
 pub fn Day.new() -> Day { Day {} }
 
 // The loaf is all baked, and the gulls haven't been let in.
-pub fn Day.waiting() -> Day { Day { phase: :admiring, van: mile + van_lead, in_van: 0, baked: mile } }
+pub fn Day.waiting() -> Day {
+  Day { phase: :admiring, van: mile + van_lead, in_van: 0, baked: mile }
+}
 
 // How much has left the van today.
 pub fn Day.spilled(self) -> Length { mile - @in_van }

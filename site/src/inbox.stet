@@ -28,6 +28,12 @@ pub fn Inbox.take_inputs(edit self, now: F64) -> List<Input> {
   replace(edit @inputs, [])
 }
 
+// All that's still unheard, and then a lift. The pointers and keys that are down are forgotten.
+pub fn Inbox.let_go(edit self) -> List<Input> {
+  last = replace(edit self, Inbox())
+  last.inputs + last.in_doubt + [Input.lift]
+}
+
 fn Inbox.end_doubt(edit self) { @inputs.append(replace(edit @in_doubt, [])) }
 
 pub fn Inbox.send(edit self, input: Input) { @inputs.push(input) }

@@ -74,3 +74,12 @@ test "the keys can do with any tool what a mouse can" (tool: Tool, arrows: List<
   expect stroke.size == wanted.size and is_lifted
   for k, at in stroke { expect (at - wanted[k]).length() < 0.01 }
 }
+
+test "letting go gives up a finger that's still in doubt, and forgets that it's down" {
+  var inbox = Inbox()
+  inbox.press(finger(1, 100, 1000), :slash)
+  inbox.move(finger(1, 200, 1010))
+  expect inbox.let_go() == [:press(:slash, vec2(0.25, 0.5)), :move(vec2(0.5, 0.5)), :lift]
+  inbox.move(finger(1, 300, 1020))
+  expect inbox.take_inputs(2000).is_empty()
+}

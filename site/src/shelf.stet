@@ -24,6 +24,9 @@ fn Label.waiting_key(self) -> Text { "waiting/{@id}" }
 // `picture` is a small JPEG.
 pub data Loaf { label: Label, baked: Frozen<SavedWorld>, picture: List<u8> = [] }
 
+// This goes up whenever this tab changes which loaves there are.
+pub var changes = 0
+
 // They're newest first. It's none if the browser refuses.
 pub fn labels() -> List<Label>? {
   files = try await Storage.files(folder)
@@ -36,8 +39,9 @@ pub fn put(loaf: Loaf) -> Bool {
   wrapped = Parcel { picture: loaf.picture, dough }.wrap()
 
   // In this order, a tab that's closed halfway can't leave a loaf that seems to have been eaten.
-  is_kept = await store(loaf.label.waiting_key(), []) and await store(loaf.label.loaf_key(), wrapped)
-  if not is_kept { await stop_waiting(loaf.label) }
+  is_kept =
+    await store(loaf.label.waiting_key(), []) and await store(loaf.label.loaf_key(), wrapped)
+  if is_kept { @changes += 1 } else { await stop_waiting(loaf.label) }
   is_kept
 }
 
@@ -49,7 +53,11 @@ pub fn is_waiting(label: Label) -> Bool { await Storage.get_file(label.waiting_k
 
 pub fn stop_waiting(label: Label) { _ = await Storage.set_file(label.waiting_key(), none) }
 
-// It's none if the loaf can't be read.
+// These two give none if the loaf can't be read.
+pub fn picture_of(label: Label) -> File? {
+  Files.from_bytes("loaf.jpg", "image/jpeg", (try await parcel_of(label)).picture)
+}
+
 pub fn fetch(label: Label) -> Loaf? {
   Parcel { picture, dough } = try await parcel_of(label)
   flat = await gunzipped(dough) catch _ { return none }

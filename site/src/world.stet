@@ -57,7 +57,9 @@ pub fn World.save(self) -> SavedWorld {
 // A day on which this loaf is baked and waiting. It's none unless the loaf reaches the island.
 pub fn SavedWorld.waiting(take loaf: SavedDough) -> SavedWorld? {
   claim (result is none) == (loaf.door != coast.causeway_length)
-  claim if result is some(saved) { identical(saved.loaf, loaf) and saved.today.phase == :admiring }
+  claim if result is some(saved) {
+    identical(saved.loaf, loaf) and saved.today.phase == :admiring
+  }
 
   if loaf.door != coast.causeway_length { return none }
   SavedWorld { today: Day.waiting(), loaf, camera: Camera(1) }
@@ -94,6 +96,31 @@ pub fn World.play(edit self, inputs: [Input], time: Tick) {
   // A blade's line is always tried on the dough before it goes.
   claim if old @holds_blade() and not @holds_blade() { Dough.slash called }
 
+  await @hear_all(inputs)
+  if @today.arrives_within(time) { await @let_go() }
+  @step(time)
+  await @finish_gesture()
+}
+
+// A frame while the person is away. The `inputs` are the last of what they did before they left.
+pub fn World.stand_still(edit self, inputs: [Input]) {
+  // No time passes, and a blade is tried on the dough at once.
+  claim @today.van == old @today.van and @today.in_van == old @today.in_van
+  claim @today.baked == old @today.baked and @today.eaten == old @today.eaten
+  claim not @holds_blade() and if old @holds_blade() { Dough.slash called }
+
+  // After that, nothing changes.
+  claim if inputs.is_empty() and not old @holds_blade() {
+    identical(self, World { ..old self, hand: @hand })
+  }
+
+  await @hear_all(inputs)
+  await @let_go()
+}
+
+fn World.hear_all(edit self, inputs: [Input]) {
+  claim if old @holds_blade() and not @holds_blade() { Dough.slash called }
+
   for input in inputs {
     invariant @holds_blade() or not old @holds_blade() or Dough.slash called
 
@@ -101,10 +128,6 @@ pub fn World.play(edit self, inputs: [Input], time: Tick) {
     @hear(input)
     await @finish_gesture()
   }
-
-  if @today.arrives_within(time) { await @let_go() }
-  @step(time)
-  await @finish_gesture()
 }
 
 fn World.let_go(edit self) {

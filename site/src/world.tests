@@ -124,3 +124,19 @@ test "a van that a held hand loses is marked on the right, but only until it arr
   await world.play([], 1000)
   expect world.van_bearing() is none
 }
+
+test "a world that stands still cuts an unfinished slash, and then carries on from just there" {
+  set_time_limit(120s)
+  var world = twenty_seconds_out()
+  tool = each(Tool.knead, Tool.twist, Tool.seeds, Tool.slash)
+  await world.play([:press(tool, in_window(world, 30))], 50)
+  var paused = copy world
+  last = Input.move(in_window(world, 40))
+  await paused.stand_still([last])
+  expect paused.loaf.cuts.size == (if tool == :slash { 1 } else { 0 })
+  for _ in 0..100 { await paused.stand_still([]) }
+
+  await world.play([last, :lift], 500)
+  await paused.play([], 500)
+  expect_alike(world, paused)
+}

@@ -1,0 +1,63 @@
+// The panel that lists the loaves.
+import locale
+import storage
+import widgets/dialog
+import ./outing
+import ./shelf { Label }
+
+type Listing = unread | refused | found(List<Label>)
+
+pub view ShelfList() {
+  var listing = Listing.unread
+  var outside_changes = 0
+  live other_tabs = storage.watch(shelf.folder, on.outside_change: @outside_changes += 1)
+
+  task read_shelf {
+    restart on shelf.changes, @outside_changes
+
+    @listing = if await shelf.labels() is some(labels) { :found(labels) } else { :refused }
+  }
+
+  <dialog.Sheet side={:right} class="shelf" aria-label="Shelf" on.close={outing.go_to(:today)}>
+    <div>
+      <header>
+        <h2>"Your loaves"</h2>
+        <button type="button" on.click={outing.go_to(:today)}>"Back to today"</button>
+      </header>
+      match @listing {
+        :unread => {}
+        :refused => <p>"This browser won't open the shelf."</p>
+        :found(labels) if labels.is_empty() => {
+          <p>"The shelf is empty. When the van reaches the island, your loaf is kept here."</p>
+        }
+        :found(labels) => {
+          <ul tabindex="-1">
+            for label in labels row_height 170 { <Row label={label}/> }
+          </ul>
+        }
+      }
+    </div>
+  </dialog.Sheet>
+}
+
+type Sight = unread | unreadable | picture(File)
+
+// A long shelf only draws the rows that are near the window, so only those loaves are read.
+view Row(label: Label) {
+  var sight = Sight.unread
+
+  task read_loaf {
+    @sight = if await shelf.picture_of(label) is some(file) { :picture(file) } else { :unreadable }
+  }
+
+  <li class="loaf">
+    if @sight is :unreadable {
+      <p class="portrait">"This loaf can't be read."</p>
+    } else {
+      <div class="portrait">
+        if @sight is :picture(file) { <img file={file} alt=""/> }
+      </div>
+    }
+    <time>{locale.date_time(label.arrival)}</time>
+  </li>
+}
