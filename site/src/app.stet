@@ -3,6 +3,7 @@ import browser
 import gpu
 import graphics
 import icons { Icon }
+import widgets/dialog
 import ./camera { Bearing }
 import ./controls
 import ./day { Day }
@@ -11,9 +12,14 @@ import ./keeper
 import ./marker { VanMarker }
 import ./outing
 import ./picture
+import ./shelf
 import ./shelf_list { ShelfList }
 import ./toolbar { Toolbar }
 import ./world { SavedWorld, World }
+
+// A loaf only leaves the shelf once the person has said so.
+claim before shelf.remove(_) { dialog.confirm returned true }
+claim never uses Storage.set except [shelf.put, shelf.stop_waiting, shelf.remove]
 
 // A hidden tab gets no frames, so no step is longer than this many milliseconds.
 const longest_step = 500
@@ -122,5 +128,6 @@ view Page() {
       "Shelf"
     </button>
     if outing.place is :shelf { <ShelfList/> }
+    <dialog.ConfirmDialog/>
   </main>
 }

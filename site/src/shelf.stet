@@ -45,6 +45,14 @@ pub fn put(loaf: Loaf) -> Bool {
   is_kept
 }
 
+// Returns false if the browser refuses.
+pub fn remove(label: Label) -> Bool {
+  if not await Storage.set_file(label.loaf_key(), none) { return false }
+  @changes += 1
+  await stop_waiting(label)
+  true
+}
+
 fn store(key: Str, contents: [u8]) -> Bool {
   await Storage.set_file(key, Files.from_bytes("loaf", "application/octet-stream", contents))
 }

@@ -1,5 +1,5 @@
 import crc
-import test_tabs { BrowserTab, css, open_tab, wait }
+import test_tabs { BrowserTab, css, in_row, open_tab, wait }
 import time
 import ./parcel { sample_loaf }
 
@@ -54,4 +54,39 @@ test "an empty shelf says how to fill it, and then lists another tab's loaves, n
   expect not tab.is_visible(how_to_fill)
   tab.press("escape")
   expect times(tab).is_empty() and tab.is_focused("Shelf")
+}
+
+pub fn throw_away(tab: BrowserTab, time: Str, answer: Str) {
+  tab.click(in_row(time, "Throw away"))
+  tab.click(css(".confirm button", text: answer))
+  wait(1s)
+}
+
+test "a shelf of 300 loaves fits a phone, and can be worked by keyboard" {
+  set_time_limit(5m)
+  tab = open_tab("/")
+  tab.resize(390, 760)
+  for k in 0..300 {
+    arrival = "2027-01-08T{(k / 60).zero_pad(2)}:{(k % 60).zero_pad(2)}:00Z"
+    _ = shelve(tab, arrival, Parcel { picture: [], dough: [] }.wrap())
+  }
+
+  tab.press_in("Shelf", "enter")
+  wait(1s)
+  expect times(tab)[0] == "Jan 8, 2027, 4:59 AM" and times(tab).size < 30
+  expect not tab.overflows_horizontally(css(".shelf ul")) and tab.bounding_box(css(".shelf")).x >= 0
+
+  // Escape only takes back the question.
+  tab.press_in(in_row("Jan 8, 2027, 4:58 AM", "Throw away"), "enter")
+  tab.press("escape")
+  wait(1s)
+  expect times(tab)[1] == "Jan 8, 2027, 4:58 AM"
+  tab.press("enter")
+  tab.press_in(css(".confirm button", text: "Throw away"), "enter")
+  wait(1s)
+  expect times(tab)[..2] == ["Jan 8, 2027, 4:59 AM", "Jan 8, 2027, 4:57 AM"]
+
+  tab.scroll_by(css(".shelf ul"), 0, 100_000)
+  wait(1s)
+  expect times(tab).last() == "Jan 8, 2027, 12:00 AM"
 }

@@ -1,4 +1,5 @@
 // The panel that lists the loaves.
+import icons { Icon }
 import locale
 import storage
 import widgets/dialog
@@ -45,9 +46,18 @@ type Sight = unread | unreadable | picture(File)
 // A long shelf only draws the rows that are near the window, so only those loaves are read.
 view Row(label: Label) {
   var sight = Sight.unread
+  var is_stuck = false
 
   task read_loaf {
     @sight = if await shelf.picture_of(label) is some(file) { :picture(file) } else { :unreadable }
+  }
+
+  action throw_away() {
+    skip if running
+
+    detail = "The loaf of {locale.date_time(label.arrival)} will be gone for good."
+    is_sure = await dialog.confirm("Throw this loaf away?", detail: detail, accept: "Throw away", decline: "Keep it", is_destructive: true)
+    if is_sure { @is_stuck = not await shelf.remove(label) }
   }
 
   <li class="loaf">
@@ -58,6 +68,11 @@ view Row(label: Label) {
         if @sight is :picture(file) { <img file={file} alt=""/> }
       </div>
     }
-    <time>{locale.date_time(label.arrival)}</time>
+    <time id="arrival-{label.id}">{locale.date_time(label.arrival)}</time>
+    <button type="button" class="ghost small" aria-describedby="arrival-{label.id}" on.click={throw_away()}>
+      <Icon name={icons.trash}/>
+      "Throw away"
+    </button>
+    if @is_stuck { <p role="alert">"The browser wouldn't let it go."</p> }
   </li>
 }
