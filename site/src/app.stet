@@ -3,10 +3,11 @@ import browser
 import gpu
 import graphics
 import icons { Icon }
+import locale
 import widgets/dialog
 import ./camera { Bearing }
 import ./controls
-import ./day { Day }
+import ./day { Day, Tick }
 import ./headline { Headline }
 import ./keeper
 import ./marker { VanMarker }
@@ -14,7 +15,7 @@ import ./outing
 import ./picture
 import ./shelf
 import ./shelf_list { ShelfList }
-import ./toolbar { Toolbar }
+import ./toolbar { Toolbar, VisitBar }
 import ./world { SavedWorld, World }
 
 // A loaf only leaves the shelf once the person has said so.
@@ -31,6 +32,7 @@ var has_opened = false
 var saved: SavedWorld? = none
 var today = Day()
 var is_camera_free = false
+var is_visitor_off_tour = false
 var is_blade_blunt = false
 var van_bearing: Bearing? = none
 
@@ -65,7 +67,7 @@ task play {
   loop {
     now = await Window.next_frame()
     world.camera.aspect = fit_to_window(canvas)
-    time = (now.round() - last_frame.round()).to_int_clamped(0, longest_step)
+    time = time_between(last_frame, now)
     if outing.is_away {
       await world.stand_still(controls.take_left_behind())
     } else {
@@ -75,7 +77,7 @@ task play {
     last_frame = now
     if @today.phase == :admiring and world.today.phase == :feasting { keeper.give_to_gulls() }
     show_news(world)
-    picture.draw(world, canvas)
+    if outing.place is not :visit(_) { picture.draw(world, canvas) }
     if @saved?.is_behind(world) else true {
       fresh = await world.save()
       @saved = fresh
@@ -84,6 +86,27 @@ task play {
       if world.today.phase != :crossing { keeper.keep(fresh.loaf) }
     }
   }
+}
+
+// An old loaf has a world of its own, and neither task can reach the other's.
+task visit {
+  run while @has_gpu == true and @screen is some(canvas) and outing.place is :visit(loaf)
+
+  @is_visitor_off_tour = false
+  var world = loaf.baked.value.restore(Day.waiting())
+  var last_frame = await Window.next_frame()
+  loop {
+    now = await Window.next_frame()
+    world.camera.aspect = fit_to_window(canvas)
+    world.look_around(controls.take_inputs(now), time_between(last_frame, now))
+    last_frame = now
+    @is_visitor_off_tour = world.camera.is_free
+    picture.draw(world, canvas)
+  }
+}
+
+fn time_between(last_frame: F64, now: F64) -> Tick {
+  (now.round() - last_frame.round()).to_int_clamped(0, longest_step)
 }
 
 fn show_news(world: World) {
@@ -105,17 +128,19 @@ view Page() {
       role="img"
       aria-label="A bread van crosses a causeway in a green sea, trailing a ribbon of rising dough."
       on.mount={@screen = element}
-      on.pointerdown={controls.press(event, @today.phase == :crossing)}
+      on.pointerdown={controls.press(event, @today.phase == :crossing and not outing.is_away)}
       on.pointermove={controls.move(event)}
       on.pointerup={controls.lift(event)}
       on.pointercancel={controls.lift(event)}
       on.wheel={controls.turn_wheel(event)}
       on.contextmenu={event.prevent_default()}
     ></canvas>
-    if @has_gpu == false {
-      <p class="alert">"This page needs WebGPU."</p>
-    } else {
-      <Headline today={@today}/>
+    if @has_gpu == false { <p class="alert">"This page needs WebGPU."</p> }
+    if outing.place is :visit(loaf) {
+      <Headline news="Baked {locale.date_time(loaf.label.arrival)}"/>
+      <VisitBar is_camera_free={@is_visitor_off_tour}/>
+    } else if @has_gpu != false {
+      <Headline news={headline.news_of(@today)}/>
       <Toolbar
         phase={@today.phase}
         is_camera_free={@is_camera_free}

@@ -24,7 +24,7 @@ pub fn color(tab: BrowserTab, x: Int, y: Int) -> TestColor {
   tab.color_at(css("canvas"), F64(x), F64(y))
 }
 
-fn point(tab: BrowserTab, x: Int, y: Int) { tab.point_at(css("canvas"), F64(x), F64(y)) }
+pub fn point(tab: BrowserTab, x: Int, y: Int) { tab.point_at(css("canvas"), F64(x), F64(y)) }
 
 fn brightness(c: TestColor) -> Int { c.r + c.g + c.b }
 
@@ -361,7 +361,7 @@ fn is_seed(c: TestColor) -> Bool {
 }
 
 // Which of a grid of pixels round a place are seeds.
-fn seeds_near(tab: BrowserTab, x: Int, y: Int) -> List<(Int, Int)> {
+pub fn seeds_near(tab: BrowserTab, x: Int, y: Int) -> List<(Int, Int)> {
   grid = List.filled_by(121, k => (x - 20 + k % 11 * 4, y - 24 + k / 11 * 4))
   grid.filter(((across, down)) => is_seed(color(tab, across, down)))
 }

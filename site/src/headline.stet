@@ -3,7 +3,7 @@ import ./day { Day, mile }
 
 const yards_a_mile = 1760
 
-fn news(today: Day) -> Text {
+pub fn news_of(today: Day) -> Text {
   match today.phase {
     :crossing => "{yards(today.in_van)} to the island"
     :baking => "Here comes the sun."
@@ -17,9 +17,9 @@ fn yards(length: day.Length) -> Text {
   (length * yards_a_mile).ceil_div(mile).with_noun("yard", "yards")
 }
 
-pub view Headline(today: Day) {
+pub view Headline(news: Str) {
   <header>
     <h1>"High Tide of Dough"</h1>
-    <p>{news(today)}</p>
+    <p>{news}</p>
   </header>
 }

@@ -1,16 +1,12 @@
-import test_tabs { BrowserTab, wait }
+import test_tabs { wait }
 import ./app {
   drag, frame_stretch, has_fold, look_at_stretch, lose_gpu, news, north_edge, open_world,
 }
+import ./shelf { open_shelf, reload, times }
 
 with test_tabs
 
 const admiring = "A mile of bread, and no hurry."
-
-fn reload(tab: BrowserTab) {
-  tab.reload()
-  wait(2s)
-}
 
 test "a loaf waits through reloads and a lost GPU, until the gulls are let in" {
   set_time_limit(60m)
@@ -31,10 +27,15 @@ test "a loaf waits through reloads and a lost GPU, until the gulls are let in" {
     if is_reload { reload(tab) } else { lose_gpu(tab) }
     look_at_stretch(tab)
     expect news(tab) == admiring and north_edge(tab) == edge
+    open_shelf(tab)
+    expect times(tab).size == 1
+    tab.press("escape")
   }
 
   tab.click("Let in the gulls")
   wait(500ms)
   reload(tab)
   expect news(tab).ends_with("yards to the island")
+  open_shelf(tab)
+  expect times(tab).size == 1
 }

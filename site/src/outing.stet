@@ -1,7 +1,8 @@
 // Whether the person is with today, or has left it standing still.
 import ./controls
+import ./shelf { Loaf }
 
-pub type Place = today | shelf
+pub type Place = today | shelf | visit(Loaf)
 
 pub var place = Place.today
 pub live is_away = @place is not :today

@@ -1,6 +1,7 @@
 import crc
-import test_tabs { BrowserTab, css, in_row, open_tab, wait }
+import test_tabs { BrowserTab, TestColor, css, in_row, open_tab, wait }
 import time
+import ./app { color, drag, is_crust, look, lose_gpu, news, open_world }
 import ./parcel { sample_loaf }
 
 with test_tabs
@@ -30,6 +31,11 @@ pub fn shelve(tab: BrowserTab, arrival: Str, file: [u8]) -> Text {
   id = "{(time.parse(arrival) else panic("that isn't a time")).ms()}_sample"
   tab.store_file("loaves/{id}", file)
   id
+}
+
+pub fn reload(tab: BrowserTab) {
+  tab.reload()
+  wait(2s)
 }
 
 pub fn open_shelf(tab: BrowserTab) {
@@ -89,4 +95,89 @@ test "a shelf of 300 loaves fits a phone, and can be worked by keyboard" {
   tab.scroll_by(css(".shelf ul"), 0, 100_000)
   wait(1s)
   expect times(tab).last() == "Jan 8, 2027, 12:00 AM"
+}
+
+pub fn visit(tab: BrowserTab, time: Str) {
+  tab.click(in_row(time, "Visit"))
+  wait(1s)
+  expect news(tab) == "Baked {time}"
+}
+
+// A coarse copy of what's drawn.
+fn glance(tab: BrowserTab) -> List<TestColor> {
+  look(tab)
+  List.filled_by(120, k => color(tab, 20 + k % 20 * 22, 100 + k / 20 * 14))
+}
+
+test "today stands still for a visit, and neither loaf is touched" {
+  set_time_limit(30m)
+  tab = open_world()
+  tab.set_frame_rate(2)
+  _ = shelve(tab, "2027-01-08T09:30:00Z", sample_file())
+  wait(12s)
+  open_shelf(tab)
+  (yards, today) = (news(tab), glance(tab))
+  visit(tab, "Jan 8, 2027, 9:30 AM")
+  old_loaf = glance(tab)
+  expect old_loaf.any(c => is_crust(c)) and not today.any(c => is_crust(c))
+  expect not tab.is_visible("Let in the gulls") and not tab.is_visible("Knead")
+  for key in ["1", "2", "3", "4"] {
+    tab.press(key)
+    drag(tab, (100, 110), (150, 160), held_for: 15s)
+  }
+
+  tab.click("Back to the tour")
+  wait(500ms)
+  expect not tab.is_visible("Back to the tour")
+
+  // This last drag isn't heard before the visit ends.
+  drag(tab, (100, 110), (150, 160))
+  tab.press("escape")
+  expect news(tab) == yards and tab.attribute("Knead", "aria-pressed") == "true"
+  open_shelf(tab)
+  expect glance(tab) == today
+  visit(tab, "Jan 8, 2027, 9:30 AM")
+  expect glance(tab) == old_loaf
+
+  // The last copy was made ten seconds after the page opened, which is 36 seconds from the
+  // mainland.
+  lose_gpu(tab)
+  expect glance(tab).any(c => is_crust(c))
+  tab.click("Back to today")
+  expect news(tab) == "1,327 yards to the island" and not glance(tab).any(c => is_crust(c))
+}
+
+test "a damaged loaf says so, and harms neither the others nor the page's opening" {
+  set_time_limit(30m)
+  tab = open_world()
+  tab.set_frame_rate(2)
+  (oldest, older, newest) = ("Jan 6, 2027, 8:00 AM", "Jan 7, 2027, 8:00 AM", "Jan 8, 2027, 8:00 AM")
+  var file = sample_file()
+  ids = [6, 7, 8].map(day => shelve(tab, "2027-01-0{day}T08:00:00Z", file))
+  tab.store_file("waiting/{ids[0]}", [])
+  tab.store_file("waiting/{ids[2]}", [])
+  reload(tab)
+  expect news(tab) == "A mile of bread, and no hurry."
+
+  file[file.size / 2] ^= 1
+  tab.store_file("loaves/{ids[2]}", file)
+  reload(tab)
+  expect news(tab).ends_with("yards to the island")
+  for time in [oldest, older] {
+    open_shelf(tab)
+    visit(tab, time)
+  }
+
+  open_shelf(tab)
+  expect tab.texts(css(".loaf"))[0] == "This loaf can't be read. {newest} Throw away"
+  throw_away(tab, newest, "Keep it")
+  expect times(tab) == [newest, older, oldest]
+  throw_away(tab, newest, "Throw away")
+  expect times(tab) == [older, oldest]
+
+  // An older loaf that the gulls never had isn't opened on.
+  reload(tab)
+  expect news(tab).ends_with("yards to the island")
+  open_shelf(tab)
+  expect times(tab) == [older, oldest]
 }

@@ -52,11 +52,27 @@ view Row(label: Label) {
     @sight = if await shelf.picture_of(label) is some(file) { :picture(file) } else { :unreadable }
   }
 
+  action visit() {
+    skip if running
+
+    match await shelf.fetch(label) {
+      // The person may have gone elsewhere meanwhile.
+      some(loaf) => if outing.place is :shelf { outing.go_to(:visit(loaf)) }
+      none => @sight = :unreadable
+    }
+  }
+
   action throw_away() {
     skip if running
 
     detail = "The loaf of {locale.date_time(label.arrival)} will be gone for good."
-    is_sure = await dialog.confirm("Throw this loaf away?", detail: detail, accept: "Throw away", decline: "Keep it", is_destructive: true)
+    is_sure = await dialog.confirm(
+      "Throw this loaf away?",
+      detail: detail,
+      accept: "Throw away",
+      decline: "Keep it",
+      is_destructive: true,
+    )
     if is_sure { @is_stuck = not await shelf.remove(label) }
   }
 
@@ -64,12 +80,24 @@ view Row(label: Label) {
     if @sight is :unreadable {
       <p class="portrait">"This loaf can't be read."</p>
     } else {
-      <div class="portrait">
+      <button
+        type="button"
+        class="portrait"
+        aria-label="Visit"
+        aria-describedby="arrival-{label.id}"
+        aria-busy={visit.running}
+        on.click={visit()}
+      >
         if @sight is :picture(file) { <img file={file} alt=""/> }
-      </div>
+      </button>
     }
     <time id="arrival-{label.id}">{locale.date_time(label.arrival)}</time>
-    <button type="button" class="ghost small" aria-describedby="arrival-{label.id}" on.click={throw_away()}>
+    <button
+      type="button"
+      class="ghost small"
+      aria-describedby="arrival-{label.id}"
+      on.click={throw_away()}
+    >
       <Icon name={icons.trash}/>
       "Throw away"
     </button>

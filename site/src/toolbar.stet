@@ -5,6 +5,7 @@ import widgets/tooltips { Tooltips }
 import ./controls
 import ./day { Phase }
 import ./hand { Tool }
+import ./outing
 
 table Choice | tool: Tool? | label: Str | key: Str | hint: Str {
   knead      | :knead      | "Knead"    | "1"      | "Press to dent the dough. Drag to pull it into folds."
@@ -25,6 +26,11 @@ table icon(choice: Choice) -> icons.Drawing {
 var listener = shortcuts.Listener()
 
 pub fn press_key(event: KeyEvent) {
+  if outing.is_away {
+    if event.key == "Escape" { outing.go_to(:today) } else { controls.press_key(event) }
+    return
+  }
+
   commands = Choice.all.map(choice => Command { id: choice, label: choice.label, keys: choice.key })
   match @listener.press(event, commands) {
     some(choice) => controls.choose(choice.tool)
@@ -34,12 +40,7 @@ pub fn press_key(event: KeyEvent) {
 
 pub view Toolbar(phase: Phase, is_camera_free: Bool, is_blade_blunt: Bool) {
   <footer>
-    if is_camera_free {
-      <button class="small" on.click={controls.send(:follow)}>
-        <Icon name={icons.video}/>
-        if phase == :crossing { "Back to the van" } else { "Back to the tour" }
-      </button>
-    }
+    if is_camera_free { <Follow phase={phase}/> }
     if phase == :crossing { <Tools is_blade_blunt={is_blade_blunt}/> }
     if phase == :admiring {
       <p class="hint">{Choice.look.hint}</p>
@@ -52,6 +53,26 @@ pub view Toolbar(phase: Phase, is_camera_free: Bool, is_blade_blunt: Bool) {
     }
   </footer>
   <Tooltips/>
+}
+
+pub view VisitBar(is_camera_free: Bool) {
+  <footer>
+    if is_camera_free { <Follow phase={:admiring}/> }
+    <p class="hint">{Choice.look.hint}</p>
+    <div class="tray">
+      <button class="primary" on.click={outing.go_to(:today)}>
+        <Icon name={icons.undo_2}/>
+        "Back to today"
+      </button>
+    </div>
+  </footer>
+}
+
+view Follow(phase: Phase) {
+  <button class="small" on.click={controls.send(:follow)}>
+    <Icon name={icons.video}/>
+    if phase == :crossing { "Back to the van" } else { "Back to the tour" }
+  </button>
 }
 
 // This only shows while it has the focus.

@@ -118,6 +118,21 @@ pub fn World.stand_still(edit self, inputs: [Input]) {
   await @let_go()
 }
 
+// A frame of a visit, where all that can be done is to look.
+pub fn World.look_around(edit self, inputs: [Input], time: Tick) {
+  // No tool and no gull can reach the loaf.
+  claim identical(self, World { ..old self, camera: @camera, time: @time })
+
+  for input in inputs {
+    if input is :look(at, by, scale) { @camera.look(at, by, scale) }
+    if input is :follow { @camera.follow() }
+  }
+
+  seconds = F32(time) / 1000
+  @time += seconds
+  @camera.step(@today, seconds)
+}
+
 fn World.hear_all(edit self, inputs: [Input]) {
   claim if old @holds_blade() and not @holds_blade() { Dough.slash called }
 
