@@ -13,6 +13,7 @@ import ./keeper
 import ./marker { VanMarker }
 import ./outing
 import ./picture
+import ./portrait
 import ./shelf
 import ./shelf_list { ShelfList }
 import ./toolbar { Toolbar, VisitBar }
@@ -43,6 +44,7 @@ task find_gpu {
     if @has_gpu == true {
       await gpu.lost()
       @has_gpu = none
+      portrait.download.stop()
     }
 
     await sleep(2s)
@@ -83,8 +85,10 @@ task play {
       @saved = fresh
 
       // After the crossing, a day is only saved this once.
-      if world.today.phase != :crossing { keeper.keep(fresh.loaf) }
+      if world.today.phase != :crossing { keeper.receive(fresh.loaf) }
     }
+
+    await keeper.keep_if_due()
   }
 }
 
@@ -138,13 +142,17 @@ view Page() {
     if @has_gpu == false { <p class="alert">"This page needs WebGPU."</p> }
     if outing.place is :visit(loaf) {
       <Headline news="Baked {locale.date_time(loaf.label.arrival)}"/>
-      <VisitBar is_camera_free={@is_visitor_off_tour}/>
+      <VisitBar
+        is_camera_free={@is_visitor_off_tour}
+        sitter={if @has_gpu == true { loaf } else { none }}
+      />
     } else if @has_gpu != false {
       <Headline news={headline.news_of(@today)}/>
       <Toolbar
         phase={@today.phase}
         is_camera_free={@is_camera_free}
         is_blade_blunt={@is_blade_blunt}
+        sitter={if @has_gpu == true { keeper.todays } else { none }}
       />
       if @van_bearing is some(bearing) { <VanMarker bearing={bearing}/> }
     }

@@ -28,7 +28,7 @@ pub fn point(tab: BrowserTab, x: Int, y: Int) { tab.point_at(css("canvas"), F64(
 
 fn brightness(c: TestColor) -> Int { c.r + c.g + c.b }
 
-fn is_sea(c: TestColor) -> Bool { c.g > c.r + 40 and c.g > c.b and c.b > c.r }
+pub fn is_sea(c: TestColor) -> Bool { c.g > c.r + 40 and c.g > c.b and c.b > c.r }
 
 fn is_road(c: TestColor) -> Bool {
   50 < c.r < 130 and (c.g - c.r).abs() < 14 and (c.b - c.r).abs() < 24

@@ -1,11 +1,11 @@
 // Looks after today's loaf, from the van's arrival until the gulls are let in.
-import browser
 import ./dough { SavedDough }
 import ./portrait
 import ./shelf { Label, Loaf }
 import ./world { SavedWorld }
 
-var todays: Loaf? = none
+pub var todays: Loaf? = none
+var is_due = false
 
 // The day that the page opens on, if it isn't a new morning.
 pub fn resume() -> SavedWorld? {
@@ -16,26 +16,33 @@ pub fn resume() -> SavedWorld? {
   loaf.baked.value
 }
 
-pub fn keep(dough: SavedDough) {
+pub fn receive(dough: SavedDough) {
   baked = SavedWorld.waiting(dough) else panic("the van hasn't arrived")
-  loaf = Loaf { label: Label(Clock.now()), baked: Frozen.of(baked) }
-  see_to(:keep(loaf, portrait.draw(loaf.baked.value, portrait.small_width)))
+  @todays = Loaf { label: Label(Clock.now()), baked: Frozen.of(baked) }
+  @is_due = true
 }
 
-pub fn give_to_gulls() { see_to(:give_to_gulls) }
+// This waits for the GPU. If that's lost meanwhile, the loaf is still due when it comes back.
+pub fn keep_if_due() {
+  if not @is_due { return }
+  loaf = @todays else return
+  picture = await portrait.small_jpeg(loaf)
+  @is_due = false
+  see_to(:keep(Loaf { ..loaf, picture }))
+}
 
-type Chore = keep(Loaf, HTMLCanvasElement) | give_to_gulls
+pub fn give_to_gulls() {
+  if @todays is some(loaf) { see_to(:give_to_gulls(loaf.label)) }
+}
+
+type Chore = keep(Loaf) | give_to_gulls(Label)
 
 // However slow the disk is, a loaf is on the shelf before it's marked as eaten.
 action see_to(chore: Chore) {
   queue if running
 
   match chore {
-    :keep(loaf, canvas) => {
-      pictured = Loaf { ..loaf, picture: await portrait.jpeg_of(canvas) }
-      @todays = pictured
-      _ = await shelf.put(pictured)
-    }
-    :give_to_gulls => if @todays.take() is some(loaf) { await shelf.stop_waiting(loaf.label) }
+    :keep(loaf) => _ = await shelf.put(loaf)
+    :give_to_gulls(label) => await shelf.stop_waiting(label)
   }
 }

@@ -1,8 +1,8 @@
 // Draws the world, from the ground up.
 import browser
 import gpu
-import graphics { Frame, RenderPass }
-import shading { Quad, Vec2, black, rgb, transparent }
+import graphics { Frame, RenderPass, Sampler, Texture }
+import shading { Camera2d, Quad, Vec2, black, rgb, transparent }
 import ./air
 import ./crust { Surface }
 import ./feast { Feast }
@@ -13,17 +13,43 @@ import ./paint { Shot }
 import ./plumage
 import ./props
 import ./scenery
+import ./sheet { Bulk }
 import ./sky { Sky }
 import ./van { Van }
 import ./world { World }
 
 pub fn draw(world: World, canvas: HTMLCanvasElement) {
   var frame = Frame.new(canvas)
+  scene = draw_scene(edit frame, world)
+  frame.render_to_screen(black, (edit pass) => draw_air(edit pass, scene))
+}
+
+// The same picture, but one that can be read back. The canvas only gives its size.
+pub fn draw_to_texture(world: World, canvas: HTMLCanvasElement) -> Texture {
+  var frame = Frame.new(canvas)
+  scene = draw_scene(edit frame, world)
+  texture = graphics.create_texture_by_drawing(
+    frame.width,
+    frame.height,
+    transparent,
+    (edit pass) => draw_air(edit pass, scene),
+    format: :rgba8,
+    sampler: Sampler { mipmaps: false },
+  )
+
+  frame.render_to_screen(black, (edit _) => {})
+  texture
+}
+
+// All that the last pass needs.
+data Scene { unlit: Texture, view: Camera2d, sky: Sky, van: Van, bulk: Bulk }
+
+fn draw_scene(edit frame: Frame, world: World) -> Scene {
   view = world.camera.view()
   shot = Shot { time: F32(world.time), pixel: view.size.y / F32(frame.height) }
   (sky, van) = (Sky.of(world.today, shot.time), world.van())
   surface = crust.survey(edit frame, world.loaf, sky, Feast.of(world.today), view, shot)
-  scene = frame.render_to_texture(frame.width, frame.height, transparent, (edit pass) => {
+  unlit = frame.render_to_texture(frame.width, frame.height, transparent, (edit pass) => {
     pass.camera = view
     pass.fill(pixel => ground.color_at(pixel.position_2d(), shot))
     scenery.draw_wash(edit pass, shot)
@@ -36,12 +62,14 @@ pub fn draw(world: World, canvas: HTMLCanvasElement) {
     if world.today.phase is :feasting | :homeward { draw_gulls(edit pass, world.flock, shot) }
   })
 
-  frame.render_to_screen(black, (edit pass) => {
-    pass.camera = view
-    pass.fill(pixel => {
-      unlit = scene.load(pixel.column(), pixel.row()).rgb()
-      air.seen_through(unlit, pixel, sky, van, surface.bulk)
-    })
+  Scene { unlit, view, sky, van, bulk: surface.bulk }
+}
+
+fn draw_air(edit pass: RenderPass, scene: Scene) {
+  pass.camera = scene.view
+  pass.fill(pixel => {
+    unlit = scene.unlit.load(pixel.column(), pixel.row()).rgb()
+    air.seen_through(unlit, pixel, scene.sky, scene.van, scene.bulk)
   })
 }
 

@@ -6,6 +6,8 @@ import ./controls
 import ./day { Phase }
 import ./hand { Tool }
 import ./outing
+import ./portrait
+import ./shelf { Loaf }
 
 table Choice | tool: Tool? | label: Str | key: Str | hint: Str {
   knead      | :knead      | "Knead"    | "1"      | "Press to dent the dough. Drag to pull it into folds."
@@ -38,7 +40,7 @@ pub fn press_key(event: KeyEvent) {
   }
 }
 
-pub view Toolbar(phase: Phase, is_camera_free: Bool, is_blade_blunt: Bool) {
+pub view Toolbar(phase: Phase, is_camera_free: Bool, is_blade_blunt: Bool, sitter: Loaf?) {
   <footer>
     if is_camera_free { <Follow phase={phase}/> }
     if phase == :crossing { <Tools is_blade_blunt={is_blade_blunt}/> }
@@ -49,13 +51,14 @@ pub view Toolbar(phase: Phase, is_camera_free: Bool, is_blade_blunt: Bool) {
           <Icon name={icons.bird}/>
           "Let in the gulls"
         </button>
+        <SavePicture sitter={sitter}/>
       </div>
     }
   </footer>
   <Tooltips/>
 }
 
-pub view VisitBar(is_camera_free: Bool) {
+pub view VisitBar(is_camera_free: Bool, sitter: Loaf?) {
   <footer>
     if is_camera_free { <Follow phase={:admiring}/> }
     <p class="hint">{Choice.look.hint}</p>
@@ -64,8 +67,22 @@ pub view VisitBar(is_camera_free: Bool) {
         <Icon name={icons.undo_2}/>
         "Back to today"
       </button>
+      <SavePicture sitter={sitter}/>
     </div>
   </footer>
+}
+
+// The `sitter` is the loaf on the causeway, or none while there's no GPU to draw it with.
+view SavePicture(sitter: Loaf?) {
+  <button
+    class="ghost"
+    disabled={sitter is none}
+    aria-busy={portrait.download.running}
+    on.click={if sitter is some(loaf) { portrait.download(loaf) }}
+  >
+    <Icon name={icons.download}/>
+    "Save picture"
+  </button>
 }
 
 view Follow(phase: Phase) {

@@ -1,0 +1,51 @@
+import test_tabs { TestColor, css, open_blank_tab, wait }
+import ./app { color, is_crust, is_sea, look }
+import ./png { Image }
+import ./shelf { open_shelf, sample_file, shelve, visit }
+
+with test_tabs
+
+// The picture runs from 80 paces west of the mainland's shore to 800 east of it.
+fn at_place(image: Image, x: Int, y: Int) -> TestColor {
+  image.at((x + 80) * 2400 / 880, (y + 106) * 2400 / 880)
+}
+
+fn has_crust(image: Image, x: Int, from_y: Int, to_y: Int) -> Bool {
+  List.filled_by(to_y - from_y, k => at_place(image, x, from_y + k)).any(c => is_crust(c))
+}
+
+test "a phone that's zoomed right in saves a picture of the whole loaf, named by its own clock" {
+  set_time_limit(30m)
+  tab = open_blank_tab()
+  tab.add_gpu()
+  tab.set_time_zone("Asia/Kolkata")
+  tab.resize(390, 760)
+  tab.set_frame_rate(2)
+  tab.visit("/")
+  tab.set_gpu_drawing(false)
+  _ = shelve(tab, "2027-01-08T04:00:00Z", sample_file())
+  open_shelf(tab)
+  visit(tab, "Jan 8, 2027, 9:30 AM")
+  for _ in 0..30 { tab.press("+") }
+  look(tab)
+  before = List.filled_by(30, k => color(tab, k * 13, 380))
+
+  tab.set_gpu_drawing(true)
+  tab.click("Save picture")
+  wait(500ms)
+  [saved] = tab.downloads() else panic("there should be one download")
+  image = png.decode(saved.body)
+  expect saved.name == "loaf-2027-01-08-0930.png" and image.width == 2400
+  expect has_crust(image, 0, -10, 10) and not has_crust(image, -50, -10, 10)
+  expect has_crust(image, 638, -10, 20)
+  expect has_crust(image, 90, -42, -36) and is_sea(at_place(image, 90, -70))
+
+  // The steam has moved a little.
+  for k, was in before { expect (color(tab, k * 13, 380).r - was.r).abs() < 12 }
+  expect tab.is_visible("Back to the tour")
+  for button in ["Shelf", "Back to today", "Save picture"] {
+    box = tab.bounding_box(button)
+    expect 0 <= box.x <= 390 - box.width
+      and not box.overlaps(tab.bounding_box(css("main > header")))
+  }
+}
