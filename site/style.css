@@ -13,6 +13,9 @@ footer > button { pointer-events: auto; box-shadow: 0 4px 18px #02201c70; }
 .tray button { min-height: 2.6rem; }
 .tray .ghost { color: var(--ink); }
 .tray .ghost[aria-pressed=true] { color: var(--paper); background: var(--ink); }
+.notice { align-items: center; color: var(--ink); }
+.notice p { margin: 0 0.6rem; }
+.notice button { flex: none; }
 footer > .sight { position: fixed; inset: 0; width: 1.6rem; height: 1.6rem; min-height: 0; margin: auto; padding: 0; border: 2px solid var(--ink); border-radius: 50%; background: none; pointer-events: none; }
 .sight:not(:focus) { opacity: 0; }
 .sight .hint { position: absolute; top: 4rem; width: max-content; max-width: 90vw; white-space: normal; }

@@ -168,6 +168,9 @@ test "a whole day" {
   set_time_limit(60m)
   tab = open_world()
   tab.set_frame_rate(2)
+
+  // The day goes on just the same in a browser that can't keep the loaf.
+  tab.set_storage_full(true)
   wait(2s)
   expect news(tab) == "1,424 yards to the island"
   wait(120s)
@@ -182,11 +185,11 @@ test "a whole day" {
   expect news(tab) == "A mile of bread, and no hurry."
   look(tab)
   expect every x in [70, 150, 250, 340] { crust_across(tab, x) >= 15 }
-  expect gulls_along(tab, 70) == 0
+  expect gulls_along(tab, 70) == 0 and tab.is_visible("Try again")
 
   tab.click("Let in the gulls")
   wait(28s)
-  expect news(tab) == "The gulls are clearing the road."
+  expect news(tab) == "The gulls are clearing the road." and not tab.is_visible("Try again")
   look(tab)
   expect gulls_along(tab, 70) >= 3
   expect crust_across(tab, 20) == 0 and road_across(tab, 20) and crust_across(tab, 470) >= 40

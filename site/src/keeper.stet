@@ -7,6 +7,11 @@ import ./world { SavedWorld }
 pub var todays: Loaf? = none
 var is_due = false
 
+// Today's loaf, with its picture, if the browser wouldn't keep it.
+var refused: Loaf? = none
+pub live is_unkept = @refused is not none
+pub live is_busy = see_to.running
+
 // The day that the page opens on, if it isn't a new morning.
 pub fn resume() -> SavedWorld? {
   newest = try (try await shelf.labels()).first()
@@ -31,18 +36,24 @@ pub fn keep_if_due() {
   see_to(:keep(Loaf { ..loaf, picture }))
 }
 
+pub fn try_again() { see_to(:try_again) }
+
 pub fn give_to_gulls() {
   if @todays is some(loaf) { see_to(:give_to_gulls(loaf.label)) }
 }
 
-type Chore = keep(Loaf) | give_to_gulls(Label)
+type Chore = keep(Loaf) | try_again | give_to_gulls(Label)
 
 // However slow the disk is, a loaf is on the shelf before it's marked as eaten.
 action see_to(chore: Chore) {
   queue if running
 
   match chore {
-    :keep(loaf) => _ = await shelf.put(loaf)
-    :give_to_gulls(label) => await shelf.stop_waiting(label)
+    :keep(loaf) => if not await shelf.put(loaf) { @refused = loaf }
+    :try_again => if @refused is some(loaf) and await shelf.put(loaf) { @refused = none }
+    :give_to_gulls(label) => {
+      @refused = none
+      await shelf.stop_waiting(label)
+    }
   }
 }

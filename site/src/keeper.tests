@@ -1,8 +1,8 @@
-import test_tabs { wait }
+import test_tabs { BrowserTab, wait }
 import ./app {
   drag, frame_stretch, has_fold, look_at_stretch, lose_gpu, news, north_edge, open_world,
 }
-import ./shelf { open_shelf, reload, times }
+import ./shelf { open_shelf, reload, sample_file, shelve, throw_away, times }
 
 with test_tabs
 
@@ -27,15 +27,57 @@ test "a loaf waits through reloads and a lost GPU, until the gulls are let in" {
     if is_reload { reload(tab) } else { lose_gpu(tab) }
     look_at_stretch(tab)
     expect news(tab) == admiring and north_edge(tab) == edge
-    open_shelf(tab)
-    expect times(tab).size == 1
-    tab.press("escape")
+    expect shelved(tab).size == 1
   }
 
+  // Even a browser that has filled up since can remember the gulls.
+  tab.set_storage_full(true)
   tab.click("Let in the gulls")
   wait(500ms)
   reload(tab)
   expect news(tab).ends_with("yards to the island")
+  expect shelved(tab).size == 1
+}
+
+const notice = "This loaf isn't kept. The browser is full, or has refused it."
+
+fn shelved(tab: BrowserTab) -> List<Text> {
   open_shelf(tab)
-  expect times(tab).size == 1
+  listed = times(tab)
+  tab.press("escape")
+  listed
+}
+
+test "a full browser loses nothing, and keeps the loaf once there's room, until it's thrown away" {
+  set_time_limit(60m)
+  tab = open_world()
+  tab.set_frame_rate(2)
+  file = sample_file()
+  for day in [7, 8] { _ = shelve(tab, "2027-01-0{day}T08:00:00Z", file) }
+  (today, earlier) = ("Mar 1, 2027, 9:02 AM", shelved(tab))
+  tab.set_storage_full(true)
+  wait(124s)
+  expect news(tab) == "Here comes the sun." and tab.is_visible(notice)
+  wait(15s)
+  tab.click("Try again")
+  tab.click("Save picture")
+  wait(1s)
+  expect news(tab) == admiring and tab.is_visible(notice)
+  expect tab.downloads().map(saved => saved.name) == ["loaf-2027-03-01-0902.png"]
+  expect earlier.size == 2 and shelved(tab) == earlier
+
+  tab.set_storage_full(false)
+  tab.double_click("Try again")
+  wait(1s)
+  expect not tab.is_visible(notice) and shelved(tab) == [today] + earlier
+
+  open_shelf(tab)
+  throw_away(tab, today, "Throw away")
+  tab.press("escape")
+  lose_gpu(tab)
+  expect news(tab) == admiring and not tab.is_visible(notice)
+  tab.click("Let in the gulls")
+  wait(1s)
+  reload(tab)
+  expect shelved(tab) == earlier
 }

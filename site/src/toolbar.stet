@@ -5,6 +5,7 @@ import widgets/tooltips { Tooltips }
 import ./controls
 import ./day { Phase }
 import ./hand { Tool }
+import ./keeper
 import ./outing
 import ./portrait
 import ./shelf { Loaf }
@@ -42,6 +43,7 @@ pub fn press_key(event: KeyEvent) {
 
 pub view Toolbar(phase: Phase, is_camera_free: Bool, is_blade_blunt: Bool, sitter: Loaf?) {
   <footer>
+    if keeper.is_unkept { <Unkept/> }
     if is_camera_free { <Follow phase={phase}/> }
     if phase == :crossing { <Tools is_blade_blunt={is_blade_blunt}/> }
     if phase == :admiring {
@@ -83,6 +85,13 @@ view SavePicture(sitter: Loaf?) {
     <Icon name={icons.download}/>
     "Save picture"
   </button>
+}
+
+view Unkept() {
+  <div class="tray notice" role="alert">
+    <p>"This loaf isn't kept. The browser is full, or has refused it."</p>
+    <button aria-busy={keeper.is_busy} on.click={keeper.try_again()}>"Try again"</button>
+  </div>
 }
 
 view Follow(phase: Phase) {
