@@ -35,6 +35,16 @@ pub fn labels() -> List<Label>? {
 
 // Returns false if the browser is full, or refuses.
 pub fn put(loaf: Loaf) -> Bool {
+  // No other loaf is written over, and none is thrown away to make room.
+  claim before Storage.set_file(key, file) {
+    not key.starts_with("loaves/") or (key == "loaves/{loaf.label.id}" and file is not none)
+  }
+
+  // A loaf is never called kept unless the browser has said that it's on disk.
+  claim if result {
+    Storage.set_file(key: "loaves/{loaf.label.id}") returned true
+  }
+
   dough = await gzipped(parcel.flatten(loaf.baked.loaf)) catch _ { return false }
   wrapped = Parcel { picture: loaf.picture, dough }.wrap()
 
@@ -47,6 +57,10 @@ pub fn put(loaf: Loaf) -> Bool {
 
 // Returns false if the browser refuses.
 pub fn remove(label: Label) -> Bool {
+  claim before Storage.set_file(key, _) {
+    not key.starts_with("loaves/") or key == "loaves/{label.id}"
+  }
+
   if not await Storage.set_file(label.loaf_key(), none) { return false }
   @changes += 1
   await stop_waiting(label)
@@ -59,7 +73,11 @@ fn store(key: Str, contents: [u8]) -> Bool {
 
 pub fn is_waiting(label: Label) -> Bool { await Storage.get_file(label.waiting_key()) is :found(_) }
 
-pub fn stop_waiting(label: Label) { _ = await Storage.set_file(label.waiting_key(), none) }
+pub fn stop_waiting(label: Label) {
+  claim before Storage.set_file(key, _) { not key.starts_with("loaves/") }
+
+  _ = await Storage.set_file(label.waiting_key(), none)
+}
 
 // These two give none if the loaf can't be read.
 pub fn picture_of(label: Label) -> File? {
