@@ -1,4 +1,7 @@
+import clock { FakeClock }
 import test_tabs { BrowserTab, TestColor, css, open_blank_tab, open_tab, role, wait }
+import ./parcel
+import ./shelf { open_shelf, reload, times, visit }
 
 with test_tabs
 
@@ -370,7 +373,7 @@ pub fn seeds_near(tab: BrowserTab, x: Int, y: Int) -> List<(Int, Int)> {
 }
 
 // Which of eight places are bubbly. The first four are just inside the leaf, and the rest outside.
-fn crumb(tab: BrowserTab) -> List<Bool> {
+pub fn crumb(tab: BrowserTab) -> List<Bool> {
   inside = [(58, 166), (136, 166), (98, 152), (98, 190)]
   outside = [(14, 166), (182, 166), (98, 126), (98, 216)]
   (inside[..] + outside).map(((x, y)) => roughness(tab, x, y) > 900)
@@ -381,7 +384,30 @@ pub fn look_at_stretch(tab: BrowserTab) {
   look(tab)
 }
 
-test "a fold, a leaf and seeds are baked in place, are all eaten, and aren't in tomorrow's dough" {
+fn expect_baked(tab: BrowserTab, edge: [Int?], leaf: [Bool], seeds: [(Int, Int)]) {
+  expect is_near(tab, 240, 30, c => is_crust(c))
+  for k, y in north_edge(tab) {
+    expect y is some(baked) and edge[k] is some(raw) and (baked - raw).abs() <= 2
+  }
+
+  expect crumb(tab) == leaf
+  expect seeds_near(tab, 430, 108).count(at => seeds.has(at)) > seeds.size * 3 / 4
+  expect seeds_near(tab, 120, 30).is_empty()
+}
+
+// The README gives a loaf's size. A picture that was blank would take about 2 KB.
+fn expect_stored_size(tab: BrowserTab) {
+  id = (tab.attribute(css(".loaf time"), "id") else "").replace("arrival-", "")
+  file = tab.stored_file("loaves/{id}") else panic("the loaf isn't stored")
+  expect 2_000_000 < file.body.size < 3_000_000
+  expect parcel.unwrap(file.body) is some(stored) and stored.picture.size > 15_000
+}
+
+// This is 09:28 on 8 January 2027, and the crossing takes just over two minutes.
+const setting_off = 1_799_400_480_000
+
+test "a fold, a leaf and seeds are baked in place, are all eaten, and stay only on the shelf"
+    with Clock = FakeClock { ms: setting_off } {
   set_time_limit(60m)
   tab = open_world()
   tab.set_frame_rate(2)
@@ -398,6 +424,7 @@ test "a fold, a leaf and seeds are baked in place, are all eaten, and aren't in 
   wait(1s)
 
   // These seeds miss the dough, and are still in the air when the van arrives.
+  tab.set_gpu_drawing(true)  // The shelf's picture is drawn then.
   drag(tab, (120, 30), (120, 30), held_for: 1s)
   wait(1s)
   look_at_stretch(tab)
@@ -411,14 +438,7 @@ test "a fold, a leaf and seeds are baked in place, are all eaten, and aren't in 
   wait(14s)
   lose_gpu(tab)
   look_at_stretch(tab)
-  expect is_near(tab, 240, 30, c => is_crust(c))
-  for k, y in north_edge(tab) {
-    expect y is some(baked) and edge[k] is some(raw) and (baked - raw).abs() <= 2
-  }
-
-  expect crumb(tab) == leaf
-  expect seeds_near(tab, 430, 108).count(at => seeds.has(at)) > seeds.size * 3 / 4
-  expect seeds_near(tab, 120, 30).is_empty()
+  expect_baked(tab, edge, leaf, seeds)
 
   tab.click("Let in the gulls")
   wait(20s)
@@ -440,4 +460,12 @@ test "a fold, a leaf and seeds are baked in place, are all eaten, and aren't in 
   expect morning.all(y => y is not none) and not has_fold(morning)
   expect is_dough(color(tab, 110, 170)) and not crumb(tab).has(true)
   expect is_dough(color(tab, 430, 116)) and seeds_near(tab, 430, 108).is_empty()
+
+  reload(tab)
+  open_shelf(tab)
+  expect times(tab) == ["Jan 8, 2027, 9:30 AM"]
+  expect_stored_size(tab)
+  visit(tab, "Jan 8, 2027, 9:30 AM")
+  look_at_stretch(tab)
+  expect_baked(tab, edge, leaf, seeds)
 }

@@ -1,6 +1,6 @@
-import test_tabs { BrowserTab, wait }
+import test_tabs { BrowserTab, css, wait }
 import ./app {
-  drag, frame_stretch, has_fold, look_at_stretch, lose_gpu, news, north_edge, open_world,
+  crumb, drag, frame_stretch, has_fold, look_at_stretch, lose_gpu, news, north_edge, open_world,
 }
 import ./shelf { open_shelf, reload, sample_file, shelve, throw_away, times }
 
@@ -80,4 +80,27 @@ test "a full browser loses nothing, and keeps the loaf once there's room, until 
   wait(1s)
   reload(tab)
   expect shelved(tab) == earlier
+}
+
+test "two tabs whose vans arrive together each keep their own loaf" {
+  set_time_limit(60m)
+  (one, other) = (open_world(), open_world())
+  for tab in [one, other] { tab.set_frame_rate(2) }
+  wait(57s)
+  frame_stretch(one)
+  one.press("4")
+  drag(one, (80, 170), (140, 170))
+  wait(66s)
+  one.close()
+
+  expect shelved(other) == ["Mar 1, 2027, 9:02 AM", "Mar 1, 2027, 9:02 AM"]
+  have_cuts = [1, 2].map(row => {
+    open_shelf(other)
+    other.click(css(".loaf:nth-child({row} of .loaf) button.portrait"))
+    wait(1s)
+    look_at_stretch(other)
+    crumb(other).has(true)
+  })
+
+  expect have_cuts.count(has_cut => has_cut) == 1
 }
