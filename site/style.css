@@ -36,7 +36,7 @@ dialog.shelf { width: min(30rem, 100vw); max-width: none; padding: 0; color: var
 .loaf > .portrait { grid-column: 1 / -1; display: grid; place-items: center; width: 100%; height: auto; aspect-ratio: 4; margin: 0; padding: 0; overflow: hidden; border-radius: 10px; color: var(--paper); background: #0c5550; }
 .portrait img { width: 100%; }
 
-.rim { position: fixed; inset: 1.6rem; pointer-events: none; }
+.rim { position: fixed; z-index: 1; inset: 1.6rem; pointer-events: none; }
 .marker { position: absolute; display: grid; place-items: center; width: 2rem; height: 2rem; margin: -1rem; color: var(--paper); isolation: isolate; }
 .marker span { position: absolute; inset: 0; z-index: -1; border: 2px solid var(--paper); border-radius: 50% 50% 0; background: #d4402e; box-shadow: 0 0 8px #02201c90; transform: rotate(-45deg); }
 

@@ -81,11 +81,10 @@ task play {
     show_news(world)
     if outing.place is not :visit(_) { picture.draw(world, canvas) }
     if @saved?.is_behind(world) else true {
-      fresh = await world.save()
-      @saved = fresh
+      @saved = await world.save()
 
       // After the crossing, a day is only saved this once.
-      if world.today.phase != :crossing { keeper.receive(fresh.loaf) }
+      if world.today.phase != :crossing and @saved is some(arrived) { keeper.receive(arrived.loaf) }
     }
 
     await keeper.keep_if_due()

@@ -92,6 +92,14 @@ test "a shelf of 300 loaves fits a phone, and can be worked by keyboard" {
   wait(1s)
   expect times(tab)[..2] == ["Jan 8, 2027, 4:59 AM", "Jan 8, 2027, 4:57 AM"]
 
+  // Each row has two stops, and Tab goes on to rows that weren't drawn at first.
+  tab.focus(in_row("Jan 8, 2027, 4:57 AM", "Visit"))
+  for _ in 0..80 {
+    tab.press("tab")
+    wait(50ms)
+  }
+
+  expect tab.is_focused(in_row("Jan 8, 2027, 4:17 AM", "Visit"))
   tab.scroll_by(css(".shelf ul"), 0, 100_000)
   wait(1s)
   expect times(tab).last() == "Jan 8, 2027, 12:00 AM"
