@@ -1,6 +1,6 @@
 # High Tide of Dough
 
-Dough escapes from a bread van and rises over the causeway behind it, while you shape it into a mile-long loaf. The crossing takes about two minutes. Then the sun bakes it, and it's yours to admire until you let in three thousand gulls. They clear the road, the van drives home in the dark, and tomorrow's dough gets out too.
+Dough escapes from a bread van and rises over the causeway behind it, while you shape it into a mile-long loaf. The crossing takes about two minutes. Then the sun bakes it, and it's yours to admire until you let in three thousand gulls. They clear the road, the van drives home in the dark, and tomorrow's dough gets out too. Every loaf is kept on a shelf, to visit again.
 
     stet run    # serves it at http://127.0.0.1:8080, for a browser that has WebGPU
 
@@ -14,7 +14,7 @@ Dough escapes from a bread van and rises over the causeway behind it, while you 
 
 With no mouse, Tab to the ring in the middle of the window. Hold Space to use the tool there, and drag it with the arrow keys.
 
-A cut that doubles back, as a ring or a W does, opens less wide than a straight one, so that the drawing shows. While the van is out of sight during the crossing, a marker at the window's edge points to it. If you've moved the camera when the baking ends, it stays until you choose "Back to the tour", or the next morning comes.
+A stroke that doubles back, as a ring or a W does, opens into an even band with round ends, so that the drawing shows. Any other opens into a leaf. While the van is out of sight during the crossing, a marker at the window's edge points to it. If you've moved the camera when the baking ends, it stays until you choose "Back to the tour", or the next morning comes.
 
 ## The shelf
 
@@ -24,6 +24,8 @@ A cut that doubles back, as a ring or a W does, opens less wide than a straight 
 - **"Shelf"** lists the loaves, newest first, by the time of their arrival in this device's time zone. "Throw away" asks first. Today's loaf then stays on the causeway, and isn't kept again. A loaf that can't be read says so, and can be thrown away.
 - **Visiting.** Choose a loaf to see it on the causeway, where no tool or gull can reach it. "Back to today" or Escape leaves the shelf or the visit. While either is open, today stands still, once any tool has been let go.
 - **"Save picture",** while admiring or visiting, downloads a PNG of the whole loaf that's 2,400 pixels wide, and is named for the arrival.
+
+**A loaf takes about 2.5 MB.** One that was kneaded from end to end, with 80 cuts and the whole jar of seeds, took 4.3 MB. The shelf is in the browser's IndexedDB, so it goes if you clear the site's data or close a private window. A browser may also clear it unasked, when the disk is nearly full or, in Safari, after a week with no visit. The page doesn't ask to be spared that, since some browsers would put the question to you.
 
 ## Its rules
 
@@ -40,6 +42,13 @@ A cut that doubles back, as a ring or a W does, opens less wide than a straight 
 - The jar counts out 600 seeds for each second that it's held, and lasts the whole crossing. That count never falls during the day. That each of them lands is only tested.
 - Each morning's dough has no cuts or dents, and a full jar.
 
+**Proved,** of the shelf (app.stet, shelf.stet, parcel.stet, world.stet and camera.stet):
+- A loaf that's turned into bytes and back has the very same shape, cuts and seeds. Copying it off the GPU and back, compressing it and storing it are only tested.
+- The page removes a loaf only after a yes to its question. Keeping one loaf, removing one and letting in the gulls never write over or remove one with another id. That ids differ is left to a random UUID.
+- Storing a loaf only counts as a success if the browser has said that it's on disk. That each loaf is stored just once, the notice if it isn't, and which loaf the page opens on are only tested.
+- In a frame where today stands still, the van doesn't move, nothing bakes or is eaten, and a blade that's held is tried on the dough. Once the last input from before has been heard, such a frame leaves the dough and the camera as they were. A frame of a visit changes only that visit's camera and clock, whatever is pressed. That the page plays the right kind of frame, and keeps a visit's inputs from today, is only tested.
+- The step in which the baking ends doesn't move a camera that you've placed. That it then stays is only tested.
+
 **Proved of the source,** but not promised of a browser's GPU (seeds.stet): the loop that moves the seeds never unsticks one, and the loop that adds some leaves the earlier ones as they were.
 
 **Checked on every step** (cut.stet): a cut is at least 2.5 paces long, and 0.4 wide everywhere but at its tips. It's proved that no cut escapes this check, and one that would fail it keeps its last shape. That a squashed cut is stretched out again, and so goes on moving with the dough, is only tested, and so is there being dough under it.
@@ -49,16 +58,19 @@ A cut that doubles back, as a ring or a W does, opens less wide than a straight 
 - Neither the dough, its gluten, a cut's line nor a seed passes through a rock. Dough and seeds can slip under its overhang, and a wide leaf can open around it.
 - A seed stays on the bit of dough that it fell on, unless a cut parts them. A cut stays on the dough as it grows, is wound into a wisp or is pulled round a rock.
 - A dent springs back, and a long pull stays.
+- A ring keeps its hole and a W its notches, and a slash that's shaky, bowed or hooked still opens into a wide leaf.
+- The marker is on the window's edge, and points to the van.
 - In the 7 and 17 ms steps of a real screen, the dough rises and twists as it does in longer ones, a dent springs back, and flicks at a rock or the van break none of the rules above. These tests run the GPU's loops on the CPU. The page's own take steps of 250 ms or more.
 - A pinch whose fingers land within 150 ms of each other uses no tool, and the keys can use any.
 - The sun reaches all of the loaf, gulls land only on bread, and they leave none.
-- The picture follows the rules. app.tests plays a whole day on a software GPU, and looks for the van, the dough, a dent, seeds, a leaf, posts, a rock, the village, the crust and the gulls. On another day it makes a fold, a leaf and a patch of seeds, and sees them baked in place, eaten, and missing from the next morning's dough.
+- The picture follows the rules. app.tests plays a whole day on a software GPU, and looks for the van, the dough, a dent, seeds, a leaf, posts, a rock, the village, the crust and the gulls. On another day it makes a fold, a leaf and a patch of seeds, and sees them baked in place, eaten, missing from the next morning's dough, and whole again on a visit.
+- keeper.tests, shelf.tests and portrait.tests try reloads, a full browser, two tabs, a damaged loaf, a shelf of 300, a phone and the keyboard, and read back a saved picture.
 
 The dough is held together by strands: the gluten down its middle, and a hem just inside each edge. They have two limits. A sliver from outside a hem, most likely from under a rock, can still come away, and its seeds may hop to dough nearby. And a cut has only 200 knots, so one that's kneaded hard for long enough can cut a corner over the sea, where it doesn't show.
 
-If the browser takes the GPU away, the day goes on from a copy in memory. One is made when the van arrives, so a finished loaf is safe. Before that, one is made every ten seconds, or as soon after as the dough is let go, and what was done since is lost. Each takes a few frames. Nothing outlasts a reload.
+If the browser takes the GPU away, the day goes on from a copy in memory. One is made when the van arrives, so a finished loaf is safe. Before that, one is made every ten seconds, or as soon after as the dough is let go, and what was done since is lost. Each takes a few frames. A reload loses a crossing that's under way.
 
-It hasn't been run on a real GPU, so its frame rate there is unknown.
+It hasn't been run on a real GPU, so its frame rate there is unknown. Packing a loaf on arrival, or unpacking one for a visit, holds up the page for a moment: turning one into bytes or back took 100 to 150 ms here.
 
 ## The code
 
@@ -66,6 +78,7 @@ It's all in site/src, and world.stet is the place to start.
 
 - **Motion.** Yeast, fingers and cuts each add a *stir* to one smooth *flow* (flow.stet). The dough's body (sheet.stet), its seeds and its cuts all ride that same flow, and so stay together. rocks.stet keeps them out of the rocks, and dough.stet puts them in order.
 - **Drawing.** picture.stet lists the passes. crust.stet works out the dough's height at each pixel, skin.stet colors it and lighting.stet lights it. There are no images or models.
-- **The page** is app.stet, controls.stet, toolbar.stet and headline.stet. inbox.stet turns pointers and keys into the world's inputs. The page uses Stet's look, icons, tooltips, shortcuts and extra/gestures. It doesn't use extra/zoomable, which would scale the finished canvas and take the drags that the tools need.
+- **The shelf.** shelf.stet stores loaves, as parcel.stet lays them out, and keeper.stet looks after today's. outing.stet says where the person is, and portrait.stet draws a whole loaf. The types that are stored are recorded in saved/, so run `stet accept` after changing one.
+- **The page** is app.stet, controls.stet, toolbar.stet, headline.stet, marker.stet and shelf_list.stet. inbox.stet turns pointers and keys into the world's inputs. The page uses Stet's look, icons, tooltips, shortcuts, dialog and extra/gestures. It doesn't use extra/zoomable, which would scale the finished canvas and take the drags that the tools need. Nor does it use toasts for the notice, which has to stay until the gulls come, or extra/data_table for the shelf, which has no columns to sort or filter.
 
-To check it, run `stet prove` and `stet test`. The tests take about fifteen minutes, as the page's draw in software.
+To check it, run `stet prove` and `stet test`. The tests take about half an hour, as the page's draw in software.
