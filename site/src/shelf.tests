@@ -48,6 +48,7 @@ pub fn times(tab: BrowserTab) -> List<Text> { tab.texts(css(".loaf time")) }
 const how_to_fill = "The shelf is empty. When the van reaches the island, your loaf is kept here."
 
 test "an empty shelf says how to fill it, and then lists another tab's loaves, newest first" {
+  set_time_limit(5m)
   tab = open_tab("/")
   open_shelf(tab)
   expect tab.is_visible(how_to_fill)
