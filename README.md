@@ -8,13 +8,21 @@ Dough escapes from a bread van and rises over the causeway behind it, while you 
 |-|-|-|
 | 1 | Knead | Press to make a dent, which slowly springs back. Drag to pull the dough into folds. |
 | 2 | Twist | Hold to wind it up, or hold on a rock to wind it round that. Circle counterclockwise to go the other way. |
-| 3 | Seeds | Shake on poppy seeds, which stretch into swirls. |
+| 3 | Seeds | Shake on poppy seeds or sesame, which stretch into swirls. Press 3 again for the other kind. |
 | 4 | Slash | A cut opens into a bubbly leaf. The blade is good for 80 cuts a day, and a stroke makes one each time it crosses the dough, or every 160 paces along it. |
 | 5 | Look | Drag to look around. The wheel, two fingers, the right button and the arrow keys do so with any tool. |
 
 With no mouse, Tab to the ring in the middle of the window. Hold Space to use the tool there, and drag it with the arrow keys.
 
 A stroke that doubles back, as a ring or a W does, opens into an even band with round ends, so that the drawing shows. Any other opens into a leaf. While the van is out of sight during the crossing, a marker at the window's edge points to it. If you've moved the camera when the baking ends, it stays until you choose "Back to the tour", or the next morning comes.
+
+## The seeds
+
+- **Choosing.** While Seeds is the tool, "Poppy" and "Sesame" show above the tools, with the chosen one marked. While they show, each press of 3 switches once, however long it's held. The page opens on Poppy, and a choice lasts through other tools and later mornings.
+- **A seed stays the kind that it was shaken as,** and a shake keeps the kind that it began with.
+- **No seed makes way for another.** Both kinds come from one jar, at 600 seeds a second, and it lasts the whole crossing. Where they overlap, the later seed lies on top.
+- **Sesame** is a flat ivory teardrop, about twice as long as a poppy seed, and toasts to a pale gold as the sun reaches it. Otherwise it behaves as poppy does.
+- A loaf that was kept before there was sesame has only poppy seeds.
 
 ## The shelf
 
