@@ -27,7 +27,7 @@ const most_cuts = 80
 pub type Dough {
   pub readonly fallen: Ribbon,
   pub readonly body: Sheet,
-  pub readonly poppy: Seeds,
+  pub readonly seeds: Seeds,
   pub readonly door: F32 = 0,
   pub readonly cuts: List<Cut> = [],
   pub readonly dents: List<Dent> = [],
@@ -42,7 +42,7 @@ pub fn Dough.new(whim: F32, length: F32 = coast.causeway_length) -> Dough {
   (top_left, bottom_right) = (vec2(west_bound, -side_bound), vec2(length, side_bound))
   Dough {
     fallen,
-    poppy: Seeds(),
+    seeds: Seeds(),
     body: Sheet(top_left - 5, bottom_right + 5, at => fallen.depth_at(at)),
   }
 }
@@ -51,7 +51,7 @@ pub fn Dough.new(whim: F32, length: F32 = coast.causeway_length) -> Dough {
 pub type SavedDough {
   fallen: Ribbon,
   body: SavedSheet,
-  pub readonly poppy: SavedSeeds,
+  pub readonly seeds: SavedSeeds,
   pub readonly door: F32,
   cuts: List<Cut>,
   dents: List<Dent>,
@@ -61,18 +61,19 @@ pub type SavedDough {
   next_pocket: F32,
 }
 
-pub SavedDough is Bytes
+// The seeds are stored under the name that they had when there was only one kind.
+pub SavedDough is Bytes { seeds as "poppy" }
 
 pub fn Dough.save(self) -> SavedDough {
   Dough { fallen, door, cuts, dents, gluten, hems, pockets, next_pocket, .. } = self
-  (body, poppy) = (await @body.save(), await @poppy.save())
-  SavedDough { fallen, body, poppy, door, cuts, dents, gluten, hems, pockets, next_pocket }
+  (body, seeds) = (await @body.save(), await @seeds.save())
+  SavedDough { fallen, body, seeds, door, cuts, dents, gluten, hems, pockets, next_pocket }
 }
 
 pub fn SavedDough.restore(self) -> Dough {
   SavedDough { fallen, door, cuts, dents, gluten, hems, pockets, next_pocket, .. } = self
-  (body, poppy) = (@body.restore(), @poppy.restore())
-  Dough { fallen, body, poppy, door, cuts, dents, gluten, hems, pockets, next_pocket }
+  (body, seeds) = (@body.restore(), @seeds.restore())
+  Dough { fallen, body, seeds, door, cuts, dents, gluten, hems, pockets, next_pocket }
 }
 
 // How many seconds ago the dough that fell this far east did so.
@@ -81,7 +82,7 @@ fn Dough.age_at(self, x: F32) -> F32 { (@door - x) / paces_a_second }
 pub fn Dough.step(edit self, door: F32, time: Tick, deed: Deed = :nothing) {
   // Neither rising nor kneading ever removes a cut or a seed.
   claim @cuts.size == old @cuts.size
-  claim @poppy.count() >= old @poppy.count()
+  claim @seeds.count() >= old @seeds.count()
   claim identical(@door, door)
 
   seconds = F32(time) / 1000
@@ -91,7 +92,7 @@ pub fn Dough.step(edit self, door: F32, time: Tick, deed: Deed = :nothing) {
   for slash in @cuts { stirs.push(slash.swell(seconds)) }
   @pockets.retain(pocket => not pocket.is_spent())
   @follow(Flow(stirs, @door), seconds)
-  if deed is :shake(from, to) { @poppy.shake(from, to, time, @body, @door) }
+  if deed is :shake(from, to) { @seeds.shake(from, to, time, @body, @door) }
   @spill(door)
 }
 
@@ -101,7 +102,7 @@ fn Dough.follow(edit self, motion: Flow, seconds: F32) {
   hem_links = @hems.flat_map(hem => hem.links())
   @body.follow(motion, Tangle(@gluten.links(), 3), Tangle(hem_links, sheet.mending_reach))
   for edit slash in @cuts { slash.follow(motion, seconds) }
-  @poppy.follow(motion, @body, Tangle(@cut_links(), seeds.parting_reach), seconds)
+  @seeds.follow(motion, @body, Tangle(@cut_links(), seeds.parting_reach), seconds)
   for edit pocket in @pockets { pocket.at = motion.carry(pocket.at) }
   for edit hollow in @dents { hollow.at = motion.carry(hollow.at) }
 }

@@ -143,7 +143,7 @@ test "rough handling never tears the dough, sheds a seed, or takes it past the v
 }
 
 fn stuck_seeds(dough: Dough) -> List<Vec2> {
-  dough.poppy.all.items().filter(seed => seed.is_stuck).map(seed => seed.at)
+  dough.seeds.all.items().filter(seed => seed.is_stuck).map(seed => seed.at)
 }
 
 test "each seed stays on the very dough that it fell on, as that rises and is twisted" {
@@ -166,7 +166,7 @@ test "seeds don't stick to the sea, or to the road ahead of the van" {
   var dough = risen_for(10)
   work(edit dough, :seeds, vec2(30, -40), vec2(40, -40), 2)
   work(edit dough, :seeds, coast.road_at(70), coast.road_at(80), 2)
-  expect dough.poppy.count() == 240 and stuck_seeds(dough).is_empty()
+  expect dough.seeds.count() == 240 and stuck_seeds(dough).is_empty()
 }
 
 fn slash_between(edit dough: Dough, from: Vec2, to: Vec2) {

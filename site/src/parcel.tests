@@ -41,5 +41,5 @@ test "a loaf that has been flattened comes back with the same shape, cuts and se
   loaf = sample_loaf()
   back = (unflatten(flatten(loaf)) else panic("it can't be read")).restore()
   expect await back.save() == loaf
-  expect back.cuts.size == 2 and back.poppy.count() == 600 and back.body.at(vec2(90, -30)).depth > 0
+  expect back.cuts.size == 2 and back.seeds.count() == 600 and back.body.at(vec2(90, -30)).depth > 0
 }

@@ -79,7 +79,7 @@ fn draw_loaf(edit pass: RenderPass, world: World, surface: Surface, shot: Shot) 
   // The loaf stops changing when the van arrives, but a seed that's in the air still has to fall.
   since_arrival = F32(world.today.baking_time()) / 1000
   pass.draw_quads(
-    world.loaf.poppy.all,
+    world.loaf.seeds.all,
     :premultiplied,
     seed => seed.older_by(since_arrival).quad(shot),
     (pixel, seed) => {

@@ -36,7 +36,7 @@ pub type World {
   // The loaf ends where the day says that it does.
   claim identical(@loaf.door, coast.paces(@today.spilled()))
   // The jar hasn't been shaken for longer than the van has been driving.
-  claim if @today.phase == :crossing { @loaf.poppy.shaken * day.van_speed <= @today.spilled() }
+  claim if @today.phase == :crossing { @loaf.seeds.shaken * day.van_speed <= @today.spilled() }
 
 // `aspect` is the window's width over its height.
 pub fn World.new(aspect: F32) -> World {
@@ -48,7 +48,7 @@ pub fn World.new(aspect: F32) -> World {
 // What it takes to carry on with a day, if the browser takes its GPU away.
 pub type SavedWorld { today: Day, pub readonly loaf: SavedDough, camera: Camera }
   claim identical(@loaf.door, coast.paces(@today.spilled()))
-  claim if @today.phase == :crossing { @loaf.poppy.shaken * day.van_speed <= @today.spilled() }
+  claim if @today.phase == :crossing { @loaf.seeds.shaken * day.van_speed <= @today.spilled() }
 
 pub fn World.save(self) -> SavedWorld {
   SavedWorld { today: @today, loaf: await @loaf.save(), camera: @camera }
@@ -186,17 +186,17 @@ fn World.step(edit self, time: Tick) {
 
   // Until then it keeps every cut and seed too, and the jar never runs out.
   claim if old @today.phase == :crossing {
-    @loaf.cuts.size == old @loaf.cuts.size and @loaf.poppy.count() >= old @loaf.poppy.count()
+    @loaf.cuts.size == old @loaf.cuts.size and @loaf.seeds.count() >= old @loaf.seeds.count()
   }
 
   claim if old @today.phase == :crossing {
-    @loaf.poppy.shaken
-      == old @loaf.poppy.shaken + (if old @hand?.tool == :seeds { time } else { 0 })
+    @loaf.seeds.shaken
+      == old @loaf.seeds.shaken + (if old @hand?.tool == :seeds { time } else { 0 })
   }
 
   // Nothing of yesterday's is in the morning's dough.
   claim if old @today.phase != :crossing and @today.phase == :crossing {
-    @loaf.cuts.is_empty() and @loaf.dents.is_empty() and @loaf.poppy.count() == 0
+    @loaf.cuts.is_empty() and @loaf.dents.is_empty() and @loaf.seeds.count() == 0
   }
 
   // The loaf waits to be admired, but the van waits for no hand.

@@ -45,17 +45,17 @@ test "only a blade cuts and only a jar seeds, and each does so where it was drag
   set_time_limit(120s)
   var world = twenty_seconds_out()
   drag(edit world, :slash, 30, 40)
-  expect world.loaf.cuts.size == 1 and world.loaf.poppy.count() == 0
+  expect world.loaf.cuts.size == 1 and world.loaf.seeds.count() == 0
   expect (world.loaf.cuts[0].line.center() - coast.road_at(35)).length() < 0.5
 
   // Even a tap lasts four of these steps.
   drag(edit world, :seeds, 60, 60)
-  stuck = world.loaf.poppy.all.items().filter(seed => seed.is_stuck)
+  stuck = world.loaf.seeds.all.items().filter(seed => seed.is_stuck)
   expect stuck.size > 100 and stuck.all(seed => (seed.at - coast.road_at(60)).length() < 5)
 
   drag(edit world, :knead, 30, 40)
   drag(edit world, :twist, 30, 40)
-  expect world.loaf.cuts.size == 1 and world.loaf.poppy.count() == 120
+  expect world.loaf.cuts.size == 1 and world.loaf.seeds.count() == 120
 }
 
 test "a slash that's still being drawn when the van arrives is baked into the loaf" {
@@ -69,7 +69,7 @@ test "a slash that's still being drawn when the van arrives is baked into the lo
 fn expect_alike(one: World, other: World) {
   expect one.today == other.today and one.camera == other.camera
   expect await one.loaf.save() == await other.loaf.save()
-  expect one.loaf.poppy.all.items() == other.loaf.poppy.all.items()
+  expect one.loaf.seeds.all.items() == other.loaf.seeds.all.items()
   for x in 0..110 {
     at = coast.road_at(F32(x)) + vec2(0, F32(x % 9))
     expect one.loaf.body.at(at) == other.loaf.body.at(at)
