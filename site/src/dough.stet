@@ -92,7 +92,7 @@ pub fn Dough.step(edit self, door: F32, time: Tick, deed: Deed = :nothing) {
   for slash in @cuts { stirs.push(slash.swell(seconds)) }
   @pockets.retain(pocket => not pocket.is_spent())
   @follow(Flow(stirs, @door), seconds)
-  if deed is :shake(from, to) { @seeds.shake(from, to, time, @body, @door) }
+  if deed is :shake(kind, from, to) { @seeds.shake(kind, from, to, time, @body, @door) }
   @spill(door)
 }
 

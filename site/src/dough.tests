@@ -2,6 +2,7 @@ import math { tau }
 import random
 import shading { Vec2, direction }
 import ./hand { Hand, Tool }
+import ./seeds { Kind }
 
 // These tests run the GPU's loops on the CPU, so they use a short causeway.
 const length: F32 = 130
@@ -125,7 +126,7 @@ test "a strand that a long twist drags against a rock goes round the outside of 
 test "rough handling never tears the dough, sheds a seed, or takes it past the van" {
   set_time_limit(5m)
   var rng = random.new(each(1, 2, 3, 4)), dough = risen_for(12)
-  work(edit dough, :seeds, vec2(0, 0), vec2(50, 9), 1)
+  work(edit dough, :seeds(:poppy), vec2(0, 0), vec2(50, 9), 1)
   seed_count = stuck_seeds(dough).size
   expect seed_count > 30
   for _ in 0..10 {
@@ -149,7 +150,7 @@ fn stuck_seeds(dough: Dough) -> List<Vec2> {
 test "each seed stays on the very dough that it fell on, as that rises and is twisted" {
   set_time_limit(5m)
   var dough = risen_for(25)
-  work(edit dough, :seeds, vec2(25, 5), vec2(40, 5), 3)
+  work(edit dough, :seeds(:poppy), vec2(25, 5), vec2(40, 5), 3)
   fell_at = stuck_seeds(dough)
   fell_on = fell_at.map(at => origin_at(dough, at))
   work(edit dough, :twist, vec2(30, 0), vec2(30, 0), 15)
@@ -161,11 +162,50 @@ test "each seed stays on the very dough that it fell on, as that rises and is tw
   for k, at in now_at { expect (origin_at(dough, at) - fell_on[k]).length() < 0.3 }
 }
 
+fn patch_of(dough: Dough, kind: Kind) -> List<Vec2> {
+  dough.seeds.all.items().filter(seed => seed.is_stuck and seed.kind == kind).map(seed => seed.at)
+}
+
+// No seed of a patch is further than this from the first.
+fn span(patch: [Vec2]) -> F32 { patch.map(at => (at - patch[0]).length()).max() else 0 }
+
+test "a twist between a patch of each kind draws both into swirls, and changes neither's count" {
+  set_time_limit(5m)
+  var dough = risen_for(70)
+  work(edit dough, :seeds(:poppy), vec2(30, 4), vec2(30, 4), 20)
+  work(edit dough, :seeds(:sesame), vec2(50, 4), vec2(50, 4), 10)
+  (poppy, sesame) = (patch_of(dough, :poppy), patch_of(dough, :sesame))
+  expect poppy.size == 1200 and sesame.size == 600 and span(poppy) < 10 and span(sesame) < 10
+  expect poppy.all(at => at.x < 40) and sesame.all(at => at.x > 40)
+
+  work(edit dough, :twist, vec2(40, 4), vec2(40, 4), 30)
+  (dark, pale) = (patch_of(dough, :poppy), patch_of(dough, :sesame))
+  expect dark.size == 1200 and pale.size == 600 and span(dark) > 14 and span(pale) > 14
+  expect stuck_seeds(dough) == dark + pale
+}
+
+fn seeded_and_worked(kind: Kind) -> Dough {
+  var dough = risen_for(25)
+  work(edit dough, :seeds(kind), vec2(25, -20), vec2(60, 10), 5)
+  slash_between(edit dough, vec2(35, 3), vec2(65, 12))
+  work(edit dough, :knead, vec2(55, 8), vec2(62, 50), 10)
+  work(edit dough, :twist, vec2(50, 5), vec2(50, 5), 10)
+  wait_on(edit dough, 10)
+  dough
+}
+
+test "sesame sticks and moves just as poppy does" {
+  set_time_limit(5m)
+  poppy = patch_of(seeded_and_worked(:poppy), :poppy)
+  expect poppy.size > 150 and patch_of(seeded_and_worked(:sesame), :sesame) == poppy
+}
+
 test "seeds don't stick to the sea, or to the road ahead of the van" {
   set_time_limit(120s)
   var dough = risen_for(10)
-  work(edit dough, :seeds, vec2(30, -40), vec2(40, -40), 2)
-  work(edit dough, :seeds, coast.road_at(70), coast.road_at(80), 2)
+  jar = Tool.seeds(each(Kind.poppy, Kind.sesame))
+  work(edit dough, jar, vec2(30, -40), vec2(40, -40), 2)
+  work(edit dough, jar, coast.road_at(70), coast.road_at(80), 2)
   expect dough.seeds.count() == 240 and stuck_seeds(dough).is_empty()
 }
 
@@ -204,7 +244,7 @@ test "a blade cuts neither the sea nor the road ahead of the van" {
 test "an opening cut takes the seeds aside" {
   set_time_limit(5m)
   var dough = risen_for(60)
-  work(edit dough, :seeds, vec2(35, 3), vec2(35, 3), 3)
+  work(edit dough, :seeds(each(Kind.poppy, Kind.sesame)), vec2(35, 3), vec2(35, 3), 3)
   slash_between(edit dough, vec2(20, 3), vec2(50, 3))
   wait_on(edit dough, 30)
   leaf = Tangle(dough.cut_links(), 30)
@@ -273,7 +313,7 @@ fn twisted_and_left(take dough: Dough, tick: Tick) -> Dough {
 test "at a real screen's rate, the dough, its seeds and a cut rise and twist as at a slow one's" {
   set_time_limit(10m)
   var start = risen_for(14)
-  work(edit start, :seeds, vec2(20, 5), vec2(40, 6), 3)
+  work(edit start, :seeds(:poppy), vec2(20, 5), vec2(40, 6), 3)
   slash_between(edit start, vec2(15, 3), vec2(28, 5))
   (slow, fast) = (twisted_and_left(start, 70), twisted_and_left(start, each_real_tick()))
   expect area_between(start, fast) > 400 and area_between(slow, fast) < 12
@@ -318,7 +358,7 @@ test "at a real screen's rate, flicks at a rock and at the van tear nothing and 
   set_time_limit(10m)
   var dough = risen_for(22)
   (tick, rock) = (each_real_tick(), coast.rocks[0])
-  work(edit dough, :seeds, vec2(50, 12), vec2(90, 10), 2)
+  work(edit dough, :seeds(:poppy), vec2(50, 12), vec2(90, 10), 2)
   slash_between(edit dough, vec2(52, 11), vec2(72, 11))
   seed_count = stuck_seeds(dough).size
   expect seed_count > 80 and dough.cuts.size == 1

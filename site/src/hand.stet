@@ -2,11 +2,12 @@
 import shading { Vec2, exp }
 import ./coast
 import ./dent { Touch }
+import ./seeds { Kind }
 
-pub type Tool = knead | twist | seeds | slash
+pub type Tool = knead | twist | seeds(Kind) | slash
 
 // What a hand does in one step.
-pub type Deed = nothing | touch(Touch) | shake(from: Vec2, to: Vec2)
+pub type Deed = nothing | touch(Touch) | shake(kind: Kind, from: Vec2, to: Vec2)
 
 // The flow would cross itself if one step pulled or twisted any further than this.
 const longest_pull: F32 = 3.5
@@ -49,7 +50,7 @@ pub fn Hand.lift(edit self) { @is_lifted = true }
 pub fn Hand.is_done(self) -> Bool {
   @is_lifted and match @tool {
     :knead => @age > shortest_touch and (@pointer - @finger).length() < 1
-    :twist | :seeds => @age > shortest_touch
+    :twist | :seeds(_) => @age > shortest_touch
     :slash => true
   }
 }
@@ -59,7 +60,7 @@ pub fn Hand.step(edit self, seconds: F32) -> Deed {
   match @tool {
     :knead => :touch(@pull(seconds))
     :twist => :touch(@twist(seconds))
-    :seeds => :shake(replace(edit @finger, @pointer), @pointer)
+    :seeds(kind) => :shake(kind, replace(edit @finger, @pointer), @pointer)
     :slash => :nothing
   }
 }

@@ -1,4 +1,4 @@
-// Poppy seeds, which the GPU carries along with the dough.
+// Poppy seeds and sesame, which the GPU carries along with the dough.
 import bytes { Bytes }
 import gpu
 import math { tau }
@@ -12,7 +12,8 @@ import ./strand { Tangle }
 
 const seeds_a_second = 600
 
-// The jar has enough to be shaken all the way across, so no seed has to make way for another.
+// Both kinds come from one jar. It has enough to be shaken all the way across, so no seed has to
+// make way for another.
 const jar_lasts = day.mile / day.van_speed + day.longest_tick
 const jar_size = jar_lasts * seeds_a_second / 1000
 
@@ -23,10 +24,14 @@ pub const parting_reach: F32 = 9
 const slate = srgb(0x343a52)
 const soot = srgb(0x191820)
 
-// A seed that misses the dough isn't stuck, and is soon lost from sight.
-pub data Seed { at: Vec2, luck: F32, age: F32, is_stuck: Bool }
+pub type Kind = poppy | sesame
 
-// The jar has been `shaken` for this many milliseconds.
+// A seed that misses the dough isn't stuck, and is soon lost from sight. One that was stored with
+// no `kind` is from before there was sesame.
+pub data Seed { at: Vec2, luck: F32, age: F32, is_stuck: Bool, kind: Kind = :poppy }
+
+// The jar has been `shaken` for this many milliseconds. The seeds are in the order that they fell,
+// so a later one is drawn on top.
 pub type Seeds { pub readonly all: gpu.Buffer<Seed>, pub readonly shaken: Shaken = 0 }
   claim @all.size == jar_size
 
@@ -52,19 +57,28 @@ pub fn Seeds.save(self) -> SavedSeeds { SavedSeeds { all: await @all.read(), sha
 pub fn SavedSeeds.restore(self) -> Seeds { Seeds { all: gpu.Buffer.of(@all), shaken: @shaken } }
 
 // The jar moves `from` one place `to` another in this time. Dough is only found west of `door`.
-pub fn Seeds.shake(edit self, from: Vec2, to: Vec2, time: Tick, body: Sheet, door: F32) {
+pub fn Seeds.shake(
+  edit self,
+  kind: Kind,
+  from: Vec2,
+  to: Vec2,
+  time: Tick,
+  body: Sheet,
+  door: F32,
+) {
   claim @shaken == min(old @shaken + time, jar_lasts)
 
   first = @count()
   @shaken = min(@shaken + time, jar_lasts)
   last = @count()
-  @all.edit_items((edit all) => scatter(edit all, first, last, from, to, body, door))
+  @all.edit_items((edit all) => scatter(edit all, first, last, kind, from, to, body, door))
 }
 
 fn scatter(
   edit all: [Seed],
   first: Size,
   last: Size,
+  kind: Kind,
   from: Vec2,
   to: Vec2,
   body: Sheet,
@@ -78,7 +92,7 @@ fn scatter(
       spread = direction(random(k * 4) * tau) * sqrt(1 - sqrt(random(k * 4 + 1))) * 4.5
       at = from.mix(to, random(k * 4 + 2)) + spread
       is_stuck = body.at(at).depth > 0 and at.x < door
-      seed = Seed { at, luck: random(k * 4 + 3), age: 0, is_stuck }
+      seed = Seed { at, luck: random(k * 4 + 3), age: 0, is_stuck, kind }
     }
   })
 }

@@ -12,7 +12,7 @@ fn dough_by_rock(depth_at: pure fn(Vec2) -> F32) -> Sheet {
 fn shaken_north_of_rock() -> Seeds {
   var poppy = Seeds()
   jar = rock.at - vec2(0, foot + 5)
-  poppy.shake(jar, jar, 500, dough_by_rock(_ => 1), 640)
+  poppy.shake(:poppy, jar, jar, 500, dough_by_rock(_ => 1), 640)
   poppy
 }
 
@@ -53,15 +53,39 @@ test "a seed that goes back to the dough never goes to the part of the ribbon th
 }
 
 // A crossing takes 147 of the longest ticks.
-test "a jar gives 600 seeds a second for a whole crossing, and none takes another's place" {
+test "a jar gives 600 seeds a second for a whole crossing, in any mix, and none takes another's place" {
   set_time_limit(120s)
   (tick, expected) = each((1000, 88_200), (17, 1499), (7, 617), (0, 0))
-  var poppy = Seeds(), fallen = List<Seed>()
+  sesame_in_three = each(0, 1, 3)
+  var jar = Seeds(), fallen = List<Seed>()
   body = dough_by_rock(_ => 1)
-  for _ in 0..147 {
-    poppy.shake(rock.at - 20, rock.at - 10, tick, body, 640)
-    fallen.extend(poppy.all.items()[fallen.size..poppy.count()])
+  for turn in 0..147 {
+    kind = if turn % 3 < sesame_in_three { Kind.sesame } else { Kind.poppy }
+    jar.shake(kind, rock.at - 20, rock.at - 10, tick, body, 640)
+    fresh = jar.all.items()[fallen.size..jar.count()]
+    expect fresh.all(seed => seed.kind == kind)
+    fallen.extend(fresh)
   }
 
-  expect fallen.size == expected and poppy.all.items().filter(seed => seed.is_stuck) == fallen
+  expect fallen.size == expected and jar.all.items().filter(seed => seed.is_stuck) == fallen
+}
+
+// How seeds were stored before there was sesame.
+data OldSeed is Bytes { at: Vec2, luck: F32, age: F32, is_stuck: Bool }
+data OldSeeds is Bytes { all: List<OldSeed>, shaken: Int }
+
+test "seeds that were stored before there was sesame come back as poppy" {
+  all = List.filled_by(jar_size, k => OldSeed {
+    at: vec2(F32(k), 2),
+    luck: 0.5,
+    age: 3,
+    is_stuck: k < 900,
+  })
+
+  saved = bytes.try_decode<SavedSeeds>(bytes.encode(OldSeeds { all, shaken: 1500 }))
+    else panic("they can't be read")
+  expect saved.restore().count() == 900
+  for k, seed in saved.all {
+    expect seed == Seed { at: vec2(F32(k), 2), luck: 0.5, age: 3, is_stuck: k < 900, kind: :poppy }
+  }
 }

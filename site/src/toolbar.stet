@@ -10,12 +10,12 @@ import ./outing
 import ./portrait
 import ./shelf { Loaf }
 
-table Choice | tool: Tool? | label: Str | key: Str | hint: Str {
-  knead      | :knead      | "Knead"    | "1"      | "Press to dent the dough. Drag to pull it into folds."
-  twist      | :twist      | "Twist"    | "2"      | "Hold to wind up the dough. Try it on a rock."
-  seeds      | :seeds      | "Seeds"    | "3"      | "Shake on poppy seeds, then twist them into swirls."
-  slash      | :slash      | "Slash"    | "4"      | "Slash the dough. A nick by the van grows enormous."
-  look       | none        | "Look"     | "5"      | "Drag to look around. Scroll or pinch to zoom."
+table Choice | tool: Tool?    | label: Str | key: Str | hint: Str {
+  knead      | :knead         | "Knead"    | "1"      | "Press to dent the dough. Drag to pull it into folds."
+  twist      | :twist         | "Twist"    | "2"      | "Hold to wind up the dough. Try it on a rock."
+  seeds      | :seeds(:poppy) | "Seeds"    | "3"      | "Shake on poppy seeds, then twist them into swirls."
+  slash      | :slash         | "Slash"    | "4"      | "Slash the dough. A nick by the van grows enormous."
+  look       | none           | "Look"     | "5"      | "Drag to look around. Scroll or pinch to zoom."
 }
 
 table icon(choice: Choice) -> icons.Drawing {

@@ -191,7 +191,7 @@ fn World.step(edit self, time: Tick) {
 
   claim if old @today.phase == :crossing {
     @loaf.seeds.shaken
-      == old @loaf.seeds.shaken + (if old @hand?.tool == :seeds { time } else { 0 })
+      == old @loaf.seeds.shaken + (if old @hand?.tool is some(:seeds(_)) { time } else { 0 })
   }
 
   // Nothing of yesterday's is in the morning's dough.

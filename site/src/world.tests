@@ -49,7 +49,7 @@ test "only a blade cuts and only a jar seeds, and each does so where it was drag
   expect (world.loaf.cuts[0].line.center() - coast.road_at(35)).length() < 0.5
 
   // Even a tap lasts four of these steps.
-  drag(edit world, :seeds, 60, 60)
+  drag(edit world, :seeds(:poppy), 60, 60)
   stuck = world.loaf.seeds.all.items().filter(seed => seed.is_stuck)
   expect stuck.size > 100 and stuck.all(seed => (seed.at - coast.road_at(60)).length() < 5)
 
@@ -66,6 +66,8 @@ test "a slash that's still being drawn when the van arrives is baked into the lo
   expect world.today.phase == :baking and world.loaf.cuts.size == 1
 }
 
+const tools: List<Tool> = [:knead, :twist, :seeds(:poppy), :seeds(:sesame), :slash]
+
 fn expect_alike(one: World, other: World) {
   expect one.today == other.today and one.camera == other.camera
   expect await one.loaf.save() == await other.loaf.save()
@@ -79,11 +81,11 @@ fn expect_alike(one: World, other: World) {
 test "a world that's saved and restored carries on exactly as it would have" {
   set_time_limit(120s)
   var world = twenty_seconds_out()
-  for tool in Tool.all { drag(edit world, tool, 30, 45) }
+  for tool in tools { drag(edit world, tool, 30, 45) }
   var restored = (await world.save()).restore(world.today)
   for _ in 0..2 {
     expect_alike(world, restored)
-    for tool in Tool.all {
+    for tool in tools {
       drag(edit world, tool, 60, 50)
       drag(edit restored, tool, 60, 50)
     }
@@ -128,7 +130,7 @@ test "a van that a held hand loses is marked on the right, but only until it arr
 test "a world that stands still cuts an unfinished slash, and then carries on from just there" {
   set_time_limit(120s)
   var world = twenty_seconds_out()
-  tool = each(Tool.knead, Tool.twist, Tool.seeds, Tool.slash)
+  tool = each(Tool.knead, Tool.twist, Tool.seeds(:poppy), Tool.seeds(:sesame), Tool.slash)
   await world.play([:press(tool, in_window(world, 30))], 50)
   var paused = copy world
   last = Input.move(in_window(world, 40))
