@@ -13,6 +13,8 @@ footer > button { pointer-events: auto; box-shadow: 0 4px 18px #02201c70; }
 .tray button { min-height: 2.6rem; }
 .tray .ghost { color: var(--ink); }
 .tray .ghost[aria-pressed=true] { color: var(--paper); background: var(--ink); }
+.kinds { padding: 3px; border-radius: var(--radius); }
+.kinds button { min-height: 2rem; }
 .notice { align-items: center; color: var(--ink); }
 .notice p { margin: 0 0.6rem; }
 .notice button { flex: none; }

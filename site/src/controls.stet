@@ -1,10 +1,14 @@
 // What the person has chosen, and what they've done that the world hasn't heard of yet.
 import ./hand { Tool }
 import ./inbox { Inbox }
+import ./seeds { Kind }
 import ./world { Input }
 
 // With no tool, a drag moves the camera.
 pub var tool: Tool? = Tool.knead
+
+// The kind of seed that was last chosen, which is remembered while another tool is in use.
+pub var kind = Kind.poppy
 
 var unheard = Inbox()
 
@@ -21,7 +25,10 @@ pub fn forget_unheard() { @unheard = Inbox() }
 
 pub fn send(input: Input) { @unheard.send(input) }
 
-pub fn choose(chosen: Tool?) { @tool = chosen }
+pub fn choose(chosen: Tool?) {
+  @tool = chosen
+  if chosen is some(:seeds(chosen_kind)) { @kind = chosen_kind }
+}
 
 // No tool is any use once the dough is hard.
 pub fn press(event: PointerEvent, is_soft: Bool) {

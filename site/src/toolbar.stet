@@ -8,14 +8,25 @@ import ./hand { Tool }
 import ./keeper
 import ./outing
 import ./portrait
+import ./seeds { Kind }
 import ./shelf { Loaf }
 
-table Choice | tool: Tool?    | label: Str | key: Str | hint: Str {
-  knead      | :knead         | "Knead"    | "1"      | "Press to dent the dough. Drag to pull it into folds."
-  twist      | :twist         | "Twist"    | "2"      | "Hold to wind up the dough. Try it on a rock."
-  seeds      | :seeds(:poppy) | "Seeds"    | "3"      | "Shake on poppy seeds, then twist them into swirls."
-  slash      | :slash         | "Slash"    | "4"      | "Slash the dough. A nick by the van grows enormous."
-  look       | none           | "Look"     | "5"      | "Drag to look around. Scroll or pinch to zoom."
+table Choice | label: Str | key: Str | hint: Str {
+  knead      | "Knead"    | "1"      | "Press to dent the dough. Drag to pull it into folds."
+  twist      | "Twist"    | "2"      | "Hold to wind up the dough. Try it on a rock."
+  seeds      | "Seeds"    | "3"      | "Shake on poppy seeds, then twist them into swirls."
+  slash      | "Slash"    | "4"      | "Slash the dough. A nick by the van grows enormous."
+  look       | "Look"     | "5"      | "Drag to look around. Scroll or pinch to zoom."
+}
+
+fn Choice.tool(self, kind: Kind) -> Tool? {
+  match self {
+    :knead => Tool.knead
+    :twist => Tool.twist
+    :seeds => Tool.seeds(kind)
+    :slash => Tool.slash
+    :look => none
+  }
 }
 
 table icon(choice: Choice) -> icons.Drawing {
@@ -26,9 +37,21 @@ table icon(choice: Choice) -> icons.Drawing {
   :look  => icons.binoculars
 }
 
+table label(kind: Kind) -> Str {
+  :poppy  => "Poppy"
+  :sesame => "Sesame"
+}
+
+table other(kind: Kind) -> Kind {
+  :poppy  => :sesame
+  :sesame => :poppy
+}
+
+live is_seeding = controls.tool is some(:seeds(_))
+
 var listener = shortcuts.Listener()
 
-pub fn press_key(event: KeyEvent) {
+pub fn press_key(event: KeyEvent, shows_tools: Bool) {
   if outing.is_away {
     if event.key == "Escape" { outing.go_to(:today) } else { controls.press_key(event) }
     return
@@ -36,7 +59,9 @@ pub fn press_key(event: KeyEvent) {
 
   commands = Choice.all.map(choice => Command { id: choice, label: choice.label, keys: choice.key })
   match @listener.press(event, commands) {
-    some(choice) => controls.choose(choice.tool)
+    some(:seeds) if shows_tools and @is_seeding and not event.repeat =>
+      controls.choose(Tool.seeds(other(controls.kind)))
+    some(choice) => controls.choose(choice.tool(controls.kind))
     none => controls.press_key(event)
   }
 }
@@ -118,21 +143,44 @@ view Tools(is_blade_blunt: Bool) {
   <Sight/>
   if is_blade_blunt and controls.tool == :slash {
     <p class="hint">"The blade is blunt until tomorrow."</p>
-  } else if Choice.all.first_where(choice => choice.tool == controls.tool) is some(chosen) {
+  } else if controls.tool == :seeds(:sesame) {
+    <p class="hint">"Shake on sesame, then twist it into swirls."</p>
+  } else if Choice.all.first_where(choice => choice.tool(controls.kind) == controls.tool)
+      is some(chosen) {
     <p class="hint">{chosen.hint}</p>
   }
+  if @is_seeding { <Kinds/> }
+
+  // A tip above the tools would cover the choice of seeds.
+  tip_side = if @is_seeding { "bottom" } else { "top" }
+
   <div class="tray" role="group" aria-label="Tools">
     for choice in Choice.all {
       <button
         class="ghost"
-        aria-pressed={choice.tool == controls.tool}
+        aria-pressed={choice.tool(controls.kind) == controls.tool}
         data-tip={choice.label}
-        data-tip-side="top"
+        data-tip-side={tip_side}
         data-tip-keys={choice.key}
-        on.click={controls.choose(choice.tool)}
+        on.click={controls.choose(choice.tool(controls.kind))}
       >
         <Icon name={icon(choice)}/>
         {choice.label}
+      </button>
+    }
+  </div>
+}
+
+// These aren't radio buttons, which Tab would skip, and which would take the camera's arrow keys.
+view Kinds() {
+  <div class="tray kinds" role="group" aria-label="Kind of seed">
+    for kind in Kind.all {
+      <button
+        class="ghost small"
+        aria-pressed={kind == controls.kind}
+        on.click={controls.choose(Tool.seeds(kind))}
+      >
+        {label(kind)}
       </button>
     }
   </div>
