@@ -126,7 +126,10 @@ fn fit_to_window(canvas: HTMLCanvasElement) -> F32 {
 }
 
 view Page() {
-  <main class="light" on.keydown={toolbar.press_key(event, @today.phase == :crossing and @has_gpu != false)}>
+  <main
+    class="light"
+    on.keydown={toolbar.press_key(event, @today.phase == :crossing and @has_gpu != false)}
+  >
     <canvas
       role="img"
       aria-label="A bread van crosses a causeway in a green sea, trailing a ribbon of rising dough."

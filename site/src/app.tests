@@ -29,7 +29,7 @@ pub fn color(tab: BrowserTab, x: Int, y: Int) -> TestColor {
 
 pub fn point(tab: BrowserTab, x: Int, y: Int) { tab.point_at(css("canvas"), F64(x), F64(y)) }
 
-fn brightness(c: TestColor) -> Int { c.r + c.g + c.b }
+pub fn brightness(c: TestColor) -> Int { c.r + c.g + c.b }
 
 pub fn is_sea(c: TestColor) -> Bool { c.g > c.r + 40 and c.g > c.b and c.b > c.r }
 
@@ -105,7 +105,7 @@ test "seeds darken the dough where they're shaken" {
 }
 
 // How much the brightness changes from pixel to pixel, along 24 of them.
-fn roughness(tab: BrowserTab, left: Int, y: Int) -> Int {
+pub fn roughness(tab: BrowserTab, left: Int, y: Int) -> Int {
   row = List.filled_by(24, k => brightness(color(tab, left + k, y)))
   List.filled_by(23, k => (row[k + 1] - row[k]).abs()).sum()
 }
@@ -361,12 +361,15 @@ fn is_loaf(c: TestColor) -> Bool { c.r > c.g > c.b }
 
 pub fn has_fold(edge: [Int?]) -> Bool { edge.any(y => y is some(top) and top < 60) }
 
-// Seeds are slate blue under cloud, and nearer gray in the sun.
-fn is_seed(c: TestColor) -> Bool {
+// Poppy seeds are slate blue under cloud, and nearer gray in the sun.
+pub fn is_seed(c: TestColor) -> Bool {
   brightness(c) < 400 and (c.g - c.r).abs() < 20 and c.b > c.g - 15
 }
 
-// Which of a grid of pixels round a place are seeds.
+// This is paler than any crust, and yellower than raw sesame.
+pub fn is_pale_gold(c: TestColor) -> Bool { c.r > 215 and c.g > c.r - 35 and 30 < c.g - c.b < 90 }
+
+// Which of a grid of pixels round a place are poppy seeds.
 pub fn seeds_near(tab: BrowserTab, x: Int, y: Int) -> List<(Int, Int)> {
   grid = List.filled_by(121, k => (x - 20 + k % 11 * 4, y - 24 + k / 11 * 4))
   grid.filter(((across, down)) => is_seed(color(tab, across, down)))

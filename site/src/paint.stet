@@ -29,6 +29,13 @@ pub fn box(at: Vec2, half_size: Vec2, rounding: F32) -> F32 {
 
 pub fn oval(at: Vec2, radii: Vec2) -> F32 { ((at / radii).length() - 1) * min(radii.x, radii.y) }
 
+// It has the length and width of an oval with these `radii`, but comes to a point ahead.
+pub fn teardrop(at: Vec2, radii: Vec2) -> F32 {
+  (bulb, taper) = (radii.y - radii.x, radii.x * 2 - radii.y)
+  along = saturate((at.x - bulb) / taper)
+  (at - vec2(bulb + along * taper, 0)).length() - radii.y * (1 - along * along)
+}
+
 // A place as it's seen by something that faces `heading`: x is ahead, and y is to its right.
 pub fn seen_facing(at: Vec2, heading: Vec2) -> Vec2 { vec2(heading.dot(at), heading.cross(at)) }
 

@@ -54,7 +54,7 @@ fn draw_scene(edit frame: Frame, world: World) -> Scene {
     pass.fill(pixel => ground.color_at(pixel.position_2d(), shot))
     scenery.draw_wash(edit pass, shot)
     scenery.draw(edit pass, props.on_land, surface, shot)
-    draw_loaf(edit pass, world, surface, shot)
+    draw_loaf(edit pass, world, surface, sky, shot)
 
     // These stand out of the dough, or are lifted by it.
     scenery.draw(edit pass, props.posts + props.rocks + props.boats, surface, shot)
@@ -73,7 +73,7 @@ fn draw_air(edit pass: RenderPass, scene: Scene) {
   })
 }
 
-fn draw_loaf(edit pass: RenderPass, world: World, surface: Surface, shot: Shot) {
+fn draw_loaf(edit pass: RenderPass, world: World, surface: Surface, sky: Sky, shot: Shot) {
   pass.fill_with_alpha(:premultiplied, pixel => lighting.color_at(pixel, surface, shot))
 
   // The loaf stops changing when the van arrives, but a seed that's in the air still has to fall.
@@ -87,7 +87,7 @@ fn draw_loaf(edit pass: RenderPass, world: World, surface: Surface, shot: Shot) 
       if is_eaten {
         transparent
       } else {
-        seed.older_by(since_arrival).color_at(pixel.position_2d(), shot)
+        seed.older_by(since_arrival).color_at(pixel.position_2d(), sky.doneness(seed.at), shot)
       }
     },
   )

@@ -1,5 +1,5 @@
 import test_tabs { TestColor, css, open_blank_tab, wait }
-import ./app { color, is_crust, is_sea, look }
+import ./app { color, is_crust, is_pale_gold, is_sea, is_seed, look }
 import ./png { Image }
 import ./shelf { open_shelf, sample_file, shelve, visit }
 
@@ -12,6 +12,11 @@ fn at_place(image: Image, x: Int, y: Int) -> TestColor {
 
 fn has_crust(image: Image, x: Int, from_y: Int, to_y: Int) -> Bool {
   List.filled_by(to_y - from_y, k => at_place(image, x, from_y + k)).any(c => is_crust(c))
+}
+
+// How many of 25 places, a pace apart, are of this kind.
+fn count_around(image: Image, x: Int, y: Int, is_kind: fn(TestColor) -> Bool) -> Int {
+  List.filled_by(25, k => at_place(image, x - 2 + k % 5, y - 2 + k / 5)).count(c => is_kind(c))
 }
 
 test "a phone that's zoomed right in saves a picture of the whole loaf, named by its own clock" {
@@ -39,6 +44,13 @@ test "a phone that's zoomed right in saves a picture of the whole loaf, named by
   expect has_crust(image, 0, -10, 10) and not has_crust(image, -50, -10, 10)
   expect has_crust(image, 638, -10, 20)
   expect has_crust(image, 90, -42, -36) and is_sea(at_place(image, 90, -70))
+
+  // Each patch of seeds can be made out from the crust beside it.
+  expect count_around(image, 75, 12, c => is_pale_gold(c)) > 15
+  expect count_around(image, 110, 12, c => is_seed(c)) > 15
+  for x in [85, 100] {
+    expect count_around(image, x, 12, c => is_pale_gold(c) or is_seed(c)) == 0
+  }
 
   // The steam has moved a little.
   for k, was in before { expect (color(tab, k * 13, 380).r - was.r).abs() < 12 }

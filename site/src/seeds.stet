@@ -2,10 +2,10 @@
 import bytes { Bytes }
 import gpu
 import math { tau }
-import shading { Quad, Rgba, Vec2, direction, random, smoothstep, sqrt, srgb, vec2 }
+import shading { Quad, Rgba, Vec2, direction, mix, random, smoothstep, sqrt, srgb, vec2 }
 import ./day { Tick }
 import ./flow { Flow }
-import ./paint { Shot, coat, oval, seen_facing, sunward }
+import ./paint { Shot, coat, oval, seen_facing, sunward, teardrop }
 import ./rocks
 import ./sheet { Sheet }
 import ./strand { Tangle }
@@ -23,6 +23,9 @@ pub const parting_reach: F32 = 9
 
 const slate = srgb(0x343a52)
 const soot = srgb(0x191820)
+const ivory = srgb(0xfffae8)
+const pale_gold = srgb(0xf8dda6)
+const tan = srgb(0xa98246)
 
 pub type Kind = poppy | sesame
 
@@ -128,25 +131,43 @@ fn Seed.height(self) -> F32 { smoothstep(0.12 + @luck * 0.2, 0, @age) }
 pub fn Seed.older_by(self, seconds: F32) -> Seed { Seed { ..self, age: @age + seconds } }
 
 pub fn Seed.quad(self, shot: Shot) -> Quad {
-  Quad.square(@at, if @is_stuck or @age < 1 { 0.5 + shot.pixel + @height() * 4 } else { 0 })
+  reach: F32 = if @kind == :sesame { 0.75 } else { 0.5 }
+  Quad.square(@at, if @is_stuck or @age < 1 { reach + shot.pixel + @height() * 4 } else { 0 })
 }
 
-pub fn Seed.color_at(self, place: Vec2, shot: Shot) -> Rgba {
+// `doneness` is that of the dough under it.
+pub fn Seed.color_at(self, place: Vec2, doneness: F32, shot: Shot) -> Rgba {
   offset = place - @at + vec2(0, @height() * 3.5)
-  size = vec2(0.25, 0.17) * (0.8 + @luck * 0.35 + @height())
-  heading = direction(@luck * 400)
-  glint = smoothstep(0.14, 0, (offset - sunward * 0.09).length())
+  outline = @outline(offset)
+
+  // Sesame's shadow is faint, and fainter as it falls, or a shower would darken the pale heap
+  // below.
+  shade: F32 = if @kind == :sesame { 0.2 * (1 - @height()) } else { 0.3 }
 
   var color = shading.transparent
-  coat(
-    edit color,
-    srgb(0x5a3810),
-    shot.cover(oval(seen_facing(place - @at + sunward * 0.13, heading), size)) * 0.3,
-  )
-  coat(
-    edit color,
-    soot.mix(slate, @luck) + glint * 0.06,
-    shot.cover(oval(seen_facing(offset, heading), size)),
-  )
+  coat(edit color, srgb(0x5a3810), shot.cover(@outline(place - @at + sunward * 0.13)) * shade)
+  match @kind {
+    :poppy => {
+      glint = smoothstep(0.14, 0, (offset - sunward * 0.09).length())
+      coat(edit color, soot.mix(slate, @luck) + glint * 0.06, shot.cover(outline))
+    }
+    :sesame => {
+      // Only its edge tells it from raw dough. On the crust, a wide one would dull a patch of it.
+      edge = mix(0.06, 0.03, doneness)
+      husk = ivory.mix(pale_gold, doneness) * (0.88 + @luck * 0.12)
+      coat(edit color, tan.mix(husk, shot.cover(outline + edge)), shot.cover(outline))
+    }
+  }
+
   color * min(0.45 / shot.pixel, 1) * (if @is_stuck { 1 } else { smoothstep(1, 0.3, @age) })
+}
+
+// How far outside the seed a place is, given its `offset` from the seed's middle.
+fn Seed.outline(self, offset: Vec2) -> F32 {
+  at = seen_facing(offset, direction(@luck * 400))
+  scale = 0.8 + @luck * 0.35 + @height()
+  match @kind {
+    :poppy => oval(at, vec2(0.25, 0.17) * scale)
+    :sesame => teardrop(at, vec2(0.5, 0.27) * scale)
+  }
 }

@@ -1,4 +1,5 @@
 import shading { vec2 }
+import ./seeds { Kind }
 
 // The van is a second from the island. A short loaf will do, and is quicker on the CPU.
 fn about_to_arrive() -> World {
@@ -56,6 +57,19 @@ test "only a blade cuts and only a jar seeds, and each does so where it was drag
   drag(edit world, :knead, 30, 40)
   drag(edit world, :twist, 30, 40)
   expect world.loaf.cuts.size == 1 and world.loaf.seeds.count() == 120
+}
+
+test "two seconds of sesame are 1,200 seeds, and the next shake's poppy comes after them" {
+  set_time_limit(120s)
+  var world = twenty_seconds_out()
+  for kind in [Kind.sesame, Kind.poppy] {
+    await world.play([:press(:seeds(kind), in_window(world, 30))], 0)
+    for _ in 0..20 { await world.play([], 100) }
+    await world.play([:lift], 100)
+  }
+
+  kinds = world.loaf.seeds.all.items()[..world.loaf.seeds.count()].map(seed => seed.kind)
+  expect kinds == List.filled(1200, Kind.sesame) + List.filled(1200, Kind.poppy)
 }
 
 test "a slash that's still being drawn when the van arrives is baked into the loaf" {
