@@ -71,6 +71,13 @@ pub fn Seeds.shake(
 ) {
   claim @shaken == min(old @shaken + time, jar_lasts)
 
+  // The new seeds go in the next free places, whatever their kind.
+  claim before scatter(_, first, last, poured) {
+    first == old @count()
+      and last == min(old @shaken + time, jar_lasts) * 600 / 1000
+      and poured == kind
+  }
+
   first = @count()
   @shaken = min(@shaken + time, jar_lasts)
   last = @count()
@@ -90,6 +97,11 @@ fn scatter(
   // A new seed never takes the place of an old one.
   claim every k, before in old all { k >= first or identical(all[k], before) }
 
+  // Each is of the kind that's being shaken.
+  claim every k, seed in all {
+    if first <= k < last { seed.kind == kind }
+  }
+
   gpu.each(edit all, (k, edit seed) => {
     if first <= k < last {
       spread = direction(random(k * 4) * tau) * sqrt(1 - sqrt(random(k * 4 + 1))) * 4.5
@@ -106,8 +118,9 @@ pub fn Seeds.follow(edit self, motion: Flow, body: Sheet, cuts: Tangle, seconds:
 }
 
 fn carry(edit all: [Seed], motion: Flow, body: Sheet, cuts: Tangle, seconds: F32) {
-  // No seed ever comes unstuck.
+  // No seed ever comes unstuck, or changes its kind.
   claim every k, before in old all { all[k].is_stuck == before.is_stuck }
+  claim every k, before in old all { all[k].kind == before.kind }
 
   gpu.each(edit all, (_, edit seed) => {
     seed.age += seconds

@@ -8,6 +8,7 @@ import ./dough { Dough, SavedDough }
 import ./feast { Feast }
 import ./gulls { Gull }
 import ./hand { Hand, Tool }
+import ./seeds { Seeds }
 import ./van { Van }
 
 // The van set off this many seconds before the page opened, so there's dough to play with at once.
@@ -157,6 +158,9 @@ fn World.hear(edit self, input: Input) {
   proved require not (@holds_blade() and input is :press(_, _))
   claim @holds_blade() or not old @holds_blade()
 
+  // Only a press changes the tool, or the kind of seed.
+  claim if input is :press(tool, _) { @hand?.tool == tool } else { @hand?.tool == old @hand?.tool }
+
   claim identical(@loaf, old @loaf)
   claim if input is :let_gulls_in and old @today.phase == :admiring {
     @today.phase == :feasting and @today.eaten == 0
@@ -193,6 +197,10 @@ fn World.step(edit self, time: Tick) {
     @loaf.seeds.shaken
       == old @loaf.seeds.shaken + (if old @hand?.tool is some(:seeds(_)) { time } else { 0 })
   }
+
+  // The seeds that fall are of the kind that the hand came with, and it keeps that kind.
+  claim before Seeds.shake(_, kind) { old @hand?.tool == :seeds(kind) }
+  claim @hand is none or @hand?.tool == old @hand?.tool
 
   // Nothing of yesterday's is in the morning's dough.
   claim if old @today.phase != :crossing and @today.phase == :crossing {
