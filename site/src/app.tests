@@ -2,6 +2,7 @@ import clock { FakeClock }
 import test_tabs { BrowserTab, TestColor, css, open_blank_tab, open_tab, role, wait }
 import ./parcel
 import ./shelf { open_shelf, reload, times, visit }
+import ./toolbar { marked }
 
 with test_tabs
 
@@ -366,14 +367,21 @@ pub fn is_seed(c: TestColor) -> Bool {
   brightness(c) < 400 and (c.g - c.r).abs() < 20 and c.b > c.g - 15
 }
 
-// This is paler than any crust, and yellower than raw sesame.
-pub fn is_pale_gold(c: TestColor) -> Bool { c.r > 215 and c.g > c.r - 35 and 30 < c.g - c.b < 90 }
+// This is paler than the crust, and yellower than raw sesame.
+pub fn is_pale_gold(c: TestColor) -> Bool { c.r > 215 and c.g > c.r - 42 and 40 < c.g - c.b < 90 }
 
 // Which of a grid of pixels round a place are poppy seeds.
 pub fn seeds_near(tab: BrowserTab, x: Int, y: Int) -> List<(Int, Int)> {
   grid = List.filled_by(121, k => (x - 20 + k % 11 * 4, y - 24 + k / 11 * 4))
   grid.filter(((across, down)) => is_seed(color(tab, across, down)))
 }
+
+// These are 49 pixels from where the sesame is shaken.
+fn sesame_patch(tab: BrowserTab) -> List<TestColor> {
+  List.filled_by(49, k => color(tab, 361 + k % 7 * 3, 141 + k / 7 * 3))
+}
+
+fn toasted_sesame(tab: BrowserTab) -> Int { sesame_patch(tab).count(c => is_pale_gold(c)) }
 
 // Which of eight places are bubbly. The first four are just inside the leaf, and the rest outside.
 pub fn crumb(tab: BrowserTab) -> List<Bool> {
@@ -396,6 +404,7 @@ fn expect_baked(tab: BrowserTab, edge: [Int?], leaf: [Bool], seeds: [(Int, Int)]
   expect crumb(tab) == leaf
   expect seeds_near(tab, 430, 108).count(at => seeds.has(at)) > seeds.size * 3 / 4
   expect seeds_near(tab, 120, 30).is_empty()
+  expect toasted_sesame(tab) > 35 and not sesame_patch(tab).any(c => is_seed(c))
 }
 
 // The README gives a loaf's size. A picture that was blank would take about 2 KB.
@@ -409,7 +418,7 @@ fn expect_stored_size(tab: BrowserTab) {
 // This is 09:28 on 8 January 2027, and the crossing takes just over two minutes.
 const setting_off = 1_799_400_480_000
 
-test "a fold, a leaf and seeds are baked in place, are all eaten, and stay only on the shelf"
+test "a fold, a leaf and both seeds are baked in place, are all eaten, and stay only on the shelf"
     with Clock = FakeClock { ms: setting_off } {
   set_time_limit(60m)
   tab = open_world()
@@ -421,19 +430,28 @@ test "a fold, a leaf and seeds are baked in place, are all eaten, and stay only 
   wait(1500ms)
   tab.press("4")
   drag(tab, (80, 170), (140, 170))
-  wait(59s)
+  wait(57s)
+  tab.press("3")
+  tab.click("Sesame")
+  drag(tab, (370, 150), (370, 150), held_for: 2s)
   tab.press("3")
   drag(tab, (430, 108), (430, 108), held_for: 2s)
   wait(1s)
 
   // These seeds miss the dough, and are still in the air when the van arrives.
   tab.set_gpu_drawing(true)  // The shelf's picture is drawn then.
-  drag(tab, (120, 30), (120, 30), held_for: 1s)
+  point(tab, 120, 30)
+  tab.pointer_down()
+  tab.press("3")  // This chooses Sesame for tomorrow.
   wait(1s)
+  tab.pointer_up()
+  wait(1s)
+  tab.press("3")  // The choice has gone, so this doesn't switch it back.
   look_at_stretch(tab)
   expect news(tab) == "Here comes the sun." and not is_near(tab, 240, 30, c => is_crust(c))
   (edge, leaf, seeds) = (north_edge(tab), crumb(tab), seeds_near(tab, 430, 108))
   expect has_fold(edge) and seeds.size > 30
+  expect toasted_sesame(tab) < 5 and roughness(tab, 358, 150) > 800
   expect leaf == [true, true, true, true, false, false, false, false]
 
   // Wherever the day has got to, a browser that takes its GPU away changes none of this.
@@ -451,6 +469,7 @@ test "a fold, a leaf and seeds are baked in place, are all eaten, and stay only 
   expect north_edge(tab).all(y => y is none) and is_sea(color(tab, 240, 40))
   expect every x in 50..170 by 10 { is_road(color(tab, x, 195)) }
   expect seeds_near(tab, 430, 108).is_empty() and seeds_near(tab, 120, 30).is_empty()
+  expect toasted_sesame(tab) == 0
 
   wait(25s)
   expect news(tab) == "The road is clear for tomorrow."
@@ -463,8 +482,13 @@ test "a fold, a leaf and seeds are baked in place, are all eaten, and stay only 
   expect morning.all(y => y is not none) and not has_fold(morning)
   expect is_dough(color(tab, 110, 170)) and not crumb(tab).has(true)
   expect is_dough(color(tab, 430, 116)) and seeds_near(tab, 430, 108).is_empty()
+  expect roughness(tab, 358, 150) < 400
+  tab.press("3")
+  expect marked(tab) == ["Sesame"]
 
   reload(tab)
+  tab.press("3")
+  expect marked(tab) == ["Poppy"]
   open_shelf(tab)
   expect times(tab) == ["Jan 8, 2027, 9:30 AM"]
   expect_stored_size(tab)
