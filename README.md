@@ -48,16 +48,17 @@ A stroke that doubles back, as a ring or a W does, opens into an even band with 
 - From the van's arrival until the next morning, nothing changes the loaf's shape, cuts or seeds. Browning and bites are only drawn over it. That it comes back the same after the GPU is lost is only tested.
 - During the crossing, a step never changes the number of cuts. A blade's line never goes without being tried on the dough, whether it's lifted, replaced or overtaken by the van's arrival, and all that it can do is add cuts. That it cuts all of the dough under it, however long the stroke, is only tested.
 - The jar counts out 600 seeds for each second that it's held, and lasts the whole crossing. That count never falls during the day. That each of them lands is only tested.
+- A hand keeps the kind of seed that it was pressed with, and no other kind is asked of the jar. A shake's seeds are given the next free places in it, whatever their kind. That a press carries the kind that's marked is only tested.
 - Each morning's dough has no cuts or dents, and a full jar.
 
 **Proved,** of the shelf (app.stet, shelf.stet, parcel.stet, world.stet and camera.stet):
-- A loaf that's turned into bytes and back has the very same shape, cuts and seeds. Copying it off the GPU and back, compressing it and storing it are only tested.
+- A loaf that's turned into bytes and back has the very same shape, cuts and seeds, each of the same kind. Copying it off the GPU and back, compressing it and storing it are only tested.
 - The page removes a loaf only after a yes to its question. Keeping one loaf, removing one and letting in the gulls never write over or remove one with another id. That ids differ is left to a random UUID.
 - Storing a loaf only counts as a success if the browser has said that it's on disk. That each loaf is stored just once, the notice if it isn't, and which loaf the page opens on are only tested.
 - In a frame where today stands still, the van doesn't move, nothing bakes or is eaten, and a blade that's held is tried on the dough. Once the last input from before has been heard, such a frame leaves the dough and the camera as they were. A frame of a visit changes only that visit's camera and clock, whatever is pressed. That the page plays the right kind of frame, and keeps a visit's inputs from today, is only tested.
 - The step in which the baking ends doesn't move a camera that you've placed. That it then stays is only tested.
 
-**Proved of the source,** but not promised of a browser's GPU (seeds.stet): the loop that moves the seeds never unsticks one, and the loop that adds some leaves the earlier ones as they were.
+**Proved of the source,** but not promised of a browser's GPU (seeds.stet): the loop that moves the seeds never unsticks one or changes its kind. The loop that adds some gives them the kind that was asked for, and leaves the earlier ones as they were.
 
 **Checked on every step** (cut.stet): a cut is at least 2.5 paces long, and 0.4 wide everywhere but at its tips. It's proved that no cut escapes this check, and one that would fail it keeps its last shape. That a squashed cut is stretched out again, and so goes on moving with the dough, is only tested, and so is there being dough under it.
 
@@ -65,13 +66,15 @@ A stroke that doubles back, as a ring or a W does, opens into an even band with 
 - Rough handling doesn't tear more than a sliver off the dough, shed a seed or push anything past the van's door.
 - Neither the dough, its gluten, a cut's line nor a seed passes through a rock. Dough and seeds can slip under its overhang, and a wide leaf can open around it.
 - A seed stays on the bit of dough that it fell on, unless a cut parts them. A cut stays on the dough as it grows, is wound into a wisp or is pulled round a rock.
+- Sesame sticks and moves just as poppy does, and the later seed is drawn on top. Seeds that were stored before there was sesame come back as poppy.
 - A dent springs back, and a long pull stays.
 - A ring keeps its hole and a W its notches, and a slash that's shaky, bowed or hooked still opens into a wide leaf.
 - The marker is on the window's edge, and points to the van.
 - In the 7 and 17 ms steps of a real screen, the dough rises and twists as it does in longer ones, a dent springs back, and flicks at a rock or the van break none of the rules above. These tests run the GPU's loops on the CPU. The page's own take steps of 250 ms or more.
 - A pinch whose fingers land within 150 ms of each other uses no tool, and the keys can use any.
 - The sun reaches all of the loaf, gulls land only on bread, and they leave none.
-- The picture follows the rules. app.tests plays a whole day on a software GPU, and looks for the van, the dough, a dent, seeds, a leaf, posts, a rock, the village, the crust and the gulls. On another day it makes a fold, a leaf and a patch of seeds, and sees them baked in place, eaten, missing from the next morning's dough, and whole again on a visit.
+- The picture follows the rules. app.tests plays a whole day on a software GPU, and looks for the van, the dough, a dent, seeds, a leaf, posts, a rock, the village, the crust and the gulls. On another day it makes a fold, a leaf and a patch of each kind of seed, and sees them baked in place, eaten, missing from the next morning's dough, and whole again on a visit.
+- toolbar.tests and sesame.tests choose seeds by key, by touch and on a phone, and look for sesame on raw dough and on the sea. Its teardrop shape was only checked by eye.
 - keeper.tests, shelf.tests and portrait.tests try reloads, a full browser, two tabs, a damaged loaf, a shelf of 300, a phone and the keyboard, and read back a saved picture.
 
 The dough is held together by strands: the gluten down its middle, and a hem just inside each edge. They have two limits. A sliver from outside a hem, most likely from under a rock, can still come away, and its seeds may hop to dough nearby. And a cut has only 200 knots, so one that's kneaded hard for long enough can cut a corner over the sea, where it doesn't show.
@@ -87,6 +90,6 @@ It's all in site/src, and world.stet is the place to start.
 - **Motion.** Yeast, fingers and cuts each add a *stir* to one smooth *flow* (flow.stet). The dough's body (sheet.stet), its seeds and its cuts all ride that same flow, and so stay together. rocks.stet keeps them out of the rocks, and dough.stet puts them in order.
 - **Drawing.** picture.stet lists the passes. crust.stet works out the dough's height at each pixel, skin.stet colors it and lighting.stet lights it. There are no images or models.
 - **The shelf.** shelf.stet stores loaves, as parcel.stet lays them out, and keeper.stet looks after today's. outing.stet says where the person is, and portrait.stet draws a whole loaf. The types that are stored are recorded in saved/, so run `stet accept` after changing one.
-- **The page** is app.stet, controls.stet, toolbar.stet, headline.stet, marker.stet and shelf_list.stet. inbox.stet turns pointers and keys into the world's inputs. The page uses Stet's look, icons, tooltips, shortcuts, dialog and extra/gestures. It doesn't use extra/zoomable, which would scale the finished canvas and take the drags that the tools need. Nor does it use a toast for the notice, since that could be dismissed while the loaf is still unkept, or extra/data_table for the shelf, which has no columns to sort or filter.
+- **The page** is app.stet, controls.stet, toolbar.stet, headline.stet, marker.stet and shelf_list.stet. inbox.stet turns pointers and keys into the world's inputs. The page uses Stet's look, icons, tooltips, shortcuts, dialog and extra/gestures. It doesn't use extra/zoomable, which would scale the finished canvas and take the drags that the tools need. Nor does it use a toast for the notice, since that could be dismissed while the loaf is still unkept, or extra/data_table for the shelf, which has no columns to sort or filter. The choice of seeds is two buttons like the tools', since a radio group would take the camera's arrow keys.
 
 To check it, run `stet prove` and `stet test`. The tests take about half an hour, as the page's draw in software.
