@@ -45,3 +45,11 @@ dialog.shelf { width: min(30rem, 100vw); max-width: none; padding: 0; color: var
 @media (max-width: 520px) {
   .tray button { flex-direction: column; gap: 0; height: auto; padding: 0.35rem 0.7rem; font-size: 0.8rem; }
 }
+
+/* In a short window these two share a row, or they'd pile up over the dough in the middle. */
+@media (max-height: 440px) {
+  footer:has(> .follow ~ .kinds) { grid-template-columns: 1fr 1fr; align-items: center; }
+  footer > * { grid-column: 1 / -1; }
+  footer > .follow:has(~ .kinds) { grid-column: 1; justify-self: end; }
+  footer > .follow ~ .kinds { grid-column: 2; justify-self: start; }
+}
