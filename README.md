@@ -37,28 +37,35 @@ A stroke that doubles back, as a ring or a W does, opens into an even band with 
 
 ## Its rules
 
-**Proved,** of the day's bookkeeping in whole numbers (day.stet):
+The proofs cover one piece at a time: a *step* of time, one press or move, or one job at the shelf. **That the page puts the pieces together rightly is only tested.** That includes passing on the time and just what you did, with the tool and the seeds that are marked, keeping a tool in hand until you let go, and keeping a visit apart from today.
+
+**Proved of the day** (day.stet):
 - There's always exactly a mile of dough, whether it's in the van, raw, baked or eaten.
 - The van stays the same short way ahead of all that it has spilled, and turns for home only when all of that is eaten.
-- Nothing bakes until the van has arrived. Nothing is eaten until all is baked and the gulls are let in, and waiting never lets them in.
+- Nothing bakes or is eaten until the van has arrived. The gulls can't be let in until all is baked, and a baked loaf waits for them for ever. That the arrival leads to baking, and not straight to an empty road, is only tested.
 - Every other part of the day moves on as time passes.
 
-**Proved,** of the world, for every step and input (world.stet, dough.stet and seeds.stet):
-- The van's door, where the loaf is cut off, is where the day says that it is. Until it turns for home, the van that's given to the picture is between 6.3 and 6.4 paces further east, which is half its length. No hand slows it down, and nothing but the button lets in the gulls. That the dough is drawn right up to the door is only tested.
-- From the van's arrival until the next morning, nothing changes the loaf's shape, cuts or seeds. Browning and bites are only drawn over it. That it comes back the same after the GPU is lost is only tested.
-- During the crossing, a step never changes the number of cuts. A blade's line never goes without being tried on the dough, whether it's lifted, replaced or overtaken by the van's arrival, and all that it can do is add cuts. That it cuts all of the dough under it, however long the stroke, is only tested.
-- The jar counts out 600 seeds for each second that it's held, and lasts the whole crossing. That count never falls during the day. That each of them lands is only tested.
-- A hand keeps the kind of seed that it was pressed with, and no other kind is asked of the jar. A shake's seeds are given the next free places in it, whatever their kind. That a press carries the kind that's marked is only tested.
-- Each morning's dough has no cuts or dents, and a full jar.
+**Proved of the van and the dough** (world.stet, dough.stet and seeds.stet):
+- The loaf ends at the van's back door, until the van turns for home. That it's drawn right up to the door is only tested.
+- Each step moves the van at the same speed, whatever tool is held. Neither a tool nor a step lets in the gulls.
+- From the van's arrival until the next morning, no step or tool changes the loaf's shape, cuts or seeds. That it comes back the same after the GPU is lost is only tested.
+- Rising, kneading and twisting never change the number of cuts, and a slash can only add cuts.
+- A slash is never dropped without an attempt to cut, even if another press or the van's arrival interrupts it. That it then cuts the dough under your stroke is only tested, and it misses the thin coils of a twist (see REVIEWS.md).
+- The jar counts out 600 seeds for each second that it's held, and lasts the whole crossing. That each of them lands is only tested.
+- A shake keeps the kind of seed that it began with, and doesn't reuse an earlier seed's place.
+- After the gulls, the next morning's dough has no cuts or dents, and a full jar.
 
-**Proved,** of the shelf (app.stet, shelf.stet, parcel.stet, world.stet and camera.stet):
-- A loaf that's turned into bytes and back has the very same shape, cuts and seeds, each of the same kind. Copying it off the GPU and back, compressing it and storing it are only tested.
-- The page removes a loaf only after a yes to its question. Keeping one loaf, removing one and letting in the gulls never write over or remove one with another id. That ids differ is left to a random UUID.
-- Storing a loaf only counts as a success if the browser has said that it's on disk. That each loaf is stored just once, the notice if it isn't, and which loaf the page opens on are only tested.
-- In a frame where today stands still, the van doesn't move, nothing bakes or is eaten, and a blade that's held is tried on the dough. Once the last input from before has been heard, such a frame leaves the dough and the camera as they were. A frame of a visit changes only that visit's camera and clock, whatever is pressed. That the page plays the right kind of frame, and keeps a visit's inputs from today, is only tested.
-- The step in which the baking ends doesn't move a camera that you've placed. That it then stays is only tested.
+**Proved of the seeds' code,** though a browser's GPU isn't promised to follow it (seeds.stet): moving a seed never unsticks it or changes its kind. New seeds are of the kind that's being shaken, and leave the earlier ones as they were. That nothing else changes a seed during the crossing is only tested.
 
-**Proved of the source,** but not promised of a browser's GPU (seeds.stet): the loop that moves the seeds never unsticks one or changes its kind. The loop that adds some gives them the kind that was asked for, and leaves the earlier ones as they were.
+**Proved of the shelf** (app.stet, shelf.stet, parcel.stet and world.stet):
+- A loaf that's turned into bytes and back has the very same shape, cuts and seeds, each of the same kind. Copying it off the GPU and back, compressing it and storing those bytes are only tested.
+- The page removes a loaf only after you've said yes. That it's the loaf that you were asked about is only tested.
+- Keeping a loaf, removing one and letting in the gulls never write over or remove another, so long as their random ids differ.
+- Storing a loaf only counts as a success once the browser says that it's on disk. That each is stored just once, the notice if it isn't, and which loaf the page opens on are only tested.
+- While today stands still, the van doesn't move, and nothing bakes or is eaten. A slash that you were drawing is finished first. After that and anything else that you did before leaving, the dough and the camera stay as they are.
+- A visit changes only its own camera and clock, whatever is pressed.
+
+**Proved of the camera** (camera.stet): if you've moved it during the baking, the end of the baking doesn't move it. That it then stays is only tested.
 
 **Checked on every step** (cut.stet): a cut is at least 2.5 paces long, and 0.4 wide everywhere but at its tips. It's proved that no cut escapes this check, and one that would fail it keeps its last shape. That a squashed cut is stretched out again, and so goes on moving with the dough, is only tested, and so is there being dough under it.
 
@@ -79,7 +86,7 @@ A stroke that doubles back, as a ring or a W does, opens into an even band with 
 
 The dough is held together by strands: the gluten down its middle, and a hem just inside each edge. They have two limits. A sliver from outside a hem, most likely from under a rock, can still come away, and its seeds may hop to dough nearby. And a cut has only 200 knots, so one that's kneaded hard for long enough can cut a corner over the sea, where it doesn't show.
 
-If the browser takes the GPU away, the day goes on from a copy in memory. One is made when the van arrives, so a finished loaf is safe. Before that, one is made every ten seconds, or as soon after as the dough is let go, and what was done since is lost. Each takes a few frames. A reload loses a crossing that's under way.
+If the browser takes the GPU away, the day goes on from a copy in memory. One is made when the van arrives, so a finished loaf comes back whole. Before that, one is made every ten seconds, or as soon after as the dough is let go, and what was done since is lost. Each takes a few frames. A reload loses a crossing that's under way, or a loaf that's still being stored, which takes about a second from the arrival.
 
 It hasn't been run on a real GPU, so its frame rate there is unknown. Packing a loaf on arrival, or unpacking one for a visit, holds up the page for a moment: turning one into bytes or back took 100 to 150 ms here.
 
