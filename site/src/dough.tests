@@ -17,7 +17,7 @@ fn risen_for(seconds: Int) -> Dough {
   dough
 }
 
-fn covers(dough: Dough, at: Vec2) -> Bool { dough.body.at(at).depth > 0 }
+pub fn covers(dough: Dough, at: Vec2) -> Bool { dough.body.at(at).depth > 0 }
 
 fn width_at(dough: Dough, x: F32) -> Int {
   List.filled_by(180, y => vec2(x, F32(y - 90))).count(at => covers(dough, at))
@@ -92,11 +92,11 @@ fn area_adrift(dough: Dough) -> F32 {
 }
 
 // All of the dough hangs together, from the van to the first of it that fell.
-fn is_in_one_piece(dough: Dough) -> Bool {
+pub fn is_in_one_piece(dough: Dough) -> Bool {
   covers(dough, dough.gluten.knots[0].at) and area_adrift(dough) == 0
 }
 
-fn has_cuts_on_dough(dough: Dough) -> Bool {
+pub fn has_cuts_on_dough(dough: Dough) -> Bool {
   dough.cut_links().all(link => covers(dough, link.from.at) and covers(dough, link.to.at))
 }
 
@@ -215,7 +215,7 @@ fn slash_between(edit dough: Dough, from: Vec2, to: Vec2) {
   await dough.slash(held.path)
 }
 
-fn width_of(slash: Cut) -> F32 {
+pub fn width_of(slash: Cut) -> F32 {
   slash.line.knots.map(knot => knot.half_width * 2).max() else 0
 }
 
@@ -507,4 +507,37 @@ test "a W that's cut before the dough has risen keeps its notches as it grows" {
   slash_through(edit dough, corners)
   wait_on(edit dough, 60)
   expect dough.cuts.size == 1 and has_three_notches(dough, dough.cuts[0])
+}
+
+// How far along a straight stroke each stretch of the dough that's drawn begins and ends.
+fn crossings(dough: Dough, from: Vec2, to: Vec2) -> List<(F32, F32)> {
+  var found = List<(F32, F32)>(), was_on_dough = false
+  for k in 0..((to - from).length() * 20).to_int_clamped() {
+    along = F32(k) / 20
+    at = from + (to - from).normalize_or_zero() * along
+    is_on_dough = covers(dough, at) and at.x < dough.door
+    if is_on_dough and not was_on_dough { found.push((along, along)) }
+    if is_on_dough { found[found.size - 1].1 = along }
+    was_on_dough = is_on_dough
+  }
+
+  found
+}
+
+// Each crossing of four paces has one cut, to within two paces of each edge, and none is off the
+// dough.
+pub fn expect_crossings_cut(dough: Dough, fresh: [Cut], from: Vec2, to: Vec2) {
+  spans = fresh.map(slash => {
+    distances = slash.line.knots.map(knot => (knot.at - from).length())
+    (distances[0], distances[distances.size - 1])
+  })
+
+  for (near, far) in crossings(dough, from, to) {
+    if far - near < 4 { continue }
+    expect spans.filter(((start, end)) => start < far and end > near) is [(first, last)]
+      and first <= near + 2
+      and last >= far - 2
+  }
+
+  expect fresh.all(slash => slash.line.knots.all(knot => covers(dough, knot.at)))
 }
