@@ -109,3 +109,19 @@ test "a slash keeps its wide leaf, though it's shaky, bowed, hooked or gone over
   expect half_widths(slash).max() is some(widest) and widest > 6
   expect half_widths(slash)[0] == 0
 }
+
+test "a stroke is cut every 160 paces, and right to its end" {
+  places = each(10..820)
+  path = List.filled_by(places, k => vec2(F32(k) * 0.4, 0))
+  lengths = along_path(path, _ => true).map(slash => slash.line.length())
+  expect lengths.size > 0 and lengths.sum() > F32(places - 1) * 0.4 - 2
+  expect lengths[..lengths.size - 1].all(length => length > 159)
+    and lengths.all(length => length < 163)
+}
+
+test "four paces of stroke make a cut, however it bends" (angle: u8) {
+  corner = vec2(340, 0)
+  var held = Hand(:slash, corner - vec2(2, 0))
+  for place in [corner, corner + direction(F32(angle) / 256 * tau) * 2.4] { held.move_to(place) }
+  expect along_path(held.path, _ => true).size == 1
+}

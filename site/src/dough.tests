@@ -509,13 +509,16 @@ test "a W that's cut before the dough has risen keeps its notches as it grows" {
   expect dough.cuts.size == 1 and has_three_notches(dough, dough.cuts[0])
 }
 
-// How far along a straight stroke each stretch of the dough that's drawn begins and ends.
+// What's east of the van's door hasn't fallen yet.
+fn shows(dough: Dough, at: Vec2) -> Bool { covers(dough, at) and at.x < dough.door }
+
+// How far along a straight stroke each stretch of dough begins and ends.
 fn crossings(dough: Dough, from: Vec2, to: Vec2) -> List<(F32, F32)> {
   var found = List<(F32, F32)>(), was_on_dough = false
   for k in 0..((to - from).length() * 20).to_int_clamped() {
     along = F32(k) / 20
     at = from + (to - from).normalize_or_zero() * along
-    is_on_dough = covers(dough, at) and at.x < dough.door
+    is_on_dough = shows(dough, at)
     if is_on_dough and not was_on_dough { found.push((along, along)) }
     if is_on_dough { found[found.size - 1].1 = along }
     was_on_dough = is_on_dough
@@ -540,4 +543,90 @@ pub fn expect_crossings_cut(dough: Dough, fresh: [Cut], from: Vec2, to: Vec2) {
   }
 
   expect fresh.all(slash => slash.line.knots.all(knot => covers(dough, knot.at)))
+}
+
+// Dough with a fold pulled or a spiral wound from one of its edges, and a place near that.
+fn drawn_out(edit rng: random.Rng) -> (Dough, Vec2) {
+  var dough = risen_for(26 + rng.below(35))
+  outward = vec2(F32(rng.float()) - 0.5, F32(rng.below(2)) * 2 - 1)
+  from = vec2(45 + F32(rng.float()) * 40, 6) + outward * (10 + F32(rng.float()) * 14)
+  (tool, steps) = if rng.below(2) == 0 { (Tool.twist, 80) } else { (Tool.knead, 22) }
+  work(edit dough, tool, from, from + outward * 45, steps)
+  (dough, from + outward * 10)
+}
+
+fn somewhere_near(edit rng: random.Rng, at: Vec2) -> Vec2 {
+  at + direction(F32(rng.float()) * tau) * (F32(rng.float()).sqrt() * 30)
+}
+
+test "whatever the dough's shape, a stroke cuts wherever it crosses four paces of it" {
+  set_time_limit(10m)
+  var rng = random.new(each(0..6))
+  var (dough, middle) = drawn_out(edit rng)
+  for _ in 0..300 {
+    (from, to) = (somewhere_near(edit rng, middle), somewhere_near(edit rng, middle))
+    dough.cuts.clear()
+    slash_between(edit dough, from, to)
+    expect_crossings_cut(dough, dough.cuts, from, to)
+  }
+}
+
+fn ring_around(at: Vec2, radius: F32) -> List<Vec2> {
+  List.filled_by(16, k => at + direction(F32(k) * tau / 16) * radius)
+}
+
+fn is_well_inside(dough: Dough, at: Vec2) -> Bool {
+  shows(dough, at) and ring_around(at, 2).all(near => shows(dough, near))
+}
+
+test "whatever the dough's shape, a stroke that wanders two paces inside its edge is unbroken" {
+  set_time_limit(10m)
+  var rng = random.new(each(6..10)), tried = 0
+  var (dough, middle) = drawn_out(edit rng)
+  while tried < 60 {
+    var stroke: List<Vec2> = [somewhere_near(edit rng, middle)], angle = F32(rng.float()) * tau
+    if not is_well_inside(dough, stroke[0]) { continue }
+
+    // It goes straight on for as long as it can, so it mostly follows the edge.
+    for _ in 0..5 + rng.below(300) {
+      ahead = stroke[stroke.size - 1] + direction(angle)
+      if stroke.size < 155 and is_well_inside(dough, ahead) {
+        stroke.push(ahead)
+      } else {
+        angle += 0.3
+      }
+    }
+
+    if stroke.size < 5 { continue }
+    dough.cuts.clear()
+    slash_through(edit dough, stroke)
+    expect dough.cuts is [whole]
+      and (whole.line.knots[0].at - stroke[0]).length() < 0.5
+      and (whole.line.knots[whole.line.knots.size - 1].at - stroke[stroke.size - 1]).length() < 0.5
+    tried += 1
+  }
+}
+
+// A cut is never shorter than 2.5 paces, so its tips can overhang a coil that's squeezed thinner.
+fn is_by_dough(dough: Dough, at: Vec2) -> Bool {
+  ring_around(at, 0.6).any(near => covers(dough, near))
+}
+
+test "cuts across folds and coils open and stay on them, and neither dough nor a seed comes off" {
+  set_time_limit(10m)
+  var rng = random.new(each(10..14))
+  var (dough, middle) = drawn_out(edit rng)
+  work(edit dough, :seeds(:poppy), middle, vec2(middle.x, 6), 1)
+  seed_count = stuck_seeds(dough).size
+  while dough.cuts.size < 10 {
+    slash_between(edit dough, somewhere_near(edit rng, middle), somewhere_near(edit rng, middle))
+  }
+
+  for _ in 0..60 { dough.step(dough.door, 500) }
+  expect is_in_one_piece(dough)
+  expect stuck_seeds(dough).count(at => covers(dough, at)) == seed_count
+  for slash in dough.cuts {
+    expect width_of(slash) > 1 and covers(dough, slash.line.knots[slash.line.knots.size / 2].at)
+    expect slash.line.knots.all(knot => is_by_dough(dough, knot.at))
+  }
 }
