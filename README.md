@@ -9,12 +9,12 @@ Dough escapes from a bread van and rises over the causeway behind it, while you 
 | 1 | Knead | Press to make a dent, which slowly springs back. Drag to pull the dough into folds. |
 | 2 | Twist | Hold to wind it up, or hold on a rock to wind it round that. Circle counterclockwise to go the other way. |
 | 3 | Seeds | Shake on poppy seeds or sesame, which stretch into swirls. Press 3 again for the other kind. |
-| 4 | Slash | A cut opens into a bubbly leaf. The blade is good for 80 cuts a day, and a stroke makes one each time it crosses the dough, or every 160 paces along it. |
+| 4 | Slash | A cut opens into a bubbly leaf. The blade is good for 80 cuts a day, and a stroke makes one each time it crosses four paces of dough or more, or every 160 paces along it. A narrower crossing may make none. |
 | 5 | Look | Drag to look around. The wheel, two fingers, the right button and the arrow keys do so with any tool. |
 
 With no mouse, Tab to the ring in the middle of the window. Hold Space to use the tool there, and drag it with the arrow keys.
 
-A stroke that doubles back, as a ring or a W does, opens into an even band with round ends, so that the drawing shows. Any other opens into a leaf. While the van is out of sight during the crossing, a marker at the window's edge points to it. If you've moved the camera when the baking ends, it stays until you choose "Back to the tour", or the next morning comes.
+The van is about twelve paces long. A cut stops at most two paces short of each edge, and is unbroken while the stroke stays two paces inside. A stroke that doubles back, as a ring or a W does, opens into an even band with round ends, so that the drawing shows. Any other opens into a leaf. While the van is out of sight during the crossing, a marker at the window's edge points to it. If you've moved the camera when the baking ends, it stays until you choose "Back to the tour", or the next morning comes.
 
 ## The seeds
 
@@ -50,7 +50,7 @@ The proofs cover one piece at a time: a *step* of time, one press or move, or on
 - Each step moves the van at the same speed, whatever tool is held. Neither a tool nor a step lets in the gulls.
 - From the van's arrival until the next morning, no step or tool changes the loaf's shape, cuts or seeds. That it comes back the same after the GPU is lost is only tested.
 - Rising, kneading and twisting never change the number of cuts, and a slash can only add cuts.
-- A slash is never dropped without an attempt to cut, even if another press or the van's arrival interrupts it. That it then cuts the dough under your stroke is only tested, and it misses the thin coils of a twist (see REVIEWS.md).
+- A slash is never dropped without an attempt to cut, even if another press or the van's arrival interrupts it. That it then cuts the dough under your stroke is only tested.
 - The jar counts out 600 seeds for each second that it's held, and lasts the whole crossing. That each of them lands is only tested.
 - A shake keeps the kind of seed that it began with, and doesn't reuse an earlier seed's place.
 - After the gulls, the next morning's dough has no cuts or dents, and a full jar.
@@ -71,6 +71,7 @@ The proofs cover one piece at a time: a *step* of time, one press or move, or on
 
 **Only tested,** since the motion is in floating point:
 - Rough handling doesn't tear more than a sliver off the dough, shed a seed or push anything past the van's door.
+- A stroke cuts wherever it crosses four paces of dough, on a fold, a coil or along the edge, and never cuts the sea. Such cuts open, and tear nothing off.
 - Neither the dough, its gluten, a cut's line nor a seed passes through a rock. Dough and seeds can slip under its overhang, and a wide leaf can open around it.
 - A seed stays on the bit of dough that it fell on, unless a cut parts them. A cut stays on the dough as it grows, is wound into a wisp or is pulled round a rock.
 - Sesame sticks and moves just as poppy does, and the later seed is drawn on top. Seeds that were stored before there was sesame come back as poppy.
@@ -84,7 +85,7 @@ The proofs cover one piece at a time: a *step* of time, one press or move, or on
 - toolbar.tests and sesame.tests choose seeds by key, by touch and on a phone, and look for sesame on raw dough and on the sea. Its teardrop shape was only checked by eye.
 - keeper.tests, shelf.tests and portrait.tests try reloads, a full browser, two tabs, a damaged loaf, a shelf of 300, a phone and the keyboard, and read back a saved picture.
 
-The dough is held together by strands: the gluten down its middle, and a hem just inside each edge. They have two limits. A sliver from outside a hem, most likely from under a rock, can still come away, and its seeds may hop to dough nearby. And a cut has only 200 knots, so one that's kneaded hard for long enough can cut a corner over the sea, where it doesn't show.
+The dough is held together by strands: the gluten down its middle, and a hem just inside each edge. They have three limits. A sliver from outside a hem, most likely from under a rock, can still come away, and its seeds may hop to dough nearby. A cut on a very thin coil, or at the very edge, can come to overhang it by a pace or so. And a cut has only 200 knots, so one that's kneaded hard for long enough can cut a corner over the sea, where it doesn't show.
 
 If the browser takes the GPU away, the day goes on from a copy in memory. One is made when the van arrives, so a finished loaf comes back whole. Before that, one is made every ten seconds, or as soon after as the dough is let go, and what was done since is lost. Each takes a few frames. A reload loses a crossing that's under way, or a loaf that's still being stored, which takes about a second from the arrival.
 

@@ -3,9 +3,11 @@ import shading { direction, vec2 }
 import ./dent { Dent }
 import ./hand { Hand }
 
+fn in_deep_dough(path: [Vec2]) -> List<Cut> { along_path(path, List.filled(path.size, F32(1))) }
+
 fn opened_for_a_minute(steps_a_second: Int) -> Cut {
   path = List.filled_by(30, k => vec2(335 + F32(k) * 0.4, F32(k * k) * 0.002))
-  var slash = along_path(path, _ => true)[0]
+  var slash = in_deep_dough(path)[0]
   seconds = 1 / F32(steps_a_second)
   for _ in 0..60 * steps_a_second { slash.follow(Flow([slash.swell(seconds)], 640), seconds) }
   slash
@@ -27,16 +29,21 @@ test "a leaf opens as wide on a fast screen as on a slow one" {
 
 test "a path that leaves the dough and comes back makes two cuts, and a graze makes none" {
   path = List.filled_by(40, k => vec2(F32(k), 0))
-  cuts = along_path(path, k => k <= 10 or 15 <= k <= 16 or k >= 20)
+  cuts = along_path(path, List.filled_by(40, k => if k <= 10 or 15 <= k <= 16 or k >= 20 {
+    F32(1)
+  } else {
+    -1
+  }))
+
   expect cuts.map(slash => slash.line.length().round()) == [10, 19]
-  expect along_path([], _ => true).is_empty()
+  expect along_path([], []).is_empty()
 }
 
 // Shoves the dough at a small cut, again and again. Returns the cut, and where the dough that was
 // under its middle has gone.
 fn shoved(heading: Vec2, age: F32) -> (Cut, Vec2) {
   path = List.filled_by(9, k => vec2(335 + F32(k) * 0.4, 0))
-  var slash = Cut { ..along_path(path, _ => true)[0], age }, dents = List<Dent>(), mark = path[4]
+  var slash = Cut { ..in_deep_dough(path)[0], age }, dents = List<Dent>(), mark = path[4]
   for _ in 0..12 {
     var held = Hand(:knead, mark - heading * 22)
     held.move_to(mark + heading * 3)
@@ -63,7 +70,7 @@ test "every part of a stroke that's on dough is cut, however long it is" (corner
   places = corners[..min(corners.size, 12)].map(((x, y)) => vec2(F32(x) - 300, F32(y)))
   var held = Hand(:slash, vec2(-400, 0))
   for place in places { held.move_to(place) }
-  var cuts = along_path(held.path, _ => true)
+  var cuts = in_deep_dough(held.path)
   for edit slash in cuts { slash.follow(Flow([], 640), 0.017) }
 
   // A cut rounds off the corners.
@@ -74,7 +81,7 @@ test "every part of a stroke that's on dough is cut, however long it is" (corner
 fn drawn_through(places: [Vec2]) -> Cut {
   var held = Hand(:slash, places[0])
   for place in places { held.move_to(place) }
-  var slash = along_path(held.path, _ => true)[0]
+  var slash = in_deep_dough(held.path)[0]
   for _ in 0..120 { slash.follow(Flow([slash.swell(0.5)], 640), 0.5) }
   slash
 }
@@ -113,7 +120,7 @@ test "a slash keeps its wide leaf, though it's shaky, bowed, hooked or gone over
 test "a stroke is cut every 160 paces, and right to its end" {
   places = each(10..820)
   path = List.filled_by(places, k => vec2(F32(k) * 0.4, 0))
-  lengths = along_path(path, _ => true).map(slash => slash.line.length())
+  lengths = in_deep_dough(path).map(slash => slash.line.length())
   expect lengths.size > 0 and lengths.sum() > F32(places - 1) * 0.4 - 2
   expect lengths[..lengths.size - 1].all(length => length > 159)
     and lengths.all(length => length < 163)
@@ -123,5 +130,5 @@ test "four paces of stroke make a cut, however it bends" (angle: u8) {
   corner = vec2(340, 0)
   var held = Hand(:slash, corner - vec2(2, 0))
   for place in [corner, corner + direction(F32(angle) / 256 * tau) * 2.4] { held.move_to(place) }
-  expect along_path(held.path, _ => true).size == 1
+  expect in_deep_dough(held.path).size == 1
 }

@@ -141,8 +141,7 @@ pub fn Dough.slash(edit self, path: [Vec2]) {
   claim has_only_gained_cuts(old self, self)
 
   probes = gpu.Buffer.filled_by(path.size, k => min(@body.at(path[k]).depth, @door - path[k].x))
-  depths = await probes.read()
-  @add_cuts(cut.along_path(path, k => depths[k] > 0.35))
+  @add_cuts(cut.along_path(path, await probes.read()))
 }
 
 fn Dough.add_cuts(edit self, fresh: [Cut]) {
