@@ -2,7 +2,7 @@ import test_tabs { BrowserTab, css, wait }
 import ./app {
   crumb, drag, frame_stretch, has_fold, look_at_stretch, lose_gpu, news, north_edge, open_world,
 }
-import ./shelf { open_shelf, reload, sample_file, shelve, throw_away, times }
+import ./shelf { open_shelf, reload, sample_file, shelve, throw_away, times, visit }
 
 with test_tabs
 
@@ -80,6 +80,20 @@ test "a full browser loses nothing, and keeps the loaf once there's room, until 
   wait(1s)
   reload(tab)
   expect shelved(tab) == earlier
+}
+
+test "the browser asks before a refused loaf is left, even from a visit to another" {
+  set_time_limit(60m)
+  tab = open_world()
+  tab.set_frame_rate(2)
+  _ = shelve(tab, "2027-01-08T09:30:00Z", sample_file())
+  tab.set_storage_full(true)
+  wait(124s)
+  expect tab.is_visible(notice)
+  open_shelf(tab)
+  visit(tab, "Jan 8, 2027, 9:30 AM")
+  tab.reload()
+  expect tab.browser_messages() == ["Leave site?"]
 }
 
 test "two tabs whose vans arrive together each keep their own loaf" {
