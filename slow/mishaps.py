@@ -41,6 +41,28 @@ for (const [type, name] of [[GPUBuffer, "mapAsync"], [OffscreenCanvas, "convertT
 }
 """
 
+# Whatever else is going on, this tries leaving every few milliseconds. The page has to ask from the
+# van's arrival until the loaf is on disk or the gulls are in, and within a second, to stop asking.
+WATCH = """
+window.fault = null
+let last_news = "", is_at_risk = false, was_at_risk = -Infinity
+const put = IDBObjectStore.prototype.put
+IDBObjectStore.prototype.put = function (file) {
+  if (file.key.includes("loaves/")) this.transaction.addEventListener("complete", () => is_at_risk = false)
+  return put.call(this, file)
+}
+setInterval(() => {
+  const news = document.querySelector("main > header p")?.textContent ?? ""
+  if (news.includes("sun") && last_news.includes("island")) is_at_risk = true
+  if (news.includes("gulls") || news.includes("island")) is_at_risk = false
+  if (is_at_risk) was_at_risk = performance.now()
+  if (!news.startsWith("Baked")) last_news = news
+  const asks = !dispatchEvent(new Event("beforeunload", { cancelable: true }))
+  if (is_at_risk && !asks) fault ??= `it wouldn't have asked at "${news}"`
+  if (asks && performance.now() > was_at_risk + 1000) fault ??= `it would have asked at "${news}"`
+}, 2)
+"""
+
 
 class Tab:
     def __init__(self, profile, address):
@@ -57,7 +79,7 @@ class Tab:
         self.session = self.call("Target.attachToTarget", **target, flatten=True)["sessionId"]
         self.call("Page.enable")
         self.call("Emulation.setDeviceMetricsOverride", width=480, height=300, deviceScaleFactor=1, mobile=False)
-        self.call("Page.addScriptToEvaluateOnNewDocument", source=HOOKS)
+        self.call("Page.addScriptToEvaluateOnNewDocument", source=HOOKS + WATCH)
         self.call("Page.navigate", url=self.address)
         self.play_until("yards")
 
@@ -86,6 +108,7 @@ class Tab:
             time.sleep(0.05)
 
     def text(self):
+        assert not (fault := self.run("window.fault")), fault
         return self.run("document.body?.innerText") or ""
 
     def play_until(self, words):
@@ -157,7 +180,21 @@ def leaving_a_refused_loaf(tab):
     assert not tab.reload_asks() and ADMIRING in tab.text()
 
 
-MISHAPS = [leaving_while_the_loaf_is_stored, leaving_a_refused_loaf]
+def leaving_a_refused_loaf_to_the_gulls(tab):
+    tab.set_quota(1000)
+    tab.play_until(ADMIRING)
+    tab.click("Try again")
+    assert tab.reload_asks()
+    tab.click("Let in the gulls")
+    tab.play_until("The gulls are clearing the road.")
+    assert not tab.reload_asks()
+
+
+MISHAPS = [
+    leaving_while_the_loaf_is_stored,
+    leaving_a_refused_loaf,
+    leaving_a_refused_loaf_to_the_gulls,
+]
 
 
 class QuietFiles(http.server.SimpleHTTPRequestHandler):

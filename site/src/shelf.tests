@@ -33,8 +33,10 @@ pub fn shelve(tab: BrowserTab, arrival: Str, file: [u8]) -> Text {
   id
 }
 
+// There's nothing to lose at any of these reloads, so the browser doesn't ask.
 pub fn reload(tab: BrowserTab) {
   tab.reload()
+  expect tab.browser_messages().is_empty()
   wait(2s)
 }
 
