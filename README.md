@@ -29,6 +29,7 @@ The van is about twelve paces long. A cut stops at most two paces short of each 
 - **Keeping.** When the van arrives, the loaf goes on a shelf in this browser, once. All of its tabs share the shelf. A loaf comes back just as it was baked, and the page removes one only when you throw it away.
 - **Opening.** If the newest loaf has never had the gulls let in, and can be read, the page opens on it. Otherwise it's a new morning.
 - **A browser that's full,** or refuses, loses nothing that it has. Until the gulls are let in, the page says that this loaf isn't kept, and offers "Try again".
+- **Leaving.** From the van's arrival until the loaf is on the shelf, the browser asks before the page is reloaded, closed or left, even from the shelf or a visit. If the loaf is refused, that lasts until "Try again" keeps it or the gulls are let in. It asks at no other time. A browser may leave the question out, as a phone often does, and as most do if you've never touched the page.
 - **"Shelf"** lists the loaves, newest first, by the time of their arrival in this device's time zone. "Throw away" asks first. Today's loaf then stays on the causeway, and isn't kept again. A loaf that can't be read says so, and can be thrown away.
 - **Visiting.** Choose a loaf to see it on the causeway, where no tool or gull can reach it. "Back to today" or Escape leaves the shelf or the visit. While either is open, today stands still, once any tool has been let go.
 - **"Save picture",** while admiring or visiting, downloads a PNG of the whole loaf that's 2,400 pixels wide, and is named for the arrival.
@@ -84,10 +85,11 @@ The proofs cover one piece at a time: a *step* of time, one press or move, or on
 - The picture follows the rules. app.tests plays a whole day on a software GPU, and looks for the van, the dough, a dent, seeds, a leaf, posts, a rock, the village, the crust and the gulls. On another day it makes a fold, a leaf and a patch of each kind of seed, and sees them baked in place, eaten, missing from the next morning's dough, and whole again on a visit.
 - toolbar.tests and sesame.tests choose seeds by key, by touch and on a phone, and look for sesame on raw dough and on the sea. Its teardrop shape was only checked by eye.
 - keeper.tests, shelf.tests and portrait.tests try reloads, a full browser, two tabs, a damaged loaf, a shelf of 300, a phone and the keyboard, and read back a saved picture.
+- The browser is told to ask before a loaf that isn't kept is left, and at no other time. slow/mishaps.py watches that from moment to moment in Chromium, and answers "Stay".
 
 The dough is held together by strands: the gluten down its middle, and a hem just inside each edge. They have three limits. A sliver from outside a hem, most likely from under a rock, can still come away, and its seeds may hop to dough nearby. A cut on a very thin coil, or at the very edge, can come to overhang it by a pace or so. And a cut has only 200 knots, so one that's kneaded hard for long enough can cut a corner over the sea, where it doesn't show.
 
-If the browser takes the GPU away, the day goes on from a copy in memory. One is made when the van arrives, so a finished loaf comes back whole. Before that, one is made every ten seconds, or as soon after as the dough is let go, and what was done since is lost. Each takes a few frames. A reload loses a crossing that's under way, or a loaf that's still being stored, which takes about a second from the arrival.
+If the browser takes the GPU away, the day goes on from a copy in memory. One is made when the van arrives, so a finished loaf comes back whole. Before that, one is made every ten seconds, or as soon after as the dough is let go, and what was done since is lost. Each takes a few frames. A reload loses a crossing that's under way. Storing a loaf takes about a second from the arrival.
 
 It hasn't been run on a real GPU, so its frame rate there is unknown. Packing a loaf on arrival, or unpacking one for a visit, holds up the page for a moment: turning one into bytes or back took 100 to 150 ms here.
 
@@ -100,4 +102,4 @@ It's all in site/src, and world.stet is the place to start.
 - **The shelf.** shelf.stet stores loaves, as parcel.stet lays them out, and keeper.stet looks after today's. outing.stet says where the person is, and portrait.stet draws a whole loaf. The types that are stored are recorded in saved/, so run `stet accept` after changing one.
 - **The page** is app.stet, controls.stet, toolbar.stet, headline.stet, marker.stet and shelf_list.stet. inbox.stet turns pointers and keys into the world's inputs. The page uses Stet's look, icons, tooltips, shortcuts, dialog and extra/gestures. It doesn't use extra/zoomable, which would scale the finished canvas and take the drags that the tools need. Nor does it use a toast for the notice, since that could be dismissed while the loaf is still unkept, or extra/data_table for the shelf, which has no columns to sort or filter. The choice of seeds is two buttons like the tools', since a radio group would take the camera's arrow keys.
 
-To check it, run `stet prove` and `stet test`. The tests take about half an hour, as the page's draw in software.
+To check it, run `stet prove` and `stet test`. The tests take about half an hour, as the page's draw in software. They leave out `stet build && slow/mishaps.py`, which holds up the GPU and the disk at chosen moments, as a page test can't. It takes some ten minutes.

@@ -4,6 +4,7 @@ import gpu
 import graphics
 import icons { Icon }
 import locale
+import router
 import widgets/dialog
 import ./camera { Bearing }
 import ./controls
@@ -54,6 +55,15 @@ task find_gpu {
 task open {
   @saved = await keeper.resume()
   @has_opened = true
+}
+
+// The van has arrived, but its loaf is still on its way from the GPU to the keeper.
+live is_arriving = @today.phase != :crossing and @saved?.today.phase == :crossing
+
+task warn {
+  run while @is_arriving or keeper.has_only_copy
+
+  await router.ask_before_leaving("This loaf isn't kept yet. Leave it?")
 }
 
 task play {

@@ -7,6 +7,10 @@ import ./world { SavedWorld }
 pub var todays: Loaf? = none
 var is_due = false
 
+// Today's loaf, for as long as leaving the page would lose it.
+var only_here: Label? = none
+pub live has_only_copy = @only_here is not none
+
 // Today's loaf, with its picture, if the browser wouldn't keep it.
 var refused: Loaf? = none
 pub live is_unkept = @refused is not none
@@ -23,7 +27,9 @@ pub fn resume() -> SavedWorld? {
 
 pub fn receive(dough: SavedDough) {
   baked = SavedWorld.waiting(dough) else panic("the van hasn't arrived")
-  @todays = Loaf { label: Label(Clock.now()), baked: Frozen.of(baked) }
+  label = Label(Clock.now())
+  @todays = Loaf { label, baked: Frozen.of(baked) }
+  @only_here = label
   @is_due = true
 }
 
@@ -49,11 +55,17 @@ action see_to(chore: Chore) {
   queue if running
 
   match chore {
-    :keep(loaf) => if not await shelf.put(loaf) { @refused = loaf }
-    :try_again => if @refused is some(loaf) and await shelf.put(loaf) { @refused = none }
+    :keep(loaf) => if await shelf.put(loaf) { settle(loaf.label) } else { @refused = loaf }
+    :try_again => if @refused is some(loaf) and await shelf.put(loaf) { settle(loaf.label) }
     :give_to_gulls(label) => {
-      @refused = none
+      settle(label)
       await shelf.stop_waiting(label)
     }
   }
+}
+
+// This loaf is on the shelf, or is the gulls'.
+fn settle(label: Label) {
+  @refused = none
+  if @only_here == label { @only_here = none }
 }

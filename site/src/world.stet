@@ -47,7 +47,7 @@ pub fn World.new(aspect: F32) -> World {
 }
 
 // What it takes to carry on with a day, if the browser takes its GPU away.
-pub type SavedWorld { today: Day, pub readonly loaf: SavedDough, camera: Camera }
+pub type SavedWorld { pub readonly today: Day, pub readonly loaf: SavedDough, camera: Camera }
   claim identical(@loaf.door, coast.paces(@today.spilled()))
   claim if @today.phase == :crossing { @loaf.seeds.shaken * day.van_speed <= @today.spilled() }
 
