@@ -12,13 +12,14 @@ SITE = os.environ.get("SITE", "site/tmp/site")
 SUN, ADMIRING = "Here comes the sun.", "A mile of bread, and no hurry."
 
 # While `is_running`, each frame is half a second long. After the crossing, a call that's named in
-# `held` waits until it's taken out. Nothing is drawn, since that's slow in software.
+# `held` waits until it's taken out. With `loses_gpu`, the next copy of the dough loses
+# it, and stops the clock. Nothing is drawn, since that's slow in software.
 HOOKS = """
-Object.assign(window, { is_running: false, held: new Set(), waiting_in: null, loses_gpu: false })
+Object.assign(window, { is_running: false, held: new Set(), waiting_in: null, loses_gpu: false, gpus: 0 })
 let device, clock = 0, queued = []
 const pause = () => new Promise(go => setTimeout(go, 10))
 const request = GPUAdapter.prototype.requestDevice
-GPUAdapter.prototype.requestDevice = async function (...a) { return device = await request.apply(this, a) }
+GPUAdapter.prototype.requestDevice = async function (...a) { gpus++; return device = await request.apply(this, a) }
 GPURenderPassEncoder.prototype.draw = GPURenderPassEncoder.prototype.drawIndexed = () => {}
 window.requestAnimationFrame = callback => queued.push(callback)
 ;(async () => {
@@ -115,6 +116,10 @@ class Tab:
         self.wait_for(lambda: self.run("is_running = true") and words in self.text())
         self.run("is_running = false")
 
+    def wait_for_new_gpu(self):
+        self.wait_for(lambda: self.run("gpus") == 2)
+        time.sleep(10)  # The day is put back in its first frames.
+
     def drag(self, start, end):
         for kind, (x, y) in [("mousePressed", start), ("mouseMoved", end), ("mouseReleased", end)]:
             self.call("Input.dispatchMouseEvent", type=kind, x=x, y=y, button="left", clickCount=1)
@@ -190,10 +195,25 @@ def leaving_a_refused_loaf_to_the_gulls(tab):
     assert not tab.reload_asks()
 
 
+def losing_the_gpu_as_the_morning_begins(tab):
+    for tool in ["Slash", "Seeds"]:
+        tab.click(tool)
+        tab.drag((120, 150), (200, 150))
+    tab.play_until(ADMIRING)
+    tab.click("Let in the gulls")
+    tab.play_until("The road is clear for tomorrow.")
+    tab.run("loses_gpu = is_running = true")
+    tab.wait_for_new_gpu()
+    assert "1,760 yards to the island" in tab.text(), tab.text()
+    tab.play_until("1,6")
+    assert tab.count_loaves() == 1
+
+
 MISHAPS = [
     leaving_while_the_loaf_is_stored,
     leaving_a_refused_loaf,
     leaving_a_refused_loaf_to_the_gulls,
+    losing_the_gpu_as_the_morning_begins,
 ]
 
 

@@ -129,6 +129,27 @@ test "a crossing is saved every ten seconds unless it's held, and a finished loa
   expect saved.is_behind(twenty_seconds_out())
 }
 
+// Returns the copy that was made on arrival.
+fn play_until_morning(edit world: World) -> SavedWorld {
+  await world.play([], 1000)
+  arrived = await world.save()
+  while world.today.phase != :crossing { await world.play([:let_gulls_in], 1000) }
+  arrived
+}
+
+test "a GPU that's lost before the morning has been saved doesn't bring back yesterday's loaf" {
+  set_time_limit(5m)
+  var world = about_to_arrive()
+  drag(edit world, :slash, 30, 40)
+  drag(edit world, :seeds(:poppy), 30, 40)
+  arrived = play_until_morning(edit world)
+  expect arrived.restore(arrived.today).loaf.cuts.size == 1
+
+  back = arrived.restore(world.today)
+  expect back.today == Day() and back.loaf.cuts.is_empty() and back.loaf.seeds.count() == 0
+  expect back.loaf.fallen == world.loaf.fallen and arrived.is_behind(back)
+}
+
 test "a van that a held hand loses is marked on the right, but only until it arrives" {
   set_time_limit(120s)
   var world = twenty_seconds_out()
