@@ -75,8 +75,24 @@ pub fn SavedWorld.is_behind(self, world: World) -> Bool {
 
 // Once the van has arrived the loaf doesn't change, so the day goes on from the `latest` moment.
 pub fn SavedWorld.restore(self, latest: Day) -> World {
+  // A finished loaf never turns the day back, and is only on the road until the morning.
+  claim if @today.phase != :crossing {
+    if latest.phase != :crossing {
+      identical(result.today, latest)
+    } else {
+      result.today.phase == :crossing and result.today.spilled() == 0 and is_fresh(result.loaf)
+    }
+  }
+
+  // An unfinished one carries on from where it was copied.
+  claim if @today.phase == :crossing { identical(result.today, @today) }
+
   today = if @today.phase != :crossing and latest.phase != :crossing { latest } else { @today }
   World { today, loaf: @loaf.restore(), flock: gulls.flock(), camera: @camera }
+}
+
+spec fn is_fresh(loaf: Dough) -> Bool {
+  loaf.cuts.is_empty() and loaf.dents.is_empty() and loaf.seeds.count() == 0
 }
 
 // The van that's drawn.
@@ -203,9 +219,7 @@ fn World.step(edit self, time: Tick) {
   claim @hand is none or @hand?.tool == old @hand?.tool
 
   // Nothing of yesterday's is in the morning's dough.
-  claim if old @today.phase != :crossing and @today.phase == :crossing {
-    @loaf.cuts.is_empty() and @loaf.dents.is_empty() and @loaf.seeds.count() == 0
-  }
+  claim if old @today.phase != :crossing and @today.phase == :crossing { is_fresh(@loaf) }
 
   // The loaf waits to be admired, but the van waits for no hand.
   claim if old @today.phase == :admiring { @today.phase == :admiring }
