@@ -55,6 +55,7 @@ The proofs cover one piece at a time: a *step* of time, one press or move, or on
 - The jar counts out 600 seeds for each second that it's held, and lasts the whole crossing. That each of them lands is only tested.
 - A shake keeps the kind of seed that it began with, and doesn't reuse an earlier seed's place.
 - After the gulls, the next morning's dough has no cuts or dents, and a full jar.
+- A world that's put back from the copy of a finished loaf is at the latest moment of that day. If the morning has come, the van is setting out, with no cuts, dents or seeds. That the page tells it the latest moment after a lost GPU is only tested.
 
 **Proved of the seeds' code,** though a browser's GPU isn't promised to follow it (seeds.stet): moving a seed never unsticks it or changes its kind. New seeds are of the kind that's being shaken, and leave the earlier ones as they were. That nothing else changes a seed during the crossing is only tested.
 
@@ -89,7 +90,7 @@ The proofs cover one piece at a time: a *step* of time, one press or move, or on
 
 The dough is held together by strands: the gluten down its middle, and a hem just inside each edge. They have three limits. A sliver from outside a hem, most likely from under a rock, can still come away, and its seeds may hop to dough nearby. A cut on a very thin coil, or at the very edge, can come to overhang it by a pace or so. And a cut has only 200 knots, so one that's kneaded hard for long enough can cut a corner over the sea, where it doesn't show.
 
-If the browser takes the GPU away, the day goes on from a copy in memory. One is made when the van arrives, so a finished loaf comes back whole. Before that, one is made every ten seconds, or as soon after as the dough is let go, and what was done since is lost. Each takes a few frames. A reload loses a crossing that's under way. Storing a loaf takes about a second from the arrival.
+If the browser takes the GPU away, the day goes on from a copy in memory. One is made when the van arrives, so a finished loaf comes back whole. Before that, one is made every ten seconds, or as soon after as the dough is let go, and what was done since is lost. Each takes a few frames. A morning that has no copy yet begins again, with fresh dough. A reload loses a crossing that's under way. Storing a loaf takes about a second from the arrival.
 
 It hasn't been run on a real GPU, so its frame rate there is unknown. Packing a loaf on arrival, or unpacking one for a visit, holds up the page for a moment: turning one into bytes or back took 100 to 150 ms here.
 

@@ -54,6 +54,7 @@ task find_gpu {
 
 task open {
   @saved = await keeper.resume()
+  if @saved is some(waiting) { @today = waiting.today }
   @has_opened = true
 }
 

@@ -47,9 +47,12 @@ pub fn Dough.new(whim: F32, length: F32 = coast.causeway_length) -> Dough {
   }
 }
 
+// Each morning's dough falls in a shape of its own.
+pub fn Dough.after(yesterday: Ribbon) -> Dough { Dough(yesterday.whim + 1) }
+
 // All of a Dough, with nothing on the GPU.
 pub type SavedDough {
-  fallen: Ribbon,
+  pub readonly fallen: Ribbon,
   body: SavedSheet,
   pub readonly seeds: SavedSeeds,
   pub readonly door: F32,

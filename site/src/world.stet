@@ -74,6 +74,7 @@ pub fn SavedWorld.is_behind(self, world: World) -> Bool {
 }
 
 // Once the van has arrived the loaf doesn't change, so the day goes on from the `latest` moment.
+// If that's a crossing, it's the next morning's, which hasn't been copied yet.
 pub fn SavedWorld.restore(self, latest: Day) -> World {
   // A finished loaf never turns the day back, and is only on the road until the morning.
   claim if @today.phase != :crossing {
@@ -87,8 +88,15 @@ pub fn SavedWorld.restore(self, latest: Day) -> World {
   // An unfinished one carries on from where it was copied.
   claim if @today.phase == :crossing { identical(result.today, @today) }
 
-  today = if @today.phase != :crossing and latest.phase != :crossing { latest } else { @today }
-  World { today, loaf: @loaf.restore(), flock: gulls.flock(), camera: @camera }
+  (today, loaf) = if @today.phase == :crossing {
+    (@today, @loaf.restore())
+  } else if latest.phase != :crossing {
+    (latest, @loaf.restore())
+  } else {
+    (Day(), Dough.after(@loaf.fallen))
+  }
+
+  World { today, loaf, flock: gulls.flock(), camera: @camera }
 }
 
 spec fn is_fresh(loaf: Dough) -> Bool {
@@ -243,7 +251,7 @@ fn World.step(edit self, time: Tick) {
   }
 
   if phase == :homeward and @today.phase == :crossing {
-    (@loaf, @flock) = (Dough(@loaf.fallen.whim + 1), gulls.flock())
+    (@loaf, @flock) = (Dough.after(@loaf.fallen), gulls.flock())
   }
 
   if @today.phase != :crossing { @hand = none }
