@@ -1,0 +1,46 @@
+import test_tabs { BrowserTab, css, wait }
+import ./app { look, open_world, seeds_near }
+import ./shelf { open_shelf }
+
+with test_tabs
+
+// The shelf takes up the right two thirds of this window, and there's dough beside it.
+fn open_with_seeds() -> BrowserTab {
+  tab = open_world()
+  tab.resize(720, 450)
+  tab.press("3")
+  wait(1s)
+  tab
+}
+
+// `x` and `y` are from the target's top left corner.
+fn press(tab: BrowserTab, is_touch: Bool, target: Str, x: F64, y: F64, held_for: Duration = 0s) {
+  if is_touch {
+    tab.finger_down(target, x, y)
+    wait(held_for)
+    tab.finger_up()
+  } else {
+    tab.point_at(target, x, y)
+    tab.pointer_down()
+    wait(held_for)
+    tab.pointer_up()
+  }
+}
+
+// Holds the dough for a second, and returns whether there are seeds there afterward.
+fn shakes_seeds(tab: BrowserTab, is_touch: Bool) -> Bool {
+  press(tab, is_touch, css("canvas"), 180, 225, held_for: 1s)
+  look(tab)
+  not seeds_near(tab, 175, 225).is_empty()
+}
+
+test "a double click or tap beside the shelf closes it, and only a later press shakes seeds" {
+  set_time_limit(20m)
+  (tab, is_touch) = (open_with_seeds(), each(false, true))
+  open_shelf(tab)
+  press(tab, is_touch, css(".shelf"), -60, 225)
+  wait(100ms)
+  expect not tab.is_visible("Your loaves")
+  expect not shakes_seeds(tab, is_touch)
+  expect shakes_seeds(tab, is_touch)
+}
