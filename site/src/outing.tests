@@ -1,6 +1,6 @@
 import test_tabs { BrowserTab, css, wait }
 import ./app { look, open_world, seeds_near }
-import ./shelf { open_shelf }
+import ./shelf { open_shelf, sample_file, shelve, visit }
 
 with test_tabs
 
@@ -43,4 +43,40 @@ test "a double click or tap beside the shelf closes it, and only a later press s
   expect not tab.is_visible("Your loaves")
   expect not shakes_seeds(tab, is_touch)
   expect shakes_seeds(tab, is_touch)
+}
+
+// These are all the things over the dough that a click takes away.
+type Cover = shelf_edge | shelf_button | visit_button | van_button
+
+fn click_away(tab: BrowserTab, cover: Cover, is_touch: Bool) {
+  if cover == :van_button {
+    for key in ["left", "right"] { tab.press(key) }
+    wait(500ms)
+  } else {
+    open_shelf(tab)
+  }
+
+  if cover == :visit_button { visit(tab, "Jan 8, 2027, 9:30 AM") }
+  match cover {
+    :shelf_edge => press(tab, is_touch, css(".shelf"), -60, 225, held_for: 600ms)
+    :shelf_button | :visit_button => press(tab, is_touch, "Back to today", 20, 10)
+    :van_button => press(tab, is_touch, "Back to the van", 20, 10)
+  }
+}
+
+test "no tool is used for half a second after any click that uncovers the dough, unlike Escape" {
+  set_time_limit(30m)
+  tab = open_with_seeds()
+  _ = shelve(tab, "2027-01-08T09:30:00Z", sample_file())
+  for cover in Cover.all {
+    for (is_touch, gap) in [(false, 450ms), (true, 50ms)] {
+      click_away(tab, cover, is_touch)
+      wait(gap)
+      expect (cover, shakes_seeds(tab, is_touch)) == (cover, false)
+    }
+  }
+
+  open_shelf(tab)
+  tab.press("escape")
+  expect shakes_seeds(tab, false)
 }
