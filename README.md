@@ -12,6 +12,8 @@ Dough escapes from a bread van and rises over the causeway behind it, while you 
 | 4 | Slash | A cut opens into a bubbly leaf. The blade is good for 80 cuts a day, and a stroke makes one each time it crosses four paces of dough or more, or every 160 paces along it. A narrower crossing may make none. |
 | 5 | Look | Drag to look around. The wheel, two fingers, the right button and the arrow keys do so with any tool. |
 
+A press uses no tool if it begins within half a second of the click or tap that closed the shelf, left a visit or chose "Back to the van", so a double click can't spoil the loaf.
+
 With no mouse, Tab to the ring in the middle of the window. Hold Space to use the tool there, and drag it with the arrow keys.
 
 The van is about twelve paces long. A cut stops at most two paces short of each edge, and is unbroken while the stroke stays two paces inside. A stroke that doubles back, as a ring or a W does, opens into an even band with round ends, so that the drawing shows. Any other opens into a leaf. While the van is out of sight during the crossing, a marker at the window's edge points to it. If you've moved the camera when the baking ends, it stays until you choose "Back to the tour", or the next morning comes.
@@ -81,7 +83,7 @@ The proofs cover one piece at a time: a *step* of time, one press or move, or on
 - A ring keeps its hole and a W its notches, and a slash that's shaky, bowed or hooked still opens into a wide leaf.
 - The marker is on the window's edge, and points to the van.
 - In the 7 and 17 ms steps of a real screen, the dough rises and twists as it does in longer ones, a dent springs back, and flicks at a rock or the van break none of the rules above. These tests run the GPU's loops on the CPU. The page's own take steps of 250 ms or more.
-- A pinch whose fingers land within 150 ms of each other uses no tool, and the keys can use any.
+- A pinch whose fingers land within 150 ms of each other uses no tool, and nor does the second half of a double click that uncovers the dough. The keys can use any.
 - The sun reaches all of the loaf, gulls land only on bread, and they leave none.
 - The picture follows the rules. app.tests plays a whole day on a software GPU, and looks for the van, the dough, a dent, seeds, a leaf, posts, a rock, the village, the crust and the gulls. On another day it makes a fold, a leaf and a patch of each kind of seed, and sees them baked in place, eaten, missing from the next morning's dough, and whole again on a visit.
 - toolbar.tests and sesame.tests choose seeds by key, by touch and on a phone, and look for sesame on raw dough and on the sea. Its teardrop shape was only checked by eye.

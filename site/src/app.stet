@@ -140,6 +140,7 @@ view Page() {
   <main
     class="light"
     on.keydown={toolbar.press_key(event, @today.phase == :crossing and @has_gpu != false)}
+    on.pointerup={if outing.is_away { controls.hold_off_tools(event) }}
   >
     <canvas
       role="img"

@@ -21,7 +21,7 @@ pub fn take_left_behind() -> List<Input> { replace(edit @left_behind, []) }
 
 pub fn leave_today() { @left_behind.append(@unheard.let_go()) }
 
-pub fn forget_unheard() { @unheard = Inbox() }
+pub fn forget_unheard() { _ = @unheard.let_go() }
 
 pub fn send(input: Input) { @unheard.send(input) }
 
@@ -34,6 +34,8 @@ pub fn choose(chosen: Tool?) {
 pub fn press(event: PointerEvent, is_soft: Bool) {
   @unheard.press(event, if is_soft { @tool } else { none })
 }
+
+pub fn hold_off_tools(release: PointerEvent) { @unheard.hold_off_tools(release) }
 
 pub fn move(event: PointerEvent) { @unheard.move(event) }
 

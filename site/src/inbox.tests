@@ -83,3 +83,18 @@ test "letting go gives up a finger that's still in doubt, and forgets that it's 
   inbox.move(finger(1, 300, 1020))
   expect inbox.take_inputs(2000).is_empty()
 }
+
+test "a press uses no tool if it begins within half a second of a click that's held off" (
+  tool: Tool,
+  touch: Bool,
+) {
+  var inbox = Inbox()
+  gap = each(0.0, 100, 500, 501, 1000)
+  inbox.hold_off_tools(finger(1, 100, 1000))
+  _ = inbox.let_go()
+  inbox.press(PointerEvent { ..finger(1, 100, 1000 + gap), touch }, tool)
+  inbox.move(finger(1, 200, 3000))
+  heard = inbox.take_inputs(3000)
+  expect presses(heard) == (if gap > 500 { 1 } else { 0 })
+  expect not heard.any(input => input is :look(_, _, _))
+}

@@ -120,7 +120,11 @@ view Unkept() {
 }
 
 view Follow(phase: Phase) {
-  <button class="follow small" on.click={controls.send(:follow)}>
+  <button
+    class="follow small"
+    on.pointerup={controls.hold_off_tools(event)}
+    on.click={controls.send(:follow)}
+  >
     <Icon name={icons.video}/>
     if phase == :crossing { "Back to the van" } else { "Back to the tour" }
   </button>
