@@ -47,12 +47,9 @@ pub fn Dough.new(whim: F32, length: F32 = coast.causeway_length) -> Dough {
   }
 }
 
-// Each morning's dough falls in a shape of its own.
-pub fn Dough.after(yesterday: Ribbon) -> Dough { Dough(yesterday.whim + 1) }
-
 // All of a Dough, with nothing on the GPU.
 pub type SavedDough {
-  pub readonly fallen: Ribbon,
+  fallen: Ribbon,
   body: SavedSheet,
   pub readonly seeds: SavedSeeds,
   pub readonly door: F32,
@@ -78,6 +75,11 @@ pub fn SavedDough.restore(self) -> Dough {
   (body, seeds) = (@body.restore(), @seeds.restore())
   Dough { fallen, body, seeds, door, cuts, dents, gluten, hems, pockets, next_pocket }
 }
+
+// Each morning's dough falls in a shape of its own.
+pub fn Dough.tomorrow(self) -> Dough { Dough(@fallen.whim + 1) }
+
+pub fn SavedDough.tomorrow(self) -> Dough { Dough(@fallen.whim + 1) }
 
 // How many seconds ago the dough that fell this far east did so.
 fn Dough.age_at(self, x: F32) -> F32 { (@door - x) / paces_a_second }

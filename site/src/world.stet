@@ -93,7 +93,7 @@ pub fn SavedWorld.restore(self, latest: Day) -> World {
   } else if latest.phase != :crossing {
     (latest, @loaf.restore())
   } else {
-    (Day(), Dough.after(@loaf.fallen))
+    (Day(), @loaf.tomorrow())
   }
 
   World { today, loaf, flock: gulls.flock(), camera: @camera }
@@ -251,7 +251,7 @@ fn World.step(edit self, time: Tick) {
   }
 
   if phase == :homeward and @today.phase == :crossing {
-    (@loaf, @flock) = (Dough.after(@loaf.fallen), gulls.flock())
+    (@loaf, @flock) = (@loaf.tomorrow(), gulls.flock())
   }
 
   if @today.phase != :crossing { @hand = none }
