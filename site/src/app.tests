@@ -322,6 +322,25 @@ test "the crossing goes on, with its seeds, if the browser takes its GPU away" {
   expect any x in [150, 170, 190] { seeds_near(tab, x, 150).size > 15 }
 }
 
+// How much of a row near the top of the window is the mainland's grass.
+fn grass_along(tab: BrowserTab) -> Int {
+  List.filled_by(48, k => color(tab, k * 10, 40)).count(c => is_grass(c))
+}
+
+test "a camera that was moved since the crossing's last copy stays there if the GPU is lost" {
+  set_time_limit(20m)
+  tab = open_world()
+  tab.press("5")
+  wait(1s)
+  drag(tab, (100, 100), (400, 100))
+  look(tab)
+  grass = grass_along(tab)
+  wait(2s)
+  lose_gpu(tab)
+  look(tab)
+  expect tab.is_visible("Back to the van") and grass > 20 and (grass_along(tab) - grass).abs() <= 1
+}
+
 // Puts two fingers down `from` pixels to each side of a place, and moves them to `to` pixels on
 // each side of the window's middle.
 fn pinch(tab: BrowserTab, x: F64, y: F64, from: F64, to: F64) {
@@ -454,18 +473,20 @@ test "a fold, a leaf and both seeds are baked in place, are all eaten, and stay 
   expect toasted_sesame(tab) < 5 and roughness(tab, 358, 150) > 800
   expect leaf == [true, true, true, true, false, false, false, false]
 
-  // Wherever the day has got to, a browser that takes its GPU away changes none of this.
+  // Wherever the day has got to, a browser that takes its GPU away changes none of this, nor the
+  // camera that was placed during the baking.
   lose_gpu(tab)
   wait(14s)
   lose_gpu(tab)
-  look_at_stretch(tab)
+  look(tab)
+  expect news(tab) == "A mile of bread, and no hurry." and tab.is_visible("Back to the tour")
   expect_baked(tab, edge, leaf, seeds)
 
   tab.click("Let in the gulls")
   wait(20s)
   lose_gpu(tab)
   wait(18s)
-  look_at_stretch(tab)
+  look(tab)
   expect north_edge(tab).all(y => y is none) and is_sea(color(tab, 240, 40))
   expect every x in 50..170 by 10 { is_road(color(tab, x, 195)) }
   expect seeds_near(tab, 430, 108).is_empty() and seeds_near(tab, 120, 30).is_empty()
@@ -477,6 +498,7 @@ test "a fold, a leaf and both seeds are baked in place, are all eaten, and stay 
   wait(65s)
   lose_gpu(tab)
   wait(4s)
+  expect not tab.is_visible("Back to the van")
   look_at_stretch(tab)
   morning = north_edge(tab)
   expect morning.all(y => y is not none) and not has_fold(morning)

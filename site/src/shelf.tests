@@ -1,7 +1,9 @@
 import crc
 import test_tabs { BrowserTab, TestColor, css, in_row, open_tab, wait }
 import time
-import ./app { color, drag, is_crust, look, lose_gpu, news, open_world }
+import ./app {
+  color, drag, has_fold, is_crust, look, look_at_stretch, lose_gpu, news, north_edge, open_world,
+}
 import ./parcel { sample_loaf }
 
 with test_tabs
@@ -156,6 +158,24 @@ test "today stands still for a visit, and neither loaf is touched" {
   expect glance(tab).any(c => is_crust(c))
   tab.click("Back to today")
   expect news(tab) == "1,327 yards to the island" and not glance(tab).any(c => is_crust(c))
+}
+
+test "a camera that's moved on a visit stays there if the GPU is lost, but not for the next visit" {
+  set_time_limit(30m)
+  tab = open_world()
+  tab.set_frame_rate(2)
+  _ = shelve(tab, "2027-01-08T09:30:00Z", sample_file())
+  open_shelf(tab)
+  visit(tab, "Jan 8, 2027, 9:30 AM")
+  look_at_stretch(tab)
+  edge = north_edge(tab)
+  lose_gpu(tab)
+  look(tab)
+  expect tab.is_visible("Back to the tour") and has_fold(edge) and north_edge(tab) == edge
+
+  open_shelf(tab)
+  visit(tab, "Jan 8, 2027, 9:30 AM")
+  expect not tab.is_visible("Back to the tour")
 }
 
 test "a damaged loaf says so, and harms neither the others nor the page's opening" {
