@@ -6,7 +6,7 @@ import icons { Icon }
 import locale
 import router
 import widgets/dialog
-import ./camera { Bearing }
+import ./camera { Bearing, Camera }
 import ./controls
 import ./day { Day, Tick }
 import ./headline { Headline }
@@ -33,8 +33,7 @@ var has_gpu: Bool? = none
 var has_opened = false
 var saved: SavedWorld? = none
 var today = Day()
-var is_camera_free = false
-var is_visitor_off_tour = false
+var todays_camera = Camera(1)
 var is_blade_blunt = false
 var van_bearing: Bearing? = none
 
@@ -71,7 +70,7 @@ task play {
   run while @has_opened and @has_gpu == true and @screen is some(canvas)
 
   var world = if @saved is some(saved) {
-    saved.restore(@today)
+    saved.restore(@today, @todays_camera)
   } else {
     World(fit_to_window(canvas))
   }
@@ -106,15 +105,14 @@ task play {
 task visit {
   run while @has_gpu == true and @screen is some(canvas) and outing.place is :visit(loaf)
 
-  @is_visitor_off_tour = false
-  var world = loaf.baked.value.restore(Day.waiting())
+  var world = loaf.baked.value.restore(Day.waiting(), outing.visitors_camera)
   var last_frame = await Window.next_frame()
   loop {
     now = await Window.next_frame()
     world.camera.aspect = fit_to_window(canvas)
     world.look_around(controls.take_inputs(now), time_between(last_frame, now))
     last_frame = now
-    @is_visitor_off_tour = world.camera.is_free
+    outing.note_camera(world.camera)
     picture.draw(world, canvas)
   }
 }
@@ -125,7 +123,7 @@ fn time_between(last_frame: F64, now: F64) -> Tick {
 
 fn show_news(world: World) {
   @today = world.today
-  @is_camera_free = world.camera.is_free
+  @todays_camera = world.camera
   @is_blade_blunt = world.loaf.has_blunted_blade()
   @van_bearing = world.van_bearing()
 }
@@ -157,14 +155,14 @@ view Page() {
     if outing.place is :visit(loaf) {
       <Headline news="Baked {locale.date_time(loaf.label.arrival)}"/>
       <VisitBar
-        is_camera_free={@is_visitor_off_tour}
+        is_camera_free={outing.visitors_camera.is_free}
         sitter={if @has_gpu == true { loaf } else { none }}
       />
     } else if @has_gpu != false {
       <Headline news={headline.news_of(@today)}/>
       <Toolbar
         phase={@today.phase}
-        is_camera_free={@is_camera_free}
+        is_camera_free={@todays_camera.is_free}
         is_blade_blunt={@is_blade_blunt}
         sitter={if @has_gpu == true { keeper.todays } else { none }}
       />

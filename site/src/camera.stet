@@ -26,7 +26,7 @@ pub type Camera {
   is_watching: Bool = false,
   framing: Framing = whole_loaf,
   eagerness: F32 = 1,
-  phase: Phase = :crossing,
+  pub readonly phase: Phase = :crossing,
   phase_seconds: F32 = 0,
 }
 
@@ -70,6 +70,11 @@ pub fn Camera.follow(edit self) { (@is_free, @is_watching) = (false, false) }
 
 // The camera waits while the dough is held, or it would drag the hand along.
 pub fn Camera.step(edit self, today: Day, seconds: F32, is_held: Bool = false) {
+  // A camera that's been put somewhere stays there for the rest of the phase.
+  claim if old @is_free and old @phase == today.phase {
+    @is_free and identical(@framing, old @framing)
+  }
+
   // The end of the baking never takes the camera from where it was put.
   claim if old @is_free and old @phase == :baking and today.phase != :crossing {
     @is_free and identical(@framing, old @framing)

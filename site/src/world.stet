@@ -75,7 +75,7 @@ pub fn SavedWorld.is_behind(self, world: World) -> Bool {
 
 // Once the van has arrived the loaf doesn't change, so the day goes on from the `latest` moment.
 // If that's a crossing, it's the next morning's, which hasn't been copied yet.
-pub fn SavedWorld.restore(self, latest: Day) -> World {
+pub fn SavedWorld.restore(self, latest: Day, camera: Camera) -> World {
   // A finished loaf never turns the day back, and is only on the road until the morning.
   claim if @today.phase != :crossing {
     if latest.phase != :crossing {
@@ -87,6 +87,10 @@ pub fn SavedWorld.restore(self, latest: Day) -> World {
 
   // An unfinished one carries on from where it was copied.
   claim if @today.phase == :crossing { identical(result.today, @today) }
+
+  // The camera shows what it last did, however old the copy is, and no change of phase awaits it.
+  claim identical(result.camera.view(), camera.view()) and result.camera.is_free == camera.is_free
+  claim result.camera.phase == result.today.phase
 
   (today, loaf) = if @today.phase == :crossing {
     (@today, @loaf.restore())

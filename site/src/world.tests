@@ -1,6 +1,7 @@
 import math { pi }
 import shading { direction, vec2 }
 import ./cut { Cut }
+import ./day { Phase }
 import ./dough { covers, expect_crossings_cut, has_cuts_on_dough, is_in_one_piece, width_of }
 import ./seeds { Kind }
 
@@ -99,7 +100,7 @@ test "a world that's saved and restored carries on exactly as it would have" {
   set_time_limit(120s)
   var world = twenty_seconds_out()
   for tool in tools { drag(edit world, tool, 30, 45) }
-  var restored = (await world.save()).restore(world.today)
+  var restored = (await world.save()).restore(world.today, world.camera)
   for _ in 0..2 {
     expect_alike(world, restored)
     for tool in tools {
@@ -125,7 +126,8 @@ test "a crossing is saved every ten seconds unless it's held, and a finished loa
   expect saved.is_behind(world)
   saved = await world.save()
   for _ in 0..20 { await world.play([], 1000) }
-  expect not saved.is_behind(world) and saved.restore(world.today).today.phase == :admiring
+  expect not saved.is_behind(world)
+    and saved.restore(world.today, world.camera).today.phase == :admiring
   expect saved.is_behind(twenty_seconds_out())
 }
 
@@ -143,11 +145,28 @@ test "a GPU that's lost before the morning has been saved doesn't bring back yes
   drag(edit world, :slash, 30, 40)
   drag(edit world, :seeds(:poppy), 30, 40)
   arrived = play_until_morning(edit world)
-  expect arrived.restore(arrived.today).loaf.cuts.size == 1
+  expect arrived.restore(arrived.today, world.camera).loaf.cuts.size == 1
 
-  back = arrived.restore(world.today)
+  back = arrived.restore(world.today, world.camera)
   expect back.today == Day() and back.loaf.cuts.is_empty() and back.loaf.seeds.count() == 0
   expect back.loaf.fallen == world.loaf.fallen and arrived.is_behind(back)
+}
+
+test "a camera that's placed at any time of day is still there a while after a lost GPU" {
+  set_time_limit(5m)
+  var world = about_to_arrive(), saved = await world.save()
+  phase = Phase.all[each(0..5)]
+  while world.today.phase != phase {
+    await world.play([:let_gulls_in], 1000)
+
+    // In the baking's first frame, the only copy is still the crossing's.
+    if saved.is_behind(world) and phase != :baking { saved = await world.save() }
+  }
+
+  await world.play([:look(vec2(0.2, 0.5), Vec2.zero(), 3)], 0)
+  var back = saved.restore(world.today, world.camera)
+  await back.play([], 500)
+  expect back.camera.is_free and back.camera.view() == world.camera.view()
 }
 
 test "a van that a held hand loses is marked on the right, but only until it arrives" {
