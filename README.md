@@ -69,7 +69,7 @@ The proofs cover one piece at a time: a *step* of time, one press or move, or on
 - While today stands still, the van doesn't move, and nothing bakes or is eaten. A slash that you were drawing is finished first. After that and anything else that you did before leaving, the dough and the camera stay as they are.
 - A visit changes only its own camera and clock, whatever is pressed.
 
-**Proved of the camera** (camera.stet): if you've moved it during the baking, the end of the baking doesn't move it. That it then stays is only tested.
+**Proved of the camera** (camera.stet and world.stet): once you've moved it, no step moves it during the same part of the day, and nor does the end of the baking. That it then stays through the gulls is only tested. A world that's put back from a copy shows just what the camera that it's given did. That the page gives it the latest camera after a lost GPU is only tested.
 
 **Checked on every step** (cut.stet): a cut is at least 2.5 paces long, and 0.4 wide everywhere but at its tips. It's proved that no cut escapes this check, and one that would fail it keeps its last shape. That a squashed cut is stretched out again, and so goes on moving with the dough, is only tested, and so is there being dough under it.
 
@@ -92,7 +92,7 @@ The proofs cover one piece at a time: a *step* of time, one press or move, or on
 
 The dough is held together by strands: the gluten down its middle, and a hem just inside each edge. They have three limits. A sliver from outside a hem, most likely from under a rock, can still come away, and its seeds may hop to dough nearby. A cut on a very thin coil, or at the very edge, can come to overhang it by a pace or so. And a cut has only 200 knots, so one that's kneaded hard for long enough can cut a corner over the sea, where it doesn't show.
 
-If the browser takes the GPU away, the day goes on from a copy in memory. One is made when the van arrives, so a finished loaf comes back whole. Before that, one is made every ten seconds, or as soon after as the dough is let go, and what was done since is lost. Each takes a few frames. A morning that has no copy yet begins again, with fresh dough. A reload loses a crossing that's under way. Storing a loaf takes about a second from the arrival.
+If the browser takes the GPU away, the day goes on from a copy in memory. One is made when the van arrives, so a finished loaf comes back whole. Before that, one is made every ten seconds, or as soon after as the dough is let go, and what was done since is lost. Each takes a few frames. A morning that has no copy yet begins again, with fresh dough. The camera carries on from where it was, and one that you've placed keeps its place and zoom, on a visit too. A reload loses a crossing that's under way. Storing a loaf takes about a second from the arrival.
 
 It hasn't been run on a real GPU, so its frame rate there is unknown. Packing a loaf on arrival, or unpacking one for a visit, holds up the page for a moment: turning one into bytes or back took 100 to 150 ms here.
 
@@ -105,4 +105,4 @@ It's all in site/src, and world.stet is the place to start.
 - **The shelf.** shelf.stet stores loaves, as parcel.stet lays them out, and keeper.stet looks after today's. outing.stet says where the person is, and portrait.stet draws a whole loaf. The types that are stored are recorded in saved/, so run `stet accept` after changing one.
 - **The page** is app.stet, controls.stet, toolbar.stet, headline.stet, marker.stet and shelf_list.stet. inbox.stet turns pointers and keys into the world's inputs. The page uses Stet's look, icons, tooltips, shortcuts, dialog and extra/gestures. It doesn't use extra/zoomable, which would scale the finished canvas and take the drags that the tools need. Nor does it use a toast for the notice, since that could be dismissed while the loaf is still unkept, or extra/data_table for the shelf, which has no columns to sort or filter. The choice of seeds is two buttons like the tools', since a radio group would take the camera's arrow keys.
 
-To check it, run `stet prove` and `stet test`. The tests take about half an hour, as the page's draw in software. They leave out `stet build && slow/mishaps.py`, which holds up the GPU and the disk at chosen moments, as a page test can't. It takes some ten minutes.
+To check it, run `stet prove` and `stet test`. The tests take about half an hour, as the page's draw in software. They leave out `stet build && slow/mishaps.py`, which holds up the storing of a loaf, or loses the GPU in a chosen frame, as a page test can't. It takes some ten minutes.

@@ -69,10 +69,11 @@ task warn {
 task play {
   run while @has_opened and @has_gpu == true and @screen is some(canvas)
 
+  @todays_camera.aspect = fit_to_window(canvas)
   var world = if @saved is some(saved) {
     saved.restore(@today, @todays_camera)
   } else {
-    World(fit_to_window(canvas))
+    World(@todays_camera)
   }
 
   var last_frame = await Window.next_frame()

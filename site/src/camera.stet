@@ -68,6 +68,9 @@ pub fn Camera.look(edit self, at: Vec2, by: Vec2, scale: F32) {
 
 pub fn Camera.follow(edit self) { (@is_free, @is_watching) = (false, false) }
 
+// A day that's put back in another phase hasn't moved on, so that doesn't take the camera back.
+pub fn Camera.in_phase(self, phase: Phase) -> Camera { Camera { ..self, phase } }
+
 // The camera waits while the dough is held, or it would drag the hand along.
 pub fn Camera.step(edit self, today: Day, seconds: F32, is_held: Bool = false) {
   // A camera that's been put somewhere stays there for the rest of the phase.

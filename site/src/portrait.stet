@@ -22,8 +22,7 @@ expect Camera(aspect).bearing_of(shading.vec2(coast.causeway_length, flow.side_b
 
 // The canvas that the GPU draws on can't be relied on to give its pixels back, so they're copied.
 fn draw(loaf: Loaf, width: Int) -> OffscreenCanvas {
-  var world = loaf.baked.value.restore(Day.waiting(), Camera(aspect))
-  world.camera = Camera(aspect)
+  world = loaf.baked.value.restore(Day.waiting(), Camera(aspect))
   height = width / aspect
   easel = document.create_element("canvas")
   easel.width = width

@@ -39,21 +39,18 @@ pub type World {
   // The jar hasn't been shaken for longer than the van has been driving.
   claim if @today.phase == :crossing { @loaf.seeds.shaken * day.van_speed <= @today.spilled() }
 
-// `aspect` is the window's width over its height.
-pub fn World.new(aspect: F32) -> World {
-  var world = World { today: Day(), loaf: Dough(1), flock: gulls.flock(), camera: Camera(aspect) }
+pub fn World.new(take camera: Camera) -> World {
+  var world = World { today: Day(), loaf: Dough(1), flock: gulls.flock(), camera }
   for _ in 0..head_start { world.step(1000) }
   world
 }
 
 // What it takes to carry on with a day, if the browser takes its GPU away.
-pub type SavedWorld { pub readonly today: Day, pub readonly loaf: SavedDough, camera: Camera }
+pub type SavedWorld { pub readonly today: Day, pub readonly loaf: SavedDough }
   claim identical(@loaf.door, coast.paces(@today.spilled()))
   claim if @today.phase == :crossing { @loaf.seeds.shaken * day.van_speed <= @today.spilled() }
 
-pub fn World.save(self) -> SavedWorld {
-  SavedWorld { today: @today, loaf: await @loaf.save(), camera: @camera }
-}
+pub fn World.save(self) -> SavedWorld { SavedWorld { today: @today, loaf: await @loaf.save() } }
 
 // A day on which this loaf is baked and waiting. It's none unless the loaf reaches the island.
 pub fn SavedWorld.waiting(take loaf: SavedDough) -> SavedWorld? {
@@ -63,7 +60,7 @@ pub fn SavedWorld.waiting(take loaf: SavedDough) -> SavedWorld? {
   }
 
   if loaf.door != coast.causeway_length { return none }
-  SavedWorld { today: Day.waiting(), loaf, camera: Camera(1) }
+  SavedWorld { today: Day.waiting(), loaf }
 }
 
 // Saving takes a few frames, so it's seldom done, and never while a hand would feel it.
@@ -88,7 +85,7 @@ pub fn SavedWorld.restore(self, latest: Day, camera: Camera) -> World {
   // An unfinished one carries on from where it was copied.
   claim if @today.phase == :crossing { identical(result.today, @today) }
 
-  // The camera shows what it last did, however old the copy is, and no change of phase awaits it.
+  // The camera shows what it last did, however old the copy is, and has no phase to catch up with.
   claim identical(result.camera.view(), camera.view()) and result.camera.is_free == camera.is_free
   claim result.camera.phase == result.today.phase
 
@@ -100,7 +97,7 @@ pub fn SavedWorld.restore(self, latest: Day, camera: Camera) -> World {
     (Day(), @loaf.tomorrow())
   }
 
-  World { today, loaf, flock: gulls.flock(), camera: @camera }
+  World { today, loaf, flock: gulls.flock(), camera: camera.in_phase(today.phase) }
 }
 
 spec fn is_fresh(loaf: Dough) -> Bool {

@@ -165,7 +165,7 @@ test "a camera that's placed at any time of day is still there a while after a l
 
   await world.play([:look(vec2(0.2, 0.5), Vec2.zero(), 3)], 0)
   var back = saved.restore(world.today, world.camera)
-  await back.play([], 500)
+  await back.play([], 200)  // This is too soon for the van to arrive, which takes the camera back.
   expect back.camera.is_free and back.camera.view() == world.camera.view()
 }
 
