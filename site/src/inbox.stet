@@ -14,12 +14,12 @@ const double_click_gap = 500.0
 const sight = vec2(0.5, 0.5)
 
 // A finger that has just landed may be the first of a pinch, so what it does is `in_doubt` until
-// the time `sure_at`, or until it's lifted. No press uses a tool until `tools_ready_at`.
+// the time `sure_at`, or until it's lifted. Tools were last held off at `held_off_at`.
 pub type Inbox {
   inputs: List<Input> = [],
   in_doubt: List<Input> = [],
   sure_at: F64 = 0,
-  tools_ready_at: F64 = 0,
+  held_off_at: F64? = none,
   pointers: Pointers = Pointers.new(),
   is_looking: Bool = false,
   is_space_down: Bool = false,
@@ -34,7 +34,7 @@ pub fn Inbox.take_inputs(edit self, now: F64) -> List<Input> {
 
 // All that's still unheard, and then a lift. The pointers and keys that are down are forgotten.
 pub fn Inbox.let_go(edit self) -> List<Input> {
-  last = replace(edit self, Inbox { tools_ready_at: @tools_ready_at })
+  last = replace(edit self, Inbox { held_off_at: @held_off_at })
   last.inputs + last.in_doubt + [Input.lift]
 }
 
@@ -43,9 +43,7 @@ fn Inbox.end_doubt(edit self) { @inputs.append(replace(edit @in_doubt, [])) }
 pub fn Inbox.send(edit self, input: Input) { @inputs.push(input) }
 
 // This click or tap may take away what it landed on, and leave the dough under a second one.
-pub fn Inbox.hold_off_tools(edit self, release: PointerEvent) {
-  @tools_ready_at = release.time_stamp + double_click_gap
-}
+pub fn Inbox.hold_off_tools(edit self, release: PointerEvent) { @held_off_at = release.time_stamp }
 
 // A second finger or another button moves the camera, and so does any drag with no tool.
 pub fn Inbox.press(edit self, event: PointerEvent, tool: Tool?) {
@@ -53,7 +51,8 @@ pub fn Inbox.press(edit self, event: PointerEvent, tool: Tool?) {
   @pointers.press(event)
   @is_looking = tool is none or @pointers.count() > 1 or event.button != 0
   @in_doubt.clear()
-  if tool is some(held) and not @is_looking and event.time_stamp > @tools_ready_at {
+  is_too_soon = @held_off_at is some(click) and event.time_stamp <= click + double_click_gap
+  if tool is some(held) and not @is_looking and not is_too_soon {
     @in_doubt.push(:press(held, place_of(event)))
     if event.touch { @sure_at = event.time_stamp + pinch_gap } else { @end_doubt() }
   } else {

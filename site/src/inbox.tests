@@ -38,10 +38,11 @@ test "one finger's tap or drag is heard whole, in order and soon" (tool: Tool, h
   expect heard == [:press(tool, vec2(0.25, 0.5)), :move(vec2(0.5, 0.5)), :lift]
 }
 
-test "a mouse is heard at once" {
+test "a mouse is heard at once, even as the page opens" {
   var inbox = Inbox()
-  inbox.press(PointerEvent { ..finger(1, 100, 1000), touch: false }, :knead)
-  expect presses(inbox.take_inputs(1000)) == 1
+  now = each(0.0, 1000)
+  inbox.press(PointerEvent { ..finger(1, 100, now), touch: false }, :knead)
+  expect presses(inbox.take_inputs(now)) == 1
 }
 
 test "the keys can do with any tool what a mouse can" (tool: Tool, arrows: List<u8>) {
