@@ -69,7 +69,7 @@ The proofs cover one piece at a time: a *step* of time, one press or move, or on
 - While today stands still, the van doesn't move, and nothing bakes or is eaten. A slash that you were drawing is finished first. After that and anything else that you did before leaving, the dough and the camera stay as they are.
 - A visit changes only its own camera and clock, whatever is pressed.
 
-**Proved of the camera** (camera.stet and world.stet): once you've moved it, no step moves it during the same part of the day, and nor does the end of the baking. That it then stays through the gulls is only tested. A world that's put back from a copy shows just what the camera that it's given did. That the page gives it the latest camera after a lost GPU is only tested.
+**Proved of the camera** (camera.stet and world.stet): once you've moved it, and until you send it back, no step moves it during the same part of the day, and nor does the end of the baking. That it then stays through the gulls is only tested. A world that's put back from a copy shows just what the camera that it's given did. That the page gives it the latest camera after a lost GPU is only tested.
 
 **Checked on every step** (cut.stet): a cut is at least 2.5 paces long, and 0.4 wide everywhere but at its tips. It's proved that no cut escapes this check, and one that would fail it keeps its last shape. That a squashed cut is stretched out again, and so goes on moving with the dough, is only tested, and so is there being dough under it.
 
