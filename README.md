@@ -30,9 +30,9 @@ The van is about twelve paces long. A cut stops at most two paces short of each 
 
 - **Keeping.** When the van arrives, the loaf goes on a shelf in this browser, once. All of its tabs share the shelf. A loaf comes back just as it was baked, and the page removes one only when you throw it away.
 - **Opening.** If the newest loaf has never had the gulls let in, and can be read, the page opens on it. Otherwise it's a new morning.
-- **A browser that's full,** or refuses, loses nothing that it has. Until the gulls are let in, the page says that this loaf isn't kept, and offers "Try again".
+- **A browser that's full,** or refuses, loses nothing that it has. Until the gulls are let in, the page says that this loaf isn't kept, and offers "Try again". "Let in the gulls" doesn't ask first, even of a loaf that isn't kept.
 - **Leaving.** From the van's arrival until the loaf is on the shelf, the browser asks before the page is reloaded, closed or left, even from the shelf or a visit. If the loaf is refused, that lasts until "Try again" keeps it or the gulls are let in. It asks at no other time. A browser may leave the question out, as a phone often does, and as most do if you've never touched the page.
-- **"Shelf"** lists the loaves, newest first, by the time of their arrival in this device's time zone. "Throw away" asks first. Today's loaf then stays on the causeway, and isn't kept again. A loaf that can't be read says so, and can be thrown away.
+- **"Shelf"** lists the loaves, newest first, by the time of their arrival in this device's time zone. "Throw away" asks first. Today's loaf then stays on the causeway, and isn't kept again. A loaf that can't be read says so, and can be thrown away. An older version of the page may say that of a sound loaf that a newer one kept.
 - **Visiting.** Choose a loaf to see it on the causeway, where no tool or gull can reach it. "Back to today" or Escape leaves the shelf or the visit. While either is open, today stands still, once any tool has been let go.
 - **"Save picture",** while admiring or visiting, downloads a PNG of the whole loaf that's 2,400 pixels wide, and is named for the arrival.
 
