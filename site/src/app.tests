@@ -1,65 +1,30 @@
 import clock { FakeClock }
-import test_tabs { BrowserTab, TestColor, css, open_blank_tab, open_tab, role, wait }
+import test_tabs { BrowserTab, TestColor, css, open_tab, role, wait }
+import ./helpers/player {
+  drag, frame_stretch, look, look_at_stretch, lose_gpu, marked, news, open_shelf, open_world, point,
+  reload, times, visit,
+}
+import ./helpers/pixels {
+  across, brightness, color, crumb, has_fold, is_crust, is_dough, is_grass, is_near, is_pale_gold,
+  is_road, is_sea, is_seed, is_van, north_edge, roughness, seeds_near,
+}
 import ./parcel
-import ./shelf { open_shelf, reload, times, visit }
-import ./toolbar { marked }
 
 with test_tabs
 
-// The window shows 192 paces by 120, so a pace is two and a half pixels.
-pub fn open_world() -> BrowserTab {
-  tab = open_blank_tab()
-  tab.add_gpu()
-  tab.resize(480, 300)
-  tab.set_frame_rate(4)
-  tab.visit("/")
-  tab.set_gpu_drawing(false)
-  tab
-}
-
-// Drawing in software is slow, so a test only draws the frames that it looks at.
-pub fn look(tab: BrowserTab) {
-  tab.set_gpu_drawing(true)
-  wait(500ms)
-  tab.set_gpu_drawing(false)
-}
-
-pub fn color(tab: BrowserTab, x: Int, y: Int) -> TestColor {
-  tab.color_at(css("canvas"), F64(x), F64(y))
-}
-
-pub fn point(tab: BrowserTab, x: Int, y: Int) { tab.point_at(css("canvas"), F64(x), F64(y)) }
-
-pub fn brightness(c: TestColor) -> Int { c.r + c.g + c.b }
-
-pub fn is_sea(c: TestColor) -> Bool { c.g > c.r + 40 and c.g > c.b and c.b > c.r }
-
-fn is_road(c: TestColor) -> Bool {
-  50 < c.r < 130 and (c.g - c.r).abs() < 14 and (c.b - c.r).abs() < 24
-}
-
-fn is_van(c: TestColor) -> Bool { c.r > 150 and c.r > c.g * 5 / 2 and c.r > c.b * 5 / 2 }
-
-fn is_grass(c: TestColor) -> Bool { c.g > c.r > c.b + 20 }
-
 fn shows_van(tab: BrowserTab) -> Bool {
   List.filled_by(60, k => 120 + k).any(y => is_van(color(tab, 398, y)))
-}
-
-fn is_dough(c: TestColor) -> Bool { c.r > 180 and c.r >= c.g > c.r - 40 and c.g > c.b > c.g - 55 }
-
-// How many pixels of a column are raw dough.
-fn dough_across(tab: BrowserTab, x: Int) -> Int {
-  List.filled_by(60, k => k * 5).count(y => is_dough(color(tab, x, y))) * 5
 }
 
 test "dough swells behind the van, and there's none ahead of it" {
   set_time_limit(20m)
   tab = open_world()
   look(tab)
-  expect 10 <= dough_across(tab, 350) <= 25
-  expect dough_across(tab, 150) >= 60
-  expect every x in 350..=385 by 5 { dough_across(tab, x) > 0 }  // It reaches right up to the van.
+  expect 10 <= across(tab, 350, is_dough) <= 25
+  expect across(tab, 150, is_dough) >= 60
+
+  // It reaches right up to the van.
+  expect every x in 350..=385 by 5 { across(tab, x, is_dough) > 0 }
   expect every y in 155..=175 { not is_dough(color(tab, 420, y)) }
 }
 
@@ -105,12 +70,6 @@ test "seeds darken the dough where they're shaken" {
   expect brightness(color(tab, 150, 150)) < 330 and is_dough(color(tab, 180, 150))
 }
 
-// How much the brightness changes from pixel to pixel, along 24 of them.
-pub fn roughness(tab: BrowserTab, left: Int, y: Int) -> Int {
-  row = List.filled_by(24, k => brightness(color(tab, left + k, y)))
-  List.filled_by(23, k => (row[k + 1] - row[k]).abs()).sum()
-}
-
 test "a slash shows as a line, and opens into bubbly crumb" {
   set_time_limit(20m)
   tab = open_world()
@@ -132,12 +91,6 @@ test "a slash shows as a line, and opens into bubbly crumb" {
   expect roughness(tab, 145, 143) > 600
 }
 
-pub fn is_crust(c: TestColor) -> Bool { c.r > 130 and c.r > c.g + 45 and c.g > c.b + 35 }
-
-fn crust_across(tab: BrowserTab, x: Int) -> Int {
-  List.filled_by(60, k => k * 5).count(y => is_crust(color(tab, x, y))) * 5
-}
-
 fn road_across(tab: BrowserTab, x: Int) -> Bool {
   List.filled_by(20, k => 110 + k * 4).any(y => is_road(color(tab, x, y)))
 }
@@ -147,17 +100,6 @@ fn gulls_along(tab: BrowserTab, y: Int) -> Int {
   List.filled_by(60, k => color(tab, 150 + k * 3, y)).count(c => min(c.r, c.b) > 160)
 }
 
-// Whether any pixel within six of a place is of this kind.
-pub fn is_near(tab: BrowserTab, x: Int, y: Int, is_kind: fn(TestColor) -> Bool) -> Bool {
-  for down in -3..=3 {
-    for across in -3..=3 {
-      if is_kind(color(tab, x + across * 2, y + down * 2)) { return true }
-    }
-  }
-
-  false
-}
-
 fn expect_village(tab: BrowserTab) {
   expect is_near(tab, 410, 85, c => c.r > 150 and c.r > c.g + 60)  // A tiled roof.
   expect is_near(tab, 440, 40, c => is_van(c))  // The lighthouse's red bands.
@@ -165,8 +107,6 @@ fn expect_village(tab: BrowserTab) {
   expect roughness(tab, 386, 195) > roughness(tab, 420, 235) * 3  // Trees, and then a lawn.
   expect is_near(tab, 218, 263, c => c.r > c.g + 15 and c.g > c.b)  // A boat's planks.
 }
-
-pub fn news(tab: BrowserTab) -> Text { tab.texts(css("header p")).join("") }
 
 test "a whole day" {
   set_time_limit(60m)
@@ -183,12 +123,12 @@ test "a whole day" {
   expect_village(tab)
   wait(6500ms)
   look(tab)
-  expect crust_across(tab, 320) >= 15 and crust_across(tab, 80) == 0
+  expect across(tab, 320, is_crust) >= 15 and across(tab, 80, is_crust) == 0
 
   wait(7s)
   expect news(tab) == "A mile of bread, and no hurry."
   look(tab)
-  expect every x in [70, 150, 250, 340] { crust_across(tab, x) >= 15 }
+  expect every x in [70, 150, 250, 340] { across(tab, x, is_crust) >= 15 }
   expect gulls_along(tab, 70) == 0 and tab.is_visible("Try again")
 
   tab.click("Let in the gulls")
@@ -196,16 +136,18 @@ test "a whole day" {
   expect news(tab) == "The gulls are clearing the road." and not tab.is_visible("Try again")
   look(tab)
   expect gulls_along(tab, 70) >= 3
-  expect crust_across(tab, 20) == 0 and road_across(tab, 20) and crust_across(tab, 470) >= 40
+  expect across(tab, 20, is_crust) == 0
+    and road_across(tab, 20)
+    and across(tab, 470, is_crust) >= 40
 
   wait(31s)
   expect news(tab) == "The road is clear for tomorrow."
   wait(5s)
   look(tab)
-  expect brightness(color(tab, 60, 280)) < 160 and crust_across(tab, 440) == 0
+  expect brightness(color(tab, 60, 280)) < 160 and across(tab, 440, is_crust) == 0
   wait(34500ms)
   look(tab)
-  expect tab.is_visible("Knead") and shows_van(tab) and dough_across(tab, 150) >= 60
+  expect tab.is_visible("Knead") and shows_van(tab) and across(tab, 150, is_dough) >= 60
 }
 
 fn van_marker() -> Text { role(:img, "The van is this way.") }
@@ -304,12 +246,6 @@ test "seeds can be shaken on with only a keyboard" {
   expect is_dough(color(tab, 240, 150))
 }
 
-// The page finds it again within seven seconds.
-pub fn lose_gpu(tab: BrowserTab) {
-  tab.lose_gpu()
-  wait(7s)
-}
-
 test "the crossing goes on, with its seeds, if the browser takes its GPU away" {
   set_time_limit(20m)
   tab = open_world()
@@ -318,7 +254,7 @@ test "the crossing goes on, with its seeds, if the browser takes its GPU away" {
   wait(10s)
   lose_gpu(tab)
   look(tab)
-  expect shows_van(tab) and dough_across(tab, 100) >= 60
+  expect shows_van(tab) and across(tab, 100, is_dough) >= 60
   expect any x in [150, 170, 190] { seeds_near(tab, x, 150).size > 15 }
 }
 
@@ -341,78 +277,12 @@ test "a camera that was moved since the crossing's last copy stays there if the 
   expect tab.is_visible("Back to the van") and grass > 20 and (grass_along(tab) - grass).abs() <= 1
 }
 
-// Puts two fingers down `from` pixels to each side of a place, and moves them to `to` pixels on
-// each side of the window's middle.
-fn pinch(tab: BrowserTab, x: F64, y: F64, from: F64, to: F64) {
-  tab.finger_down(css("canvas"), x - from, y)
-  tab.finger_down(css("canvas"), x + from, y, finger: 2)
-  tab.finger_move(css("canvas"), 240 - to, 150)
-  tab.finger_move(css("canvas"), 240 + to, 150, finger: 2)
-  tab.finger_up()
-  tab.finger_up(finger: 2)
-}
-
-pub fn drag(tab: BrowserTab, from: (Int, Int), to: (Int, Int), held_for: Duration = 0s) {
-  point(tab, from.0, from.1)
-  tab.pointer_down()
-  point(tab, to.0, to.1)
-  wait(held_for)
-  tab.pointer_up()
-}
-
-// The camera goes by way of its furthest zoom and its south-west corner, so it always ends up
-// showing the very same stretch, near the mainland.
-pub fn frame_stretch(tab: BrowserTab) {
-  tab.press("5")
-  pinch(tab, 240, 150, 200, 5)
-  drag(tab, (10, 200), (470, 80))
-  pinch(tab, 314, 106, 20, 140)
-}
-
-// How far down the window the loaf begins, in each of some columns. It's none where there's no
-// loaf.
-pub fn north_edge(tab: BrowserTab) -> List<Int?> {
-  [60, 170, 200, 215, 240, 265, 285, 310].map(x => {
-    List.filled_by(62, k => k * 2).first_where(y => is_loaf(color(tab, x, y)))
-  })
-}
-
-fn is_loaf(c: TestColor) -> Bool { c.r > c.g > c.b }
-
-pub fn has_fold(edge: [Int?]) -> Bool { edge.any(y => y is some(top) and top < 60) }
-
-// Poppy seeds are slate blue under cloud, and nearer gray in the sun.
-pub fn is_seed(c: TestColor) -> Bool {
-  brightness(c) < 400 and (c.g - c.r).abs() < 20 and c.b > c.g - 15
-}
-
-// This is paler than the crust, and yellower than raw sesame.
-pub fn is_pale_gold(c: TestColor) -> Bool { c.r > 215 and c.g > c.r - 42 and 40 < c.g - c.b < 90 }
-
-// Which of a grid of pixels round a place are poppy seeds.
-pub fn seeds_near(tab: BrowserTab, x: Int, y: Int) -> List<(Int, Int)> {
-  grid = List.filled_by(121, k => (x - 20 + k % 11 * 4, y - 24 + k / 11 * 4))
-  grid.filter(((across, down)) => is_seed(color(tab, across, down)))
-}
-
 // These are 49 pixels from where the sesame is shaken.
 fn sesame_patch(tab: BrowserTab) -> List<TestColor> {
   List.filled_by(49, k => color(tab, 361 + k % 7 * 3, 141 + k / 7 * 3))
 }
 
 fn toasted_sesame(tab: BrowserTab) -> Int { sesame_patch(tab).count(c => is_pale_gold(c)) }
-
-// Which of eight places are bubbly. The first four are just inside the leaf, and the rest outside.
-pub fn crumb(tab: BrowserTab) -> List<Bool> {
-  inside = [(58, 166), (136, 166), (98, 152), (98, 190)]
-  outside = [(14, 166), (182, 166), (98, 126), (98, 216)]
-  (inside[..] + outside).map(((x, y)) => roughness(tab, x, y) > 900)
-}
-
-pub fn look_at_stretch(tab: BrowserTab) {
-  frame_stretch(tab)
-  look(tab)
-}
 
 fn expect_baked(tab: BrowserTab, edge: [Int?], leaf: [Bool], seeds: [(Int, Int)]) {
   expect is_near(tab, 240, 30, c => is_crust(c))

@@ -1,8 +1,10 @@
-import test_tabs { BrowserTab, css, wait }
-import ./app {
-  crumb, drag, frame_stretch, has_fold, look_at_stretch, lose_gpu, news, north_edge, open_world,
+import test_tabs { css, wait }
+import ./helpers/player {
+  drag, frame_stretch, look_at_stretch, lose_gpu, news, open_shelf, open_world, reload, shelved,
+  throw_away, visit,
 }
-import ./shelf { open_shelf, reload, sample_file, shelve, throw_away, times, visit }
+import ./helpers/pixels { crumb, has_fold, north_edge }
+import ./helpers/samples { sample_file, shelve }
 
 with test_tabs
 
@@ -40,13 +42,6 @@ test "a loaf waits through reloads and a lost GPU, until the gulls are let in" {
 }
 
 const notice = "This loaf isn't kept. The browser is full, or has refused it."
-
-fn shelved(tab: BrowserTab) -> List<Text> {
-  open_shelf(tab)
-  listed = times(tab)
-  tab.press("escape")
-  listed
-}
 
 test "a full browser loses nothing, and keeps the loaf once there's room, until it's thrown away" {
   set_time_limit(60m)

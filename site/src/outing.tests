@@ -1,6 +1,7 @@
 import test_tabs { BrowserTab, css, wait }
-import ./app { look, open_world, seeds_near }
-import ./shelf { open_shelf, sample_file, shelve, visit }
+import ./helpers/player { look, open_shelf, open_world, visit }
+import ./helpers/pixels { seeds_near }
+import ./helpers/samples { sample_file, shelve }
 
 with test_tabs
 

@@ -1,7 +1,8 @@
-import test_tabs { TestColor, css, open_blank_tab, wait }
-import ./app { color, is_crust, is_pale_gold, is_sea, is_seed, look }
-import ./png { Image }
-import ./shelf { open_shelf, sample_file, shelve, visit }
+import test_tabs { TestColor, css, wait }
+import ./helpers/player { look, open_shelf, open_world, visit }
+import ./helpers/pixels { color, is_crust, is_pale_gold, is_sea, is_seed }
+import ./helpers/png { Image }
+import ./helpers/samples { sample_file, shelve }
 
 with test_tabs
 
@@ -21,13 +22,7 @@ fn count_around(image: Image, x: Int, y: Int, is_kind: fn(TestColor) -> Bool) ->
 
 test "a phone that's zoomed right in saves a picture of the whole loaf, named by its own clock" {
   set_time_limit(30m)
-  tab = open_blank_tab()
-  tab.add_gpu()
-  tab.set_time_zone("Asia/Kolkata")
-  tab.resize(390, 760)
-  tab.set_frame_rate(2)
-  tab.visit("/")
-  tab.set_gpu_drawing(false)
+  tab = open_world(window: (390, 760), frame_rate: 2, time_zone: "Asia/Kolkata")
   _ = shelve(tab, "2027-01-08T04:00:00Z", sample_file())
   open_shelf(tab)
   visit(tab, "Jan 8, 2027, 9:30 AM")

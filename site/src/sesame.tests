@@ -1,7 +1,7 @@
 // How sesame looks on raw dough. app.tests follows it through a whole day.
 import test_tabs { BrowserTab, wait }
-import ./app { brightness, color, is_sea, look, open_world, point, roughness, seeds_near }
-import ./toolbar { marked }
+import ./helpers/player { look, marked, open_world, point }
+import ./helpers/pixels { brightness, color, is_sea, roughness, seeds_near }
 
 with test_tabs
 

@@ -1,53 +1,12 @@
-import crc
 import test_tabs { BrowserTab, TestColor, css, in_row, open_tab, wait }
-import time
-import ./app {
-  color, drag, has_fold, is_crust, look, look_at_stretch, lose_gpu, news, north_edge, open_world,
+import ./helpers/player {
+  drag, look, look_at_stretch, lose_gpu, news, open_shelf, open_world, reload, throw_away, times,
+  visit,
 }
-import ./parcel { sample_loaf }
+import ./helpers/pixels { color, has_fold, is_crust, north_edge }
+import ./helpers/samples { sample_file, shelve }
 
 with test_tabs
-
-// A test has no gzip, but the format allows blocks that aren't compressed.
-fn as_gzip(plain: [u8]) -> List<u8> {
-  var packed: List<u8> = [0x1f, 0x8b, 8, 0, 0, 0, 0, 0, 0, 255]
-  for block in plain.chunks(65_535) {
-    packed.push(0)
-    packed.put_le16(u16(block.size))
-    packed.put_le16(~u16(block.size))
-    packed.extend(block)
-  }
-
-  packed.extend([1, 0, 0, 255, 255])
-  packed.put_le32(crc.crc32(0, plain))
-  packed.put_le32(u32(plain.size))
-  packed
-}
-
-pub fn sample_file() -> List<u8> {
-  Parcel { picture: [], dough: as_gzip(parcel.flatten(sample_loaf())) }.wrap()
-}
-
-// Puts a file on the shelf, as an earlier day would have. Returns its id.
-pub fn shelve(tab: BrowserTab, arrival: Str, file: [u8]) -> Text {
-  id = "{(time.parse(arrival) else panic("that isn't a time")).ms()}_sample"
-  tab.store_file("loaves/{id}", file)
-  id
-}
-
-// There's nothing to lose at any of these reloads, so the browser doesn't ask.
-pub fn reload(tab: BrowserTab) {
-  tab.reload()
-  expect tab.browser_messages().is_empty()
-  wait(2s)
-}
-
-pub fn open_shelf(tab: BrowserTab) {
-  tab.click("Shelf")
-  wait(1s)
-}
-
-pub fn times(tab: BrowserTab) -> List<Text> { tab.texts(css(".loaf time")) }
 
 const how_to_fill = "The shelf is empty. When the van reaches the island, your loaf is kept here."
 
@@ -65,12 +24,6 @@ test "an empty shelf says how to fill it, and then lists another tab's loaves, n
   expect not tab.is_visible(how_to_fill)
   tab.press("escape")
   expect times(tab).is_empty() and tab.is_focused("Shelf")
-}
-
-pub fn throw_away(tab: BrowserTab, time: Str, answer: Str) {
-  tab.click(in_row(time, "Throw away"))
-  tab.click(css(".confirm button", text: answer))
-  wait(1s)
 }
 
 test "a shelf of 300 loaves fits a phone, and can be worked by keyboard" {
@@ -108,12 +61,6 @@ test "a shelf of 300 loaves fits a phone, and can be worked by keyboard" {
   tab.scroll_by(css(".shelf ul"), 0, 100_000)
   wait(1s)
   expect times(tab).last() == "Jan 8, 2027, 12:00 AM"
-}
-
-pub fn visit(tab: BrowserTab, time: Str) {
-  tab.click(in_row(time, "Visit"))
-  wait(1s)
-  expect news(tab) == "Baked {time}"
 }
 
 // A coarse copy of what's drawn.

@@ -1,11 +1,7 @@
 import test_tabs { BrowserTab, css, wait }
-import ./app { open_world }
-import ./shelf { open_shelf }
+import ./helpers/player { marked, open_shelf, open_world }
 
 with test_tabs
-
-// The kinds of seed that are marked. There's none while the choice isn't to be seen.
-pub fn marked(tab: BrowserTab) -> List<Text> { tab.texts(css(".kinds [aria-pressed=true]")) }
 
 fn hold_three(tab: BrowserTab, kind: Str) {
   tab.key_down("3")
