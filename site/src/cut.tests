@@ -1,9 +1,7 @@
 import math { tau }
 import shading { direction, vec2 }
 import ./dent { Dent }
-import ./hand { Hand }
-
-fn in_deep_dough(path: [Vec2]) -> List<Cut> { along_path(path, List.filled(path.size, F32(1))) }
+import ./helpers/doughs { in_deep_dough, stroke }
 
 fn opened_for_a_minute(steps_a_second: Int) -> Cut {
   path = List.filled_by(30, k => vec2(335 + F32(k) * 0.4, F32(k * k) * 0.002))
@@ -45,8 +43,7 @@ fn shoved(heading: Vec2, age: F32) -> (Cut, Vec2) {
   path = List.filled_by(9, k => vec2(335 + F32(k) * 0.4, 0))
   var slash = Cut { ..in_deep_dough(path)[0], age }, dents = List<Dent>(), mark = path[4]
   for _ in 0..12 {
-    var held = Hand(:knead, mark - heading * 22)
-    held.move_to(mark + heading * 3)
+    var held = stroke(:knead, [mark - heading * 22, mark + heading * 3])
     for _ in 0..40 {
       touch = if held.step(0.017) is :touch(finger) { some(finger) } else { none }
       motion = Flow(dent.step(edit dents, touch, 0.017), 640)
@@ -68,9 +65,7 @@ test "a cut that's squashed from its end or its side still shows, and goes with 
 // The corners are anywhere on a stretch that has no rocks.
 test "every part of a stroke that's on dough is cut, however long it is" (corners: List<(u8, i8)>) {
   places = corners[..min(corners.size, 12)].map(((x, y)) => vec2(F32(x) - 300, F32(y)))
-  var held = Hand(:slash, vec2(-400, 0))
-  for place in places { held.move_to(place) }
-  var cuts = in_deep_dough(held.path)
+  var cuts = in_deep_dough(stroke(:slash, [vec2(-400, 0)] + places).path)
   for edit slash in cuts { slash.follow(Flow([], 640), 0.017) }
 
   // A cut rounds off the corners.
@@ -78,10 +73,9 @@ test "every part of a stroke that's on dough is cut, however long it is" (corner
   for place in places { expect (lines.nearest(place).at - place).length() < 5 }
 }
 
+// The cut that a stroke makes, a minute later.
 fn drawn_through(places: [Vec2]) -> Cut {
-  var held = Hand(:slash, places[0])
-  for place in places { held.move_to(place) }
-  var slash = in_deep_dough(held.path)[0]
+  var slash = in_deep_dough(stroke(:slash, places).path)[0]
   for _ in 0..120 { slash.follow(Flow([slash.swell(0.5)], 640), 0.5) }
   slash
 }
@@ -128,7 +122,6 @@ test "a stroke is cut every 160 paces, and right to its end" {
 
 test "four paces of stroke make a cut, however it bends" (angle: u8) {
   corner = vec2(340, 0)
-  var held = Hand(:slash, corner - vec2(2, 0))
-  for place in [corner, corner + direction(F32(angle) / 256 * tau) * 2.4] { held.move_to(place) }
-  expect in_deep_dough(held.path).size == 1
+  places = [corner - vec2(2, 0), corner, corner + direction(F32(angle) / 256 * tau) * 2.4]
+  expect in_deep_dough(stroke(:slash, places).path).size == 1
 }

@@ -31,7 +31,7 @@ pub type Dough {
   pub readonly door: F32 = 0,
   pub readonly cuts: List<Cut> = [],
   pub readonly dents: List<Dent> = [],
-  gluten: Strand = Strand {},
+  pub readonly gluten: Strand = Strand {},
   hems: [Strand; 2] = [Strand {}, Strand {}],
   pockets: List<Pocket> = [],
   next_pocket: F32 = ribbon.start,

@@ -1,23 +1,12 @@
 import math { tau }
 import random
 import shading { Vec2, direction }
-import ./hand { Hand, Tool }
+import ./hand { Tool }
+import ./helpers/doughs { each_real_tick, play, risen_for, stroke, wait_on, work }
+import ./helpers/measures {
+  area_adrift, covers, has_cuts_on_dough, is_in_one_piece, origin_at, stuck_seeds, width_of,
+}
 import ./seeds { Kind }
-
-// These tests run the GPU's loops on the CPU, so they use a short causeway.
-const length: F32 = 130
-
-fn wait_on(edit dough: Dough, seconds: Int) {
-  for _ in 0..seconds { dough.step(min(dough.door + paces_a_second, length), 1000) }
-}
-
-fn risen_for(seconds: Int) -> Dough {
-  var dough = Dough(1, length: length)
-  wait_on(edit dough, seconds)
-  dough
-}
-
-pub fn covers(dough: Dough, at: Vec2) -> Bool { dough.body.at(at).depth > 0 }
 
 fn width_at(dough: Dough, x: F32) -> Int {
   List.filled_by(180, y => vec2(x, F32(y - 90))).count(at => covers(dough, at))
@@ -31,21 +20,12 @@ test "a ribbon that's narrower than the road rises to three times the road's wid
   expect 36 <= width_at(dough, 36) <= 70
 }
 
-// The dough that's now at a place is known by where it first fell.
-fn origin_at(dough: Dough, at: Vec2) -> Vec2 { dough.body.at(at).origin }
-
-fn work(edit dough: Dough, tool: Tool, from: Vec2, to: Vec2, steps: Int) {
-  var held = Hand(tool, from)
-  held.move_to(to)
-  for _ in 0..steps { dough.step(dough.door, 100, deed: held.step(0.1)) }
-}
-
 test "a poke dents the dough, which slowly springs back" {
   set_time_limit(120s)
   var dough = risen_for(80)
   (poked, beside) = (vec2(40, 0), vec2(50, 0))
   before = origin_at(dough, beside)
-  work(edit dough, :knead, poked, poked + vec2(3, 0), 5)
+  work(edit dough, :knead, [poked, poked + vec2(3, 0)], tenths: 5)
   expect (origin_at(dough, beside) - before).length() > 2
   wait_on(edit dough, 1)
   expect dough.dents.size == 1 and dough.dents[0].depth > 0.5
@@ -57,7 +37,7 @@ test "a long pull leaves a fold where there was sea" {
   set_time_limit(120s)
   var dough = risen_for(80)
   expect not covers(dough, vec2(70, -42))
-  work(edit dough, :knead, vec2(70, -4), vec2(70, -54), 20)
+  work(edit dough, :knead, [vec2(70, -4), vec2(70, -54)], tenths: 20)
   wait_on(edit dough, 15)
   expect covers(dough, vec2(70, -42)) and not covers(dough, vec2(30, -42))
 }
@@ -68,42 +48,14 @@ test "a twist on a rock winds the dough round to its far side" {
   rock = coast.rocks[0]
   far_side = rock.at + vec2(0, rock.radius + 8)
   expect not covers(dough, far_side)
-  work(edit dough, :twist, rock.at + 3, rock.at + 3, 28)
+  work(edit dough, :twist, [rock.at + 3], tenths: 28)
   expect covers(dough, far_side) and not covers(dough, rock.at)
-}
-
-// How many square paces of dough one can't walk to from the van.
-fn area_adrift(dough: Dough) -> F32 {
-  van = dough.fallen.middle(dough.door)
-  var unreached = Set<(Int, Int)>(), waiting: List<(Int, Int)> = [(0, 0)]
-  for x in ((west_bound - van.x) * 2).to_int_clamped()..=0 {
-    for y in -200..200 {
-      if covers(dough, van + vec2(F32(x), F32(y)) / 2) { unreached.add((x, y)) }
-    }
-  }
-
-  while waiting.pop() is some((x, y)) {
-    if not unreached.has((x, y)) { continue }
-    _ = unreached.swap_remove((x, y))
-    waiting.extend([(x - 1, y), (x + 1, y), (x, y - 1), (x, y + 1)])
-  }
-
-  F32(unreached.size) / 4
-}
-
-// All of the dough hangs together, from the van to the first of it that fell.
-pub fn is_in_one_piece(dough: Dough) -> Bool {
-  covers(dough, dough.gluten.knots[0].at) and area_adrift(dough) == 0
-}
-
-pub fn has_cuts_on_dough(dough: Dough) -> Bool {
-  dough.cut_links().all(link => covers(dough, link.from.at) and covers(dough, link.to.at))
 }
 
 test "a thin ribbon that's wound up like a clock spring doesn't tear" {
   set_time_limit(5m)
   var dough = risen_for(22)
-  work(edit dough, :twist, vec2(76, -4), vec2(76, -4), 150)
+  work(edit dough, :twist, [vec2(76, -4)], tenths: 150)
   wait_on(edit dough, 20)
   expect is_in_one_piece(dough)
 }
@@ -114,7 +66,7 @@ test "a strand that a long twist drags against a rock goes round the outside of 
   rock = coast.rocks[0]
   finger = rock.at + vec2(9, -25)
   for _ in 0..25 {
-    work(edit dough, :twist, finger, finger, 10)
+    work(edit dough, :twist, [finger], tenths: 10)
     expect dough.gluten.knots.all(knot => (knot.at - rock.at).length() > rock.radius - 0.01)
     expect not covers(dough, rock.at)
   }
@@ -126,13 +78,13 @@ test "a strand that a long twist drags against a rock goes round the outside of 
 test "rough handling never tears the dough, sheds a seed, or takes it past the van" {
   set_time_limit(5m)
   var rng = random.new(each(1, 2, 3, 4)), dough = risen_for(12)
-  work(edit dough, :seeds(:poppy), vec2(0, 0), vec2(50, 9), 1)
+  work(edit dough, :seeds(:poppy), [vec2(0, 0), vec2(50, 9)], tenths: 1)
   seed_count = stuck_seeds(dough).size
   expect seed_count > 30
   for _ in 0..10 {
     from = vec2(F32(rng.float()) * dough.door, F32(rng.float()) * 40 - 15)
     to = vec2(F32(rng.float()) * 200 - 50, F32(rng.float()) * 200 - 100)
-    work(edit dough, if rng.below(3) == 0 { :twist } else { :knead }, from, to, 20)
+    work(edit dough, if rng.below(3) == 0 { :twist } else { :knead }, [from, to], tenths: 20)
     wait_on(edit dough, 2)
     expect is_in_one_piece(dough)
     expect stuck_seeds(dough).count(at => covers(dough, at) and at.x < dough.door) == seed_count
@@ -143,17 +95,13 @@ test "rough handling never tears the dough, sheds a seed, or takes it past the v
   }
 }
 
-fn stuck_seeds(dough: Dough) -> List<Vec2> {
-  dough.seeds.all.items().filter(seed => seed.is_stuck).map(seed => seed.at)
-}
-
 test "each seed stays on the very dough that it fell on, as that rises and is twisted" {
   set_time_limit(5m)
   var dough = risen_for(25)
-  work(edit dough, :seeds(:poppy), vec2(25, 5), vec2(40, 5), 3)
+  work(edit dough, :seeds(:poppy), [vec2(25, 5), vec2(40, 5)], tenths: 3)
   fell_at = stuck_seeds(dough)
   fell_on = fell_at.map(at => origin_at(dough, at))
-  work(edit dough, :twist, vec2(30, 0), vec2(30, 0), 15)
+  work(edit dough, :twist, [vec2(30, 0)], tenths: 15)
   wait_on(edit dough, 30)
 
   now_at = stuck_seeds(dough)
@@ -162,67 +110,53 @@ test "each seed stays on the very dough that it fell on, as that rises and is tw
   for k, at in now_at { expect (origin_at(dough, at) - fell_on[k]).length() < 0.3 }
 }
 
-fn patch_of(dough: Dough, kind: Kind) -> List<Vec2> {
-  dough.seeds.all.items().filter(seed => seed.is_stuck and seed.kind == kind).map(seed => seed.at)
-}
-
 // No seed of a patch is further than this from the first.
 fn span(patch: [Vec2]) -> F32 { patch.map(at => (at - patch[0]).length()).max() else 0 }
 
 test "a twist between a patch of each kind draws both into swirls, and changes neither's count" {
   set_time_limit(5m)
   var dough = risen_for(70)
-  work(edit dough, :seeds(:poppy), vec2(30, 4), vec2(30, 4), 20)
-  work(edit dough, :seeds(:sesame), vec2(50, 4), vec2(50, 4), 10)
-  (poppy, sesame) = (patch_of(dough, :poppy), patch_of(dough, :sesame))
+  work(edit dough, :seeds(:poppy), [vec2(30, 4)], tenths: 20)
+  work(edit dough, :seeds(:sesame), [vec2(50, 4)], tenths: 10)
+  (poppy, sesame) = (stuck_seeds(dough, kind: :poppy), stuck_seeds(dough, kind: :sesame))
   expect poppy.size == 1200 and sesame.size == 600 and span(poppy) < 10 and span(sesame) < 10
   expect poppy.all(at => at.x < 40) and sesame.all(at => at.x > 40)
 
-  work(edit dough, :twist, vec2(40, 4), vec2(40, 4), 30)
-  (dark, pale) = (patch_of(dough, :poppy), patch_of(dough, :sesame))
+  work(edit dough, :twist, [vec2(40, 4)], tenths: 30)
+  (dark, pale) = (stuck_seeds(dough, kind: :poppy), stuck_seeds(dough, kind: :sesame))
   expect dark.size == 1200 and pale.size == 600 and span(dark) > 14 and span(pale) > 14
   expect stuck_seeds(dough) == dark + pale
 }
 
 fn seeded_and_worked(kind: Kind) -> Dough {
   var dough = risen_for(25)
-  work(edit dough, :seeds(kind), vec2(25, -20), vec2(60, 10), 5)
-  slash_between(edit dough, vec2(35, 3), vec2(65, 12))
-  work(edit dough, :knead, vec2(55, 8), vec2(62, 50), 10)
-  work(edit dough, :twist, vec2(50, 5), vec2(50, 5), 10)
+  work(edit dough, :seeds(kind), [vec2(25, -20), vec2(60, 10)], tenths: 5)
+  work(edit dough, :slash, [vec2(35, 3), vec2(65, 12)])
+  work(edit dough, :knead, [vec2(55, 8), vec2(62, 50)], tenths: 10)
+  work(edit dough, :twist, [vec2(50, 5)], tenths: 10)
   wait_on(edit dough, 10)
   dough
 }
 
 test "sesame sticks and moves just as poppy does" {
   set_time_limit(5m)
-  poppy = patch_of(seeded_and_worked(:poppy), :poppy)
-  expect poppy.size > 150 and patch_of(seeded_and_worked(:sesame), :sesame) == poppy
+  poppy = stuck_seeds(seeded_and_worked(:poppy), kind: :poppy)
+  expect poppy.size > 150 and stuck_seeds(seeded_and_worked(:sesame), kind: :sesame) == poppy
 }
 
 test "seeds don't stick to the sea, or to the road ahead of the van" {
   set_time_limit(120s)
   var dough = risen_for(10)
   jar = Tool.seeds(each(Kind.poppy, Kind.sesame))
-  work(edit dough, jar, vec2(30, -40), vec2(40, -40), 2)
-  work(edit dough, jar, coast.road_at(70), coast.road_at(80), 2)
+  work(edit dough, jar, [vec2(30, -40), vec2(40, -40)], tenths: 2)
+  work(edit dough, jar, [coast.road_at(70), coast.road_at(80)], tenths: 2)
   expect dough.seeds.count() == 240 and stuck_seeds(dough).is_empty()
-}
-
-fn slash_between(edit dough: Dough, from: Vec2, to: Vec2) {
-  var held = Hand(:slash, from)
-  held.move_to(to)
-  await dough.slash(held.path)
-}
-
-pub fn width_of(slash: Cut) -> F32 {
-  slash.line.knots.map(knot => knot.half_width * 2).max() else 0
 }
 
 test "a nick in fresh dough gradually opens into an enormous leaf, which stays on the dough" {
   set_time_limit(5m)
   var dough = risen_for(9)
-  slash_between(edit dough, vec2(22, -8), vec2(38, 20))
+  work(edit dough, :slash, [vec2(22, -8), vec2(38, 20)])
   expect dough.cuts.size == 1 and dough.cuts[0].line.length() < 9
   wait_on(edit dough, 2)
   expect width_of(dough.cuts[0]) < 2
@@ -236,16 +170,16 @@ test "a nick in fresh dough gradually opens into an enormous leaf, which stays o
 
 test "a blade cuts neither the sea nor the road ahead of the van" {
   var dough = risen_for(9)
-  slash_between(edit dough, vec2(20, -40), vec2(50, -30))
-  slash_between(edit dough, coast.road_at(50), coast.road_at(70))
+  work(edit dough, :slash, [vec2(20, -40), vec2(50, -30)])
+  work(edit dough, :slash, [coast.road_at(50), coast.road_at(70)])
   expect dough.cuts.is_empty()
 }
 
 test "an opening cut takes the seeds aside" {
   set_time_limit(5m)
   var dough = risen_for(60)
-  work(edit dough, :seeds(each(Kind.poppy, Kind.sesame)), vec2(35, 3), vec2(35, 3), 3)
-  slash_between(edit dough, vec2(20, 3), vec2(50, 3))
+  work(edit dough, :seeds(each(Kind.poppy, Kind.sesame)), [vec2(35, 3)], tenths: 3)
+  work(edit dough, :slash, [vec2(20, 3), vec2(50, 3)])
   wait_on(edit dough, 30)
   leaf = Tangle(dough.cut_links(), 30)
   expect stuck_seeds(dough).size > 150
@@ -255,10 +189,10 @@ test "an opening cut takes the seeds aside" {
 test "a twisted leaf is drawn out into a thin swirl, and stays on the dough" {
   set_time_limit(5m)
   var dough = risen_for(60)
-  slash_between(edit dough, vec2(20, 3), vec2(50, 3))
+  work(edit dough, :slash, [vec2(20, 3), vec2(50, 3)])
   wait_on(edit dough, 20)
   before = copy dough.cuts[0]
-  work(edit dough, :twist, vec2(25, 3), vec2(25, 3), 50)
+  work(edit dough, :twist, [vec2(25, 3)], tenths: 50)
 
   after = dough.cuts[0]
   expect after.line.length() > before.line.length() * 2 and width_of(after) < width_of(before) * 0.7
@@ -270,31 +204,13 @@ test "a frenzy of slashes in one place blunts the blade, and doesn't burst the d
   var dough = risen_for(20)
   expect not dough.has_blunted_blade()
   for k in 0..most_cuts + 5 {
-    slash_between(edit dough, vec2(33, 5), vec2(38, F32(k % 7)))
+    work(edit dough, :slash, [vec2(33, 5), vec2(38, F32(k % 7))])
     dough.step(dough.door, 250)
   }
 
   wait_on(edit dough, 30)
   expect dough.cuts.size == 80 and dough.has_blunted_blade() and is_in_one_piece(dough)
   expect dough.cuts.all(slash => covers(dough, slash.line.center()))
-}
-
-// The frames of a screen that shows 144 or 60 a second.
-fn each_real_tick() -> Tick { each(7, 17) }
-
-// Plays this many milliseconds as the page would, with the van driving on.
-fn play(edit dough: Dough, tick: Tick, time: Int, take held: Hand? = none) {
-  seconds = F32(tick) / 1000
-  for _ in 0..time / tick {
-    deed = if edit held is some(busy) { busy.step(seconds) } else { :nothing }
-    dough.step(min(dough.door + paces_a_second * seconds, length), tick, deed: deed)
-  }
-}
-
-fn flick(from: Vec2, to: Vec2) -> Hand {
-  var held = Hand(:knead, from)
-  held.move_to(to)
-  held
 }
 
 // How many square paces are under just one of two doughs.
@@ -305,7 +221,7 @@ fn area_between(one: Dough, other: Dough) -> Int {
 
 // Both times are whole numbers of steps, whether those are of 7, 17 or 70 milliseconds.
 fn twisted_and_left(take dough: Dough, tick: Tick) -> Dough {
-  play(edit dough, tick, 1190, held: Hand(:twist, vec2(30, 0)))
+  play(edit dough, tick, 1190, held: stroke(:twist, [vec2(30, 0)]))
   play(edit dough, tick, 3570)
   dough
 }
@@ -313,8 +229,8 @@ fn twisted_and_left(take dough: Dough, tick: Tick) -> Dough {
 test "at a real screen's rate, the dough, its seeds and a cut rise and twist as at a slow one's" {
   set_time_limit(10m)
   var start = risen_for(14)
-  work(edit start, :seeds(:poppy), vec2(20, 5), vec2(40, 6), 3)
-  slash_between(edit start, vec2(15, 3), vec2(28, 5))
+  work(edit start, :seeds(:poppy), [vec2(20, 5), vec2(40, 6)], tenths: 3)
+  work(edit start, :slash, [vec2(15, 3), vec2(28, 5)])
   (slow, fast) = (twisted_and_left(start, 70), twisted_and_left(start, each_real_tick()))
   expect area_between(start, fast) > 400 and area_between(slow, fast) < 12
   (slow_seeds, fast_seeds) = (stuck_seeds(slow), stuck_seeds(fast))
@@ -331,7 +247,7 @@ test "at a real screen's rate, a dent springs back" {
   var dough = risen_for(80)
   (tick, poked, beside) = (each_real_tick(), vec2(40, 0), vec2(50, 0))
   before = origin_at(dough, beside)
-  play(edit dough, tick, 500, held: flick(poked, poked + vec2(3, 0)))
+  play(edit dough, tick, 500, held: stroke(:knead, [poked, poked + vec2(3, 0)]))
   expect (origin_at(dough, beside) - before).length() > 2
   play(edit dough, tick, 1000)
   expect dough.dents.size == 1 and dough.dents[0].depth > 0.5
@@ -358,13 +274,13 @@ test "at a real screen's rate, flicks at a rock and at the van tear nothing and 
   set_time_limit(10m)
   var dough = risen_for(22)
   (tick, rock) = (each_real_tick(), coast.rocks[0])
-  work(edit dough, :seeds(:poppy), vec2(50, 12), vec2(90, 10), 2)
-  slash_between(edit dough, vec2(52, 11), vec2(72, 11))
+  work(edit dough, :seeds(:poppy), [vec2(50, 12), vec2(90, 10)], tenths: 2)
+  work(edit dough, :slash, [vec2(52, 11), vec2(72, 11)])
   seed_count = stuck_seeds(dough).size
   expect seed_count > 80 and dough.cuts.size == 1
   for k in 0..6 {
-    at_rock = flick(vec2(60 + F32(k), 8), vec2(62, 75))
-    at_van = flick(coast.road_at(dough.door - 20), coast.road_at(dough.door + 40))
+    at_rock = stroke(:knead, [vec2(60 + F32(k), 8), vec2(62, 75)])
+    at_van = stroke(:knead, [coast.road_at(dough.door - 20), coast.road_at(dough.door + 40)])
     play(edit dough, tick, 400, held: if k % 2 == 0 { at_rock } else { at_van })
     if k == 0 { expect covers(dough, rock.at - vec2(0, rock.radius)) }
 
@@ -379,9 +295,9 @@ test "a slash across a rock that's wrapped in dough cuts on each side of it" {
   set_time_limit(5m)
   var dough = risen_for(60)
   rock = coast.rocks[0]
-  work(edit dough, :knead, vec2(62, 12), vec2(62, 45), 15)
-  work(edit dough, :twist, rock.at, rock.at, 40)
-  slash_between(edit dough, rock.at - vec2(9, 0), rock.at + vec2(9, 0))
+  work(edit dough, :knead, [vec2(62, 12), vec2(62, 45)], tenths: 15)
+  work(edit dough, :twist, [rock.at], tenths: 40)
+  work(edit dough, :slash, [rock.at - vec2(9, 0), rock.at + vec2(9, 0)])
   expect dough.cuts.size == 2
   expect_nothing_in_rock(dough)
   wait_on(edit dough, 20)
@@ -392,15 +308,15 @@ test "a pull that grazes a rock leaves no scrap adrift" {
   set_time_limit(5m)
   var dough = risen_for(60)
   rock = coast.rocks[0]
-  work(edit dough, :knead, rock.at - vec2(25, 5), rock.at + vec2(50, 10), 30)
+  work(edit dough, :knead, [rock.at - vec2(25, 5), rock.at + vec2(50, 10)], tenths: 30)
   expect covers(dough, rock.at + vec2(30, 0)) and area_adrift(dough) == 0
 }
 
 test "a cut that's wound into a thin wisp keeps the dough that it's on" {
   set_time_limit(5m)
   var dough = risen_for(25)
-  slash_between(edit dough, vec2(35, -30), vec2(45, 3))
-  work(edit dough, :twist, vec2(40, -20), vec2(40, -20), 170)
+  work(edit dough, :slash, [vec2(35, -30), vec2(45, 3)])
+  work(edit dough, :twist, [vec2(40, -20)], tenths: 170)
   expect dough.cuts[0].line.length() > 100 and has_cuts_on_dough(dough)
 }
 
@@ -408,8 +324,8 @@ test "a cut that's pulled round a rock doesn't trail in the sea behind it" {
   set_time_limit(5m)
   var dough = risen_for(30)
   rock = coast.rocks[0]
-  slash_between(edit dough, vec2(58, 17), vec2(66, 17))
-  work(edit dough, :knead, rock.at - vec2(0, 12), rock.at + vec2(0, 50), 30)
+  work(edit dough, :slash, [vec2(58, 17), vec2(66, 17)])
+  work(edit dough, :knead, [rock.at - vec2(0, 12), rock.at + vec2(0, 50)], tenths: 30)
   wait_on(edit dough, 30)
   expect dough.cuts[0].line.center().y > rock.at.y and has_cuts_on_dough(dough)
 }
@@ -418,13 +334,13 @@ test "a cut that's pulled round a rock doesn't trail in the sea behind it" {
 test "whatever is done along its edge, the dough stays in one piece, with every cut on it" {
   set_time_limit(10m)
   var rng = random.new(each(0..6)), dough = risen_for(26 + rng.below(35))
-  for x in [F32(45), 62, 79] { slash_between(edit dough, vec2(x, 10), vec2(x + 3, 40)) }
+  for x in [F32(45), 62, 79] { work(edit dough, :slash, [vec2(x, 10), vec2(x + 3, 40)]) }
   expect dough.cuts.size == 3
   for _ in 0..4 {
     from = coast.rocks[0].at + vec2(F32(rng.float()) * 60 - 30, F32(rng.float()) * 30 - 20)
     to = from + direction(F32(rng.float()) * 3.2) * 70
     (tool, steps) = if rng.below(3) == 0 { (Tool.twist, 70) } else { (Tool.knead, 22) }
-    work(edit dough, tool, from, to, steps)
+    work(edit dough, tool, [from, to], tenths: steps)
     wait_on(edit dough, 2)
     expect is_in_one_piece(dough)
     expect has_cuts_on_dough(dough)
@@ -434,7 +350,7 @@ test "whatever is done along its edge, the dough stays in one piece, with every 
 test "a slash that begins far out to sea still cuts the dough when it gets there" {
   set_time_limit(120s)
   var dough = risen_for(20)
-  slash_between(edit dough, vec2(300, 4), vec2(30, 4))
+  work(edit dough, :slash, [vec2(300, 4), vec2(30, 4)])
   expect not dough.cuts.is_empty()
 }
 
@@ -458,12 +374,6 @@ test "dough that falls after a great deal of kneading has the shape that it woul
   }
 }
 
-fn slash_through(edit dough: Dough, places: [Vec2]) {
-  var held = Hand(:slash, places[0])
-  for place in places { held.move_to(place) }
-  await dough.slash(held.path)
-}
-
 // Whether there's dough at a place, with no cut within half a pace.
 fn is_uncut(dough: Dough, at: Vec2) -> Bool {
   knot = Tangle(dough.cut_links(), 30).nearest(at)
@@ -482,9 +392,9 @@ fn has_three_notches(dough: Dough, letter: Cut) -> Bool {
 test "a minute after they're cut, a ring is a ring, a W is a W and a nick is a wide leaf" {
   set_time_limit(5m)
   var dough = risen_for(70)
-  slash_through(edit dough, List.filled_by(37, k => vec2(30, 4) + direction(F32(k) / 36 * tau) * 9))
-  slash_through(edit dough, List.filled_by(5, k => vec2(52 + F32(k) * 7.5, F32(k % 2) * 14)))
-  slash_between(edit dough, vec2(98, 7), vec2(106, 10))
+  work(edit dough, :slash, List.filled_by(37, k => vec2(30, 4) + direction(F32(k) / 36 * tau) * 9))
+  work(edit dough, :slash, List.filled_by(5, k => vec2(52 + F32(k) * 7.5, F32(k % 2) * 14)))
+  work(edit dough, :slash, [vec2(98, 7), vec2(106, 10)])
   wait_on(edit dough, 60)
 
   [ring, letter, nick] = dough.cuts else panic("there should be three cuts")
@@ -504,7 +414,7 @@ test "a W that's cut before the dough has risen keeps its notches as it grows" {
   set_time_limit(5m)
   var dough = risen_for(each(14, 20))
   corners = List.filled_by(5, k => coast.road_at(16 + F32(k) * 4) + vec2(0, F32(k % 2) * 7 - 3.5))
-  slash_through(edit dough, corners)
+  work(edit dough, :slash, corners)
   wait_on(edit dough, 60)
   expect dough.cuts.size == 1 and has_three_notches(dough, dough.cuts[0])
 }
@@ -551,7 +461,7 @@ fn drawn_out(edit rng: random.Rng) -> (Dough, Vec2) {
   outward = vec2(F32(rng.float()) - 0.5, F32(rng.below(2)) * 2 - 1)
   from = vec2(45 + F32(rng.float()) * 40, 6) + outward * (10 + F32(rng.float()) * 14)
   (tool, steps) = if rng.below(2) == 0 { (Tool.twist, 80) } else { (Tool.knead, 22) }
-  work(edit dough, tool, from, from + outward * 45, steps)
+  work(edit dough, tool, [from, from + outward * 45], tenths: steps)
   (dough, from + outward * 10)
 }
 
@@ -566,7 +476,7 @@ test "whatever the dough's shape, a stroke cuts wherever it crosses four paces o
   for _ in 0..300 {
     (from, to) = (somewhere_near(edit rng, middle), somewhere_near(edit rng, middle))
     dough.cuts.clear()
-    slash_between(edit dough, from, to)
+    work(edit dough, :slash, [from, to])
     expect_crossings_cut(dough, dough.cuts, from, to)
   }
 }
@@ -584,25 +494,21 @@ test "whatever the dough's shape, a stroke that wanders two paces inside its edg
   var rng = random.new(each(6..10)), tried = 0
   var (dough, middle) = drawn_out(edit rng)
   while tried < 60 {
-    var stroke: List<Vec2> = [somewhere_near(edit rng, middle)], angle = F32(rng.float()) * tau
-    if not is_well_inside(dough, stroke[0]) { continue }
+    var path: List<Vec2> = [somewhere_near(edit rng, middle)], angle = F32(rng.float()) * tau
+    if not is_well_inside(dough, path[0]) { continue }
 
     // It goes straight on for as long as it can, so it mostly follows the edge.
     for _ in 0..5 + rng.below(300) {
-      ahead = stroke[stroke.size - 1] + direction(angle)
-      if stroke.size < 155 and is_well_inside(dough, ahead) {
-        stroke.push(ahead)
-      } else {
-        angle += 0.3
-      }
+      ahead = path[path.size - 1] + direction(angle)
+      if path.size < 155 and is_well_inside(dough, ahead) { path.push(ahead) } else { angle += 0.3 }
     }
 
-    if stroke.size < 5 { continue }
+    if path.size < 5 { continue }
     dough.cuts.clear()
-    slash_through(edit dough, stroke)
+    work(edit dough, :slash, path)
     expect dough.cuts is [whole]
-      and (whole.line.knots[0].at - stroke[0]).length() < 0.5
-      and (whole.line.knots[whole.line.knots.size - 1].at - stroke[stroke.size - 1]).length() < 0.5
+      and (whole.line.knots[0].at - path[0]).length() < 0.5
+      and (whole.line.knots[whole.line.knots.size - 1].at - path[path.size - 1]).length() < 0.5
     tried += 1
   }
 }
@@ -616,10 +522,10 @@ test "cuts across folds and coils open and stay on them, and neither dough nor a
   set_time_limit(10m)
   var rng = random.new(each(10..14))
   var (dough, middle) = drawn_out(edit rng)
-  work(edit dough, :seeds(:poppy), middle, vec2(middle.x, 6), 1)
+  work(edit dough, :seeds(:poppy), [middle, vec2(middle.x, 6)], tenths: 1)
   seed_count = stuck_seeds(dough).size
   while dough.cuts.size < 10 {
-    slash_between(edit dough, somewhere_near(edit rng, middle), somewhere_near(edit rng, middle))
+    work(edit dough, :slash, [somewhere_near(edit rng, middle), somewhere_near(edit rng, middle)])
   }
 
   for _ in 0..60 { dough.step(dough.door, 500) }

@@ -3,6 +3,7 @@ import shading { vec2 }
 import ./coast { Rock }
 import ./dent { Dent }
 import ./hand { Hand, Tool }
+import ./helpers/doughs { stroke }
 
 // The angle from one place to another, as it's seen from a rock.
 fn angle_between(rock: Rock, from: Vec2, to: Vec2) -> F32 {
@@ -54,8 +55,8 @@ test "a strand that's kneaded and twisted against a rock never cuts into it, or 
   for _ in 0..12 {
     aside = vec2(F32(rng.float()), F32(rng.float())) * 50 - 25
     seconds = [F32(0.017), 0.1, 0.5][rng.below(3)]
-    var held = Hand(if rng.below(2) == 0 { Tool.twist } else { :knead }, trial.rock.at + aside)
-    held.move_to(trial.rock.at - aside * 2)
+    tool = if rng.below(2) == 0 { Tool.twist } else { :knead }
+    var held = stroke(tool, [trial.rock.at + aside, trial.rock.at - aside * 2])
     for _ in 0..40 {
       if trial.step(edit held, seconds) > -0.1 { has_touched = true }
     }

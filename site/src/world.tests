@@ -2,16 +2,23 @@ import math { pi }
 import shading { direction, vec2 }
 import ./cut { Cut }
 import ./day { Phase }
-import ./dough { covers, expect_crossings_cut, has_cuts_on_dough, is_in_one_piece, width_of }
+import ./dough { expect_crossings_cut }
+import ./helpers/measures { covers, has_cuts_on_dough, is_in_one_piece, stuck_seeds, width_of }
 import ./seeds { Kind }
 
-// The van is a second from the island. A short loaf will do, and is quicker on the CPU.
+// Only the first `length` paces of its dough are worked out, which is quicker on the CPU. This
+// isn't in helpers/, since no other module may put a World together.
+pub fn short_world(length: F32, today: Day = Day()) -> World {
+  var loaf = Dough(1, length: length)
+  loaf.step(coast.paces(today.spilled()), 0)
+  World { today, loaf, flock: gulls.flock(), camera: Camera(1.6) }
+}
+
+// The van is a second from the island.
 fn about_to_arrive() -> World {
   var today = Day()
   while today.in_van > 1000 * day.van_speed { today.pass(1000) }
-  var loaf = Dough(1, length: 60)
-  loaf.step(coast.paces(today.spilled()), 0)
-  World { today, loaf, flock: gulls.flock(), camera: Camera(1.6) }
+  short_world(60, today: today)
 }
 
 test "a pull that's unfinished when the van arrives doesn't hold up the camera" {
@@ -24,13 +31,7 @@ test "a pull that's unfinished when the van arrives doesn't hold up the camera" 
 }
 
 fn twenty_seconds_out() -> World {
-  var world = World {
-    today: Day(),
-    loaf: Dough(1, length: 110),
-    flock: gulls.flock(),
-    camera: Camera(1.6),
-  }
-
+  var world = short_world(110)
   for _ in 0..20 { world.step(1000) }
   world
 }
@@ -55,8 +56,8 @@ test "only a blade cuts and only a jar seeds, and each does so where it was drag
 
   // Even a tap lasts four of these steps.
   drag(edit world, :seeds(:poppy), 60, 60)
-  stuck = world.loaf.seeds.all.items().filter(seed => seed.is_stuck)
-  expect stuck.size > 100 and stuck.all(seed => (seed.at - coast.road_at(60)).length() < 5)
+  stuck = stuck_seeds(world.loaf)
+  expect stuck.size > 100 and stuck.all(at => (at - coast.road_at(60)).length() < 5)
 
   drag(edit world, :knead, 30, 40)
   drag(edit world, :twist, 30, 40)
@@ -209,13 +210,7 @@ fn pass_frames(edit world: World, frames: Int) {
 
 // The camera was stopped 15 seconds after the page opened, and that was 25 seconds ago.
 fn left_to_rise() -> World {
-  var world = World {
-    today: Day(),
-    loaf: Dough(1, length: 170),
-    flock: gulls.flock(),
-    camera: Camera(1.6),
-  }
-
+  var world = short_world(170)
   for _ in 0..head_start { world.step(1000) }
   pass_frames(edit world, 60)
   world.camera.look(vec2(0.5, 0.5), Vec2.zero(), 1)

@@ -1,11 +1,31 @@
 // Loaves to put on the shelf, without playing a day for each.
 import crc
+import shading { vec2 }
 import test_tabs { BrowserTab }
 import time
-import ../parcel { Parcel, sample_loaf }
+import ../coast
+import ../dough { Dough, SavedDough }
+import ../parcel { Parcel }
+import ./doughs { work }
+
+// Finished dough with a fold to the north at 90 paces, a leaf at 35, a V at 60, sesame at 75 and
+// poppy at 110. It's quicker to make than a real loaf, since only the first 130 paces are worked
+// out.
+pub fn sample_dough() -> SavedDough {
+  var dough = Dough(3, length: 130)
+  for second in 1..=70 { dough.step(min(F32(second) * 4.4, 130), 1000) }
+  work(edit dough, :slash, [vec2(25, 4), vec2(45, 4)], tenths: 10)
+  work(edit dough, :slash, [vec2(54, -2), vec2(60, 12), vec2(66, -2)], tenths: 10)
+  work(edit dough, :knead, [vec2(90, -4), vec2(90, -60)], tenths: 10)
+  for _ in 0..20 { dough.step(130, 1000) }
+  work(edit dough, :seeds(:poppy), [vec2(110, 12)], tenths: 10)
+  work(edit dough, :seeds(:sesame), [vec2(75, 12)], tenths: 10)
+  dough.step(coast.causeway_length, 1000)
+  await dough.save()
+}
 
 pub fn sample_file() -> List<u8> {
-  Parcel { picture: [], dough: as_gzip(parcel.flatten(sample_loaf())) }.wrap()
+  Parcel { picture: [], dough: as_gzip(parcel.flatten(sample_dough())) }.wrap()
 }
 
 // A test has no gzip, but the format allows blocks that aren't compressed.
