@@ -1,7 +1,12 @@
+// How a cut opens. blade.tests has where a stroke makes one.
 import math { tau }
 import shading { direction, vec2 }
+import ./coast
 import ./dent { Dent }
-import ./helpers/doughs { in_deep_dough, stroke }
+import ./dough { Dough }
+import ./helpers/doughs { in_deep_dough, risen_for, stroke, wait_on, work }
+import ./helpers/measures { covers, has_cuts_on_dough, width_of }
+import ./strand { Tangle }
 
 fn opened_for_a_minute(steps_a_second: Int) -> Cut {
   path = List.filled_by(30, k => vec2(335 + F32(k) * 0.4, F32(k * k) * 0.002))
@@ -23,18 +28,6 @@ fn area(slash: Cut) -> F32 {
 test "a leaf opens as wide on a fast screen as on a slow one" {
   (slow, fast) = (area(opened_for_a_minute(2)), area(opened_for_a_minute(144)))
   expect slow > 200 and 0.95 < fast / slow < 1.05
-}
-
-test "a path that leaves the dough and comes back makes two cuts, and a graze makes none" {
-  path = List.filled_by(40, k => vec2(F32(k), 0))
-  cuts = along_path(path, List.filled_by(40, k => if k <= 10 or 15 <= k <= 16 or k >= 20 {
-    F32(1)
-  } else {
-    -1
-  }))
-
-  expect cuts.map(slash => slash.line.length().round()) == [10, 19]
-  expect along_path([], []).is_empty()
 }
 
 // Shoves the dough at a small cut, again and again. Returns the cut, and where the dough that was
@@ -62,17 +55,6 @@ test "a cut that's squashed from its end or its side still shows, and goes with 
   expect slash.line.knots.any(knot => (knot.at - mark).length() < 1.5)
 }
 
-// The corners are anywhere on a stretch that has no rocks.
-test "every part of a stroke that's on dough is cut, however long it is" (corners: List<(u8, i8)>) {
-  places = corners[..min(corners.size, 12)].map(((x, y)) => vec2(F32(x) - 300, F32(y)))
-  var cuts = in_deep_dough(stroke(:slash, [vec2(-400, 0)] + places).path)
-  for edit slash in cuts { slash.follow(Flow([], 640), 0.017) }
-
-  // A cut rounds off the corners.
-  lines = strand.Tangle(cuts.flat_map(slash => slash.line.links()), 9)
-  for place in places { expect (lines.nearest(place).at - place).length() < 5 }
-}
-
 // The cut that a stroke makes, a minute later.
 fn drawn_through(places: [Vec2]) -> Cut {
   var slash = in_deep_dough(stroke(:slash, places).path)[0]
@@ -89,7 +71,7 @@ test "a ring of any size keeps a hole and has no gap, even if it's gone round tw
   middle = vec2(340, 30)
   ring =
     drawn_through(List.filled_by(61, k => middle + direction(F32(k) / 60 * turns * tau) * radius))
-  lines = strand.Tangle(ring.line.links(), 99)
+  lines = Tangle(ring.line.links(), 99)
   edge = lines.nearest(middle)
   expect (edge.at - middle).length() - edge.half_width > radius / 2
   for k in 0..36 {
@@ -111,17 +93,83 @@ test "a slash keeps its wide leaf, though it's shaky, bowed, hooked or gone over
   expect half_widths(slash)[0] == 0
 }
 
-test "a stroke is cut every 160 paces, and right to its end" {
-  places = each(10..820)
-  path = List.filled_by(places, k => vec2(F32(k) * 0.4, 0))
-  lengths = in_deep_dough(path).map(slash => slash.line.length())
-  expect lengths.size > 0 and lengths.sum() > F32(places - 1) * 0.4 - 2
-  expect lengths[..lengths.size - 1].all(length => length > 159)
-    and lengths.all(length => length < 163)
+test "a nick in fresh dough gradually opens into an enormous leaf, which stays on the dough" {
+  set_time_limit(5m)
+  var dough = risen_for(9)
+  work(edit dough, :slash, [vec2(22, -8), vec2(38, 20)])
+  expect dough.cuts.size == 1 and dough.cuts[0].line.length() < 9
+  wait_on(edit dough, 2)
+  expect width_of(dough.cuts[0]) < 2
+  wait_on(edit dough, 70)
+
+  grown = dough.cuts[0]
+  expect grown.line.length() > 40 and width_of(grown) > 15
+  expect grown.line.knots[0].half_width == 0
+  expect grown.line.knots.all(knot => covers(dough, knot.at))
 }
 
-test "four paces of stroke make a cut, however it bends" (angle: u8) {
-  corner = vec2(340, 0)
-  places = [corner - vec2(2, 0), corner, corner + direction(F32(angle) / 256 * tau) * 2.4]
-  expect in_deep_dough(stroke(:slash, places).path).size == 1
+test "a twisted leaf is drawn out into a thin swirl, and stays on the dough" {
+  set_time_limit(5m)
+  var dough = risen_for(60)
+  work(edit dough, :slash, [vec2(20, 3), vec2(50, 3)])
+  wait_on(edit dough, 20)
+  before = copy dough.cuts[0]
+  work(edit dough, :twist, [vec2(25, 3)], tenths: 50)
+
+  after = dough.cuts[0]
+  expect after.line.length() > before.line.length() * 2 and width_of(after) < width_of(before) * 0.7
+  expect after.line.knots.all(knot => covers(dough, knot.at))
+}
+
+test "a cut that's wound into a thin wisp keeps the dough that it's on" {
+  set_time_limit(5m)
+  var dough = risen_for(25)
+  work(edit dough, :slash, [vec2(35, -30), vec2(45, 3)])
+  work(edit dough, :twist, [vec2(40, -20)], tenths: 170)
+  expect dough.cuts[0].line.length() > 100 and has_cuts_on_dough(dough)
+}
+
+// Whether there's dough at a place, with no cut within half a pace.
+fn is_uncut(dough: Dough, at: Vec2) -> Bool {
+  knot = Tangle(dough.cut_links(), 30).nearest(at)
+  covers(dough, at) and (knot.at - at).length() > knot.half_width + 0.5
+}
+
+// Halfway up a W, there's a stretch of uncut dough between each two of its four legs.
+fn has_three_notches(dough: Dough, letter: Cut) -> Bool {
+  knots = letter.line.knots
+  (west, east, y) = (knots[0].at.x, knots[knots.size - 1].at.x, letter.line.center().y)
+  row = List.filled_by(100, k => is_uncut(dough, vec2(west + (east - west) * F32(k) / 99, y)))
+  legs = List.filled_by(100, k => not row[k] and (k == 0 or row[k - 1]))
+  legs.count(is_start => is_start) == 4
+}
+
+test "a minute after they're cut, a ring is a ring, a W is a W and a nick is a wide leaf" {
+  set_time_limit(5m)
+  var dough = risen_for(70)
+  work(edit dough, :slash, List.filled_by(37, k => vec2(30, 4) + direction(F32(k) / 36 * tau) * 9))
+  work(edit dough, :slash, List.filled_by(5, k => vec2(52 + F32(k) * 7.5, F32(k % 2) * 14)))
+  work(edit dough, :slash, [vec2(98, 7), vec2(106, 10)])
+  wait_on(edit dough, 60)
+
+  [ring, letter, nick] = dough.cuts else panic("there should be three cuts")
+  middle = ring.line.center()
+  for k in 0..24 {
+    outward = direction(F32(k) / 24 * tau)
+    expect is_uncut(dough, middle + outward * 4) and not is_uncut(dough, middle + outward * 9)
+  }
+
+  expect ring.line.knots.all(knot => 2 < knot.half_width < 4)
+  expect ring.line.links().all(link => link.from.heading.dot(link.to.heading) > 0.97)
+  expect has_three_notches(dough, letter) and width_of(letter) > 2
+  expect width_of(nick) > 7 and width_of(nick) > nick.line.length() * 0.33
+}
+
+test "a W that's cut before the dough has risen keeps its notches as it grows" {
+  set_time_limit(5m)
+  var dough = risen_for(each(14, 20))
+  corners = List.filled_by(5, k => coast.road_at(16 + F32(k) * 4) + vec2(0, F32(k % 2) * 7 - 3.5))
+  work(edit dough, :slash, corners)
+  wait_on(edit dough, 60)
+  expect dough.cuts.size == 1 and has_three_notches(dough, dough.cuts[0])
 }

@@ -1,5 +1,78 @@
 import ./coast
+import ./dough { Dough }
+import ./hand { Tool }
+import ./helpers/doughs { risen_for, wait_on, work }
+import ./helpers/measures { origin_at, stuck_seeds }
 import ./strand { Knot, Link }
+
+test "seeds don't stick to the sea, or to the road ahead of the van" {
+  set_time_limit(120s)
+  var dough = risen_for(10)
+  jar = Tool.seeds(each(Kind.poppy, Kind.sesame))
+  work(edit dough, jar, [vec2(30, -40), vec2(40, -40)], tenths: 2)
+  work(edit dough, jar, [coast.road_at(70), coast.road_at(80)], tenths: 2)
+  expect dough.seeds.count() == 240 and stuck_seeds(dough).is_empty()
+}
+
+test "each seed stays on the very dough that it fell on, as that rises and is twisted" {
+  set_time_limit(5m)
+  var dough = risen_for(25)
+  work(edit dough, :seeds(:poppy), [vec2(25, 5), vec2(40, 5)], tenths: 3)
+  fell_at = stuck_seeds(dough)
+  fell_on = fell_at.map(at => origin_at(dough, at))
+  work(edit dough, :twist, [vec2(30, 0)], tenths: 15)
+  wait_on(edit dough, 30)
+
+  now_at = stuck_seeds(dough)
+  expect now_at.size == fell_at.size > 150
+  expect (now_at[100] - fell_at[100]).length() > 8
+  for k, at in now_at { expect (origin_at(dough, at) - fell_on[k]).length() < 0.3 }
+}
+
+// No seed of a patch is further than this from the first.
+fn span(patch: [Vec2]) -> F32 { patch.map(at => (at - patch[0]).length()).max() else 0 }
+
+test "a twist between a patch of each kind draws both into swirls, and changes neither's count" {
+  set_time_limit(5m)
+  var dough = risen_for(70)
+  work(edit dough, :seeds(:poppy), [vec2(30, 4)], tenths: 20)
+  work(edit dough, :seeds(:sesame), [vec2(50, 4)], tenths: 10)
+  (poppy, sesame) = (stuck_seeds(dough, kind: :poppy), stuck_seeds(dough, kind: :sesame))
+  expect poppy.size == 1200 and sesame.size == 600 and span(poppy) < 10 and span(sesame) < 10
+  expect poppy.all(at => at.x < 40) and sesame.all(at => at.x > 40)
+
+  work(edit dough, :twist, [vec2(40, 4)], tenths: 30)
+  (dark, pale) = (stuck_seeds(dough, kind: :poppy), stuck_seeds(dough, kind: :sesame))
+  expect dark.size == 1200 and pale.size == 600 and span(dark) > 14 and span(pale) > 14
+  expect stuck_seeds(dough) == dark + pale
+}
+
+fn seeded_and_worked(kind: Kind) -> Dough {
+  var dough = risen_for(25)
+  work(edit dough, :seeds(kind), [vec2(25, -20), vec2(60, 10)], tenths: 5)
+  work(edit dough, :slash, [vec2(35, 3), vec2(65, 12)])
+  work(edit dough, :knead, [vec2(55, 8), vec2(62, 50)], tenths: 10)
+  work(edit dough, :twist, [vec2(50, 5)], tenths: 10)
+  wait_on(edit dough, 10)
+  dough
+}
+
+test "sesame sticks and moves just as poppy does" {
+  set_time_limit(5m)
+  poppy = stuck_seeds(seeded_and_worked(:poppy), kind: :poppy)
+  expect poppy.size > 150 and stuck_seeds(seeded_and_worked(:sesame), kind: :sesame) == poppy
+}
+
+test "an opening cut takes the seeds aside" {
+  set_time_limit(5m)
+  var dough = risen_for(60)
+  work(edit dough, :seeds(each(Kind.poppy, Kind.sesame)), [vec2(35, 3)], tenths: 3)
+  work(edit dough, :slash, [vec2(20, 3), vec2(50, 3)])
+  wait_on(edit dough, 30)
+  leaf = Tangle(dough.cut_links(), 30)
+  expect stuck_seeds(dough).size > 150
+  expect stuck_seeds(dough).all(at => (leaf.nearest(at).at - at).length() > 4)
+}
 
 const rock = coast.rocks[3]
 const foot = rock.radius - rocks.overhang

@@ -1,9 +1,6 @@
-import math { pi }
-import shading { direction, vec2 }
-import ./cut { Cut }
+import shading { vec2 }
 import ./day { Phase }
-import ./dough { expect_crossings_cut }
-import ./helpers/measures { covers, has_cuts_on_dough, is_in_one_piece, stuck_seeds, width_of }
+import ./helpers/measures { stuck_seeds }
 import ./seeds { Kind }
 
 // Only the first `length` paces of its dough are worked out, which is quicker on the CPU. This
@@ -199,91 +196,4 @@ test "a world that stands still cuts an unfinished slash, and then carries on fr
   await world.play([last, :lift], 500)
   await paused.play([], 500)
   expect_alike(world, paused)
-}
-
-// These are places in a window of 960 by 600, where a pace is five pixels.
-fn pixel(x: F32, y: F32) -> Vec2 { vec2(x / 960, y / 600) }
-
-fn pass_frames(edit world: World, frames: Int) {
-  for _ in 0..frames { await world.play([], 250) }
-}
-
-// The camera was stopped 15 seconds after the page opened, and that was 25 seconds ago.
-fn left_to_rise() -> World {
-  var world = short_world(170)
-  for _ in 0..head_start { world.step(1000) }
-  pass_frames(edit world, 60)
-  world.camera.look(vec2(0.5, 0.5), Vec2.zero(), 1)
-  for _ in 0..25 { world.step(1000) }
-  world
-}
-
-// Returns the cuts that the stroke makes.
-fn slash_along(edit world: World, stroke: [Vec2]) -> List<Cut> {
-  earlier = world.loaf.cuts.size
-  await world.play([Input.press(:slash, stroke[0])] + stroke.map(at => Input.move(at)) + [:lift], 0)
-  world.loaf.cuts[earlier..]
-}
-
-// Checks the cuts that a straight stroke makes, and returns how many there are.
-fn slash_across(edit world: World, from: Vec2, to: Vec2) -> Int {
-  fresh = slash_along(edit world, [from, to])
-  (start, end) = (world.camera.place_under(from), world.camera.place_under(to))
-  expect_crossings_cut(world.loaf, fresh, start, end)
-  fresh.size
-}
-
-test "strokes across a pulled fold each make a cut, which opens and leaves the fold joined on" {
-  set_time_limit(5m)
-  var world = left_to_rise()
-  await world.play([:press(:knead, pixel(300, 180))], 250)
-  for k in 1..=6 {
-    await world.play([:move(pixel(300, 180 - F32(k) * 170 / 6))], 250)
-  }
-
-  world.hear(:lift)
-  pass_frames(edit world, 16)
-  world.hear(:look(vec2(0.5, 0.5), vec2(0, 0.2), 1))
-
-  for (y, count) in [(F32(235), 0), (280, 1), (300, 1)] {
-    expect slash_across(edit world, pixel(220, y), pixel(390, y)) == count
-  }
-
-  pass_frames(edit world, 60)
-  expect world.loaf.cuts.all(opened => width_of(opened) > 2)
-  expect has_cuts_on_dough(world.loaf) and is_in_one_piece(world.loaf)
-}
-
-test "strokes through an open spiral cut its coils, and not the sea between them" {
-  set_time_limit(5m)
-  var world = left_to_rise()
-  await world.play([:press(:twist, pixel(280, 195))], 0)
-  pass_frames(edit world, 60)
-  counts = List.filled_by(6, k => {
-    reach = direction(F32(k) * pi / 6) * 95
-    slash_across(
-      edit world,
-      pixel(280 - reach.x, 195 - reach.y),
-      pixel(280 + reach.x, 195 + reach.y),
-    )
-  })
-
-  // Nine of the crossings are four paces wide or more.
-  expect counts.sum() >= 9
-}
-
-test "a stroke that follows the edge, two and a half paces inside it, makes one cut" {
-  set_time_limit(5m)
-  var world = left_to_rise()
-  view = world.camera.view()
-  for west in 40..=100 by 10 {
-    stroke = List.filled_by(21, k => {
-      column = List.filled_by(600, y => vec2(F32(west + k), F32(y) / 10 - 60))
-      edge = column.first_where(at => covers(world.loaf, at)) else panic("there's no dough")
-      (edge + vec2(0, 2.5) - view.top_left) / view.size
-    })
-
-    lengths = slash_along(edit world, stroke).map(fresh => fresh.line.length())
-    expect lengths is [whole] and whole > 19
-  }
 }
