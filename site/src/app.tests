@@ -150,6 +150,18 @@ test "a whole day" {
   expect tab.is_visible("Knead") and shows_van(tab) and across(tab, 150, is_dough) >= 60
 }
 
+test "a frame never moves the day on by more than half a second" {
+  set_time_limit(20m)
+  tab = open_world(frame_rate: 2)
+  wait(8s)
+  expect news(tab) == "1,351 yards to the island"
+  wait(10s)
+  expect news(tab) == "1,231 yards to the island"
+  tab.set_frame_rate(1)
+  wait(10s)
+  expect news(tab) == "1,171 yards to the island"
+}
+
 fn van_marker() -> Text { role(:img, "The van is this way.") }
 
 test "a person can look away from the van, and come back to it" {
@@ -227,6 +239,19 @@ test "two fingers that land a moment apart shake on no seeds" {
   tab.tap(css("canvas"))
   look(tab)
   expect seeds_near(tab, 150, 150).is_empty() and not seeds_near(tab, 240, 150).is_empty()
+}
+
+test "a click of the right button shakes no seeds, and one of the left does" {
+  set_time_limit(20m)
+  tab = open_world()
+  tab.click("Seeds")
+  point(tab, 150, 150)
+  tab.right_click(css("canvas"))
+  look(tab)
+  expect is_dough(color(tab, 150, 150)) and seeds_near(tab, 150, 150).is_empty()
+  drag(tab, (150, 150), (150, 150))
+  look(tab)
+  expect not seeds_near(tab, 150, 150).is_empty()
 }
 
 test "seeds can be shaken on with only a keyboard" {

@@ -45,6 +45,20 @@ test "a mouse is heard at once, even as the page opens" {
   expect presses(inbox.take_inputs(now)) == 1
 }
 
+test "a drag with the right button only moves the camera, and the left then uses the tool" (
+  tool: Tool,
+) {
+  var inbox = Inbox()
+  right = PointerEvent { ..finger(1, 100, 1000), touch: false, button: 2 }
+  inbox.press(right, tool)
+  inbox.move(PointerEvent { ..right, x: 200 })
+  inbox.lift(PointerEvent { ..right, x: 200 })
+  heard = inbox.take_inputs(1000)
+  expect presses(heard) == 0 and heard.has(:look(vec2(0.5, 0.5), vec2(0.25, 0), 1))
+  inbox.press(PointerEvent { ..right, x: 200, button: 0 }, tool)
+  expect inbox.take_inputs(1000) == [:press(tool, vec2(0.5, 0.5))]
+}
+
 test "the keys can do with any tool what a mouse can" (tool: Tool, arrows: List<u8>) {
   var inbox = Inbox(), camera = Camera(1.6), stroke = List<Vec2>(), is_lifted = false
   camera.look(vec2(0.5, 0.5), Vec2.zero(), 11)

@@ -77,6 +77,23 @@ test "a full browser loses nothing, and keeps the loaf once there's room, until 
   expect shelved(tab) == earlier
 }
 
+test "a refused loaf that's left to the gulls is forgotten, and the next day's is kept" {
+  set_time_limit(60m)
+  tab = open_world(frame_rate: 2)
+  tab.set_storage_full(true)
+  wait(160s)
+  expect news(tab) == admiring and tab.is_visible(notice) and tab.is_visible("Try again")
+  tab.click("Let in the gulls")
+  wait(1s)
+  tab.set_storage_full(false)
+  wait(222s)
+  expect news(tab) == "Here comes the sun."
+  expect not tab.is_visible(notice) and not tab.is_visible("Try again")
+  expect shelved(tab) == ["Mar 1, 2027, 9:06 AM"]
+  reload(tab)
+  expect news(tab) == admiring
+}
+
 test "the browser asks before a refused loaf is left, even from a visit to another" {
   set_time_limit(60m)
   tab = open_world()

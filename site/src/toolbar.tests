@@ -1,5 +1,6 @@
 import test_tabs { BrowserTab, css, wait }
-import ./helpers/player { marked, open_shelf, open_world }
+import ./helpers/player { drag, look, marked, news, open_shelf, open_world }
+import ./helpers/pixels { seeds_near }
 
 with test_tabs
 
@@ -64,4 +65,49 @@ test "on a phone, the choice of seeds and all five tools are in sight, and none 
   wait(1s)
   tip = tab.bounding_box(css(".floating-panel"))
   expect buttons.all(button => not tip.overlaps(tab.bounding_box(button)))
+}
+
+fn hint(tab: BrowserTab) -> Text { tab.texts(css("p.hint")).join("") }
+
+fn make_cuts(tab: BrowserTab, count: Int) {
+  for k in 0..count { drag(tab, (100 + k, 142), (100 + k, 158)) }
+  wait(1s)
+}
+
+test "the hint says that the blade is blunt from the 80th cut until the morning, but only of Slash" {
+  set_time_limit(60m)
+  sharp = "Slash the dough. A nick by the van grows enormous."
+  blunt = "The blade is blunt until tomorrow."
+  tab = open_world(frame_rate: 2)
+  wait(110s)
+  tab.click("Slash")
+  make_cuts(tab, 79)
+  expect hint(tab) == sharp
+  make_cuts(tab, 1)
+  expect hint(tab) == blunt
+  tab.click("Knead")
+  expect hint(tab) == "Press to dent the dough. Drag to pull it into folds."
+  tab.click("Slash")
+  expect hint(tab) == blunt
+
+  wait(25s)
+  tab.click("Let in the gulls")
+  wait(76s)
+  expect news(tab).ends_with("yards to the island")
+  expect tab.attribute("Slash", "aria-pressed") == "true" and hint(tab) == sharp
+}
+
+test "with no GPU, 3 switches no seeds, but a press on the dough is heard once there is one" {
+  set_time_limit(20m)
+  tab = open_world()
+  tab.press("3")
+  wait(1s)
+  tab.lose_gpu()
+  wait(3s)
+  expect tab.is_visible("This page needs WebGPU.") and marked(tab).is_empty()
+  tab.press("3")
+  drag(tab, (100, 150), (100, 150), held_for: 4s)
+  look(tab)
+  expect marked(tab) == ["Poppy"] and not tab.is_visible("Back to the van")
+  expect not seeds_near(tab, 100, 150).is_empty()
 }
