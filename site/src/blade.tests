@@ -1,27 +1,25 @@
 // Where a stroke cuts. cut.tests has how a cut then opens.
 import math { pi, tau }
 import random
-import shading { Vec2, direction, vec2 }
+import shading { direction, vec2 }
 import ./coast
-import ./cut { Cut, along_path }
 import ./dough { Dough }
 import ./flow { Flow }
 import ./hand { Tool }
 import ./helpers/doughs { in_deep_dough, risen_for, stroke, wait_on, work }
 import ./helpers/measures { covers, has_cuts_on_dough, is_in_one_piece, stuck_seeds, width_of }
-import ./strand
 import ./world { Input, World, short_world }
 
 test "a path that leaves the dough and comes back makes two cuts, and a graze makes none" {
   path = List.filled_by(40, k => vec2(F32(k), 0))
-  cuts = along_path(path, List.filled_by(40, k => if k <= 10 or 15 <= k <= 16 or k >= 20 {
+  cuts = cuts_along(path, List.filled_by(40, k => if k <= 10 or 15 <= k <= 16 or k >= 20 {
     F32(1)
   } else {
     -1
   }))
 
   expect cuts.map(slash => slash.line.length().round()) == [10, 19]
-  expect along_path([], []).is_empty()
+  expect cuts_along([], []).is_empty()
 }
 
 // The corners are anywhere on a stretch that has no rocks.

@@ -1,11 +1,11 @@
-// A slash in the dough, which opens into a leaf as the dough rises.
+// A cut in the dough, which opens into a leaf as the dough rises. blade.stet says where one goes.
 import bytes { Bytes }
 import shading { Vec2, exp, mix, saturate }
 import ./flow { Flow, Stir }
 import ./strand { Knot, Strand }
 
 // No cut is shorter than this, or has a half width that's less than a hair's.
-const shortest: F32 = 2.5
+pub const shortest: F32 = 2.5
 const hair: F32 = 0.2
 
 // A cut swells the dough around it until it's this long.
@@ -29,93 +29,25 @@ pub type Cut { pub readonly line: Strand, band: F32? = none, age: F32 = 0 }
 
 pub Cut is Bytes
 
+// It's none if the line is too slight to show.
+pub fn Cut.along(take line: Strand) -> Cut? {
+  if not would_show(line) { return none }
+  Cut { line, band: if is_drawing(line) { band_for(line) } else { none } }
+}
+
 fn would_show(line: Strand) -> Bool {
   line.knots.size >= 3
     and line.length() >= shortest
     and line.knots[1..line.knots.size - 1].all(knot => knot.half_width >= hair)
 }
 
-// A cut's knots couldn't follow a stretch of more places than this, so another cut carries on.
-const longest_stretch = 400
-
-// A blade's places are 0.4 paces apart, so this many are just longer than the shortest cut.
-const shortest_stretch = 8
-
-// Makes a cut of each stretch of a blade's path that was on dough. `depths` has the dough's depth
-// at each place.
-pub fn along_path(path: [Vec2], depths: [F32]) -> List<Cut> {
-  var cuts = List<Cut>()
-  for crossing in crossings(depths) {
-    var (start, end) = back_from_edges(crossing, depths)
-    while start < end {
-      // A stub that's too short for a cut of its own stays with the one before.
-      stop = if end - start < longest_stretch + shortest_stretch {
-        end
-      } else {
-        start + longest_stretch
-      }
-
-      line = hairline(path[start..stop])
-      if would_show(line) {
-        cuts.push(Cut { line, band: if is_drawing(line) { band_for(line) } else { none } })
-      }
-
-      start = stop
-    }
-  }
-
-  cuts
-}
-
-// The places from `start` up to `end`.
-data Stretch { start: Int, end: Int }
-
-// A depth isn't a distance from the edge. The whole of a fold can be shallow, and is dough still.
-fn crossings(depths: [F32]) -> List<Stretch> {
-  var found = List<Stretch>(), start = 0
-  for end in 0..=depths.size {
-    if end < depths.size and depths[end] > 0 { continue }
-    if start < end { found.push(Stretch { start, end }) }
-    start = end + 1
-  }
-
-  found
-}
-
-// The grid blurs the dough's very edge, and would leave a tip that was there over the sea. So a tip
-// draws back toward this depth, by up to three places, if the cut can spare them.
-const firm_depth: F32 = 0.35
-
-fn back_from_edges(crossing: Stretch, depths: [F32]) -> (Int, Int) {
-  var (start, end) = (crossing.start, crossing.end)
-  for _ in 0..3 {
-    if end - start > shortest_stretch and start > 0 and depths[start] <= firm_depth { start += 1 }
-    if end - start > shortest_stretch and end < depths.size and depths[end - 1] <= firm_depth {
-      end -= 1
-    }
-  }
-
-  (start, end)
-}
-
-fn hairline(path: [Vec2]) -> Strand {
-  var line = Strand { knots: path.map(at => Knot { at, half_width: 0.3 }) }
-
-  // An unsteady hand would give the leaf kinks. But a short, bent stroke isn't smoothed away.
-  for _ in 0..40 {
-    var smoother = line
-    smoother.smooth()
-    if smoother.length() < shortest { break }
-    line = smoother
-  }
-
-  line.measure()
-  line
-}
-
 fn is_drawing(line: Strand) -> Bool { usual_room(line) is some(room) and room < line.length() / 3 }
 
-fn band_for(line: Strand) -> F32 { min((usual_room(line) else 99) / 2, boldest) }
+// A drawing that has been pulled straight has nothing left to crowd it.
+fn band_for(line: Strand) -> F32 {
+  room = usual_room(line) else return boldest
+  min(room / 2, boldest)
+}
 
 // Half of the line has no more room than this, so a hook at the end of a slash doesn't count.
 fn usual_room(line: Strand) -> F32? {

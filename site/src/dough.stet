@@ -3,6 +3,7 @@ import bytes { Bytes }
 import gpu
 import math { pi }
 import shading { Vec2, direction, vec2 }
+import ./blade
 import ./coast
 import ./cut { Cut }
 import ./day { Tick }
@@ -145,8 +146,10 @@ pub spec fn has_only_gained_cuts(before: Dough, after: Dough) -> Bool {
 pub fn Dough.slash(edit self, path: [Vec2]) {
   claim has_only_gained_cuts(old self, self)
 
+  // The sheet also has the ribbon that hasn't fallen yet. So the door is made one more edge: the
+  // paces left to it fall to 0 there, and go negative beyond it, just as a depth does at the sea.
   probes = gpu.Buffer.filled_by(path.size, k => min(@body.at(path[k]).depth, @door - path[k].x))
-  @add_cuts(cut.along_path(path, await probes.read()))
+  @add_cuts(blade.cuts_along(path, await probes.read()))
 }
 
 fn Dough.add_cuts(edit self, fresh: [Cut]) {

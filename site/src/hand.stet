@@ -1,5 +1,6 @@
 // Turns the movements of a pressed pointer into things that are done to the dough.
 import shading { Vec2, exp }
+import ./blade
 import ./coast
 import ./dent { Touch }
 import ./seeds { Kind }
@@ -14,7 +15,6 @@ const longest_pull: F32 = 3.5
 const widest_turn: F32 = 0.15
 
 const shortest_touch: F32 = 0.15
-const path_spacing: F32 = 0.4
 
 const twist_speed: F32 = 1.7
 const twist_radius: F32 = 34
@@ -38,8 +38,8 @@ pub fn Hand.move_to(edit self, at: Vec2) {
   if @is_lifted { return }
   @circling = (@circling + (@pointer - @finger).cross(at - @finger)).clamp(-60, 30)
   @pointer = at
-  while @tool == :slash and (at - @finger).length() > path_spacing {
-    @finger += (at - @finger).normalize_or_zero() * path_spacing
+  while @tool == :slash and (at - @finger).length() > blade.spacing {
+    @finger += (at - @finger).normalize_or_zero() * blade.spacing
     @path.push(@finger)
   }
 }

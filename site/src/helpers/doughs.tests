@@ -1,5 +1,6 @@
 // Makes dough, and does things to it, with no page or world around it.
 import shading { Vec2 }
+import ../blade
 import ../coast
 import ../cut { Cut }
 import ../day { Tick }
@@ -49,5 +50,5 @@ pub fn play(edit dough: Dough, tick: Tick, time: Int, take held: Hand? = none) {
 
 // The cuts that a path would make if there were dough all along it.
 pub fn in_deep_dough(path: [Vec2]) -> List<Cut> {
-  cut.along_path(path, List.filled(path.size, F32(1)))
+  blade.cuts_along(path, List.filled(path.size, F32(1)))
 }
