@@ -9,22 +9,22 @@ import ./van { Van }
 
 const lamplight = rgb(1, 0.8, 0.45)
 
-pub fn seen_through(scene: Rgb, pixel: Fragment, sky: Sky, van: Van, loaf: Bulk) -> Rgb {
+pub fn seen_through(scene: Rgb, pixel: Fragment, sky: Sky, van: Van, bulk: Bulk) -> Rgb {
   at = pixel.position_2d()
   lamps = lamplight * (headlights(at, van) + lighthouse_beam(at, sky.time)) * sky.darkness()
   vignette = 1.04 - (pixel.uv - 0.5).length_squared() * 0.4
-  (scene.mix(white, steam(at, sky, loaf)) * (sky.light_at(at) + lamps * 2.5) + lamps * 0.1)
+  (scene.mix(white, steam(at, sky, bulk)) * (sky.light_at(at) + lamps * 2.5) + lamps * 0.1)
     * vignette
 }
 
 // Steam drifts north-east off the hot loaf.
-fn steam(at: Vec2, sky: Sky, loaf: Bulk) -> F32 {
+fn steam(at: Vec2, sky: Sky, bulk: Bulk) -> F32 {
   heat = sky.doneness(at) * smoothstep(0.1, 0, sky.afternoon)
   if heat == 0 { return 0 }
 
   curl = vec2(noise(at / 17 + sky.time * 0.15), noise(at / 17 - sky.time * 0.12 + 9)) - 0.5
   wisps = mottle((at + curl * 22 + vec2(-2, 4) * sky.time) / vec2(11, 26))
-  smoothstep(0.5, 0.9, wisps) * loaf.at(at + curl * 14 + vec2(-7, 22)) * heat * 0.2
+  smoothstep(0.5, 0.9, wisps) * bulk.at(at + curl * 14 + vec2(-7, 22)) * heat * 0.2
 }
 
 fn headlights(at: Vec2, van: Van) -> F32 {

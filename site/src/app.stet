@@ -33,7 +33,7 @@ var has_gpu: Bool? = none
 var has_opened = false
 var saved: SavedWorld? = none
 var today = Day()
-var todays_camera = Camera(1)
+var todays_camera = Camera.unfitted()
 var is_blade_blunt = false
 var van_bearing: Bearing? = none
 
@@ -95,7 +95,9 @@ task play {
       @saved = await world.save()
 
       // After the crossing, a day is only saved this once.
-      if world.today.phase != :crossing and @saved is some(arrived) { keeper.receive(arrived.loaf) }
+      if world.today.phase != :crossing and @saved is some(arrived) {
+        keeper.receive(arrived.dough)
+      }
     }
 
     await keeper.keep_if_due()
@@ -125,7 +127,7 @@ fn time_between(last_frame: F64, now: F64) -> Tick {
 fn show_news(world: World) {
   @today = world.today
   @todays_camera = world.camera
-  @is_blade_blunt = world.loaf.has_blunted_blade()
+  @is_blade_blunt = world.dough.has_blunted_blade()
   @van_bearing = world.van_bearing()
 }
 

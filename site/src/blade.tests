@@ -215,16 +215,16 @@ fn left_to_rise() -> World {
 
 // Returns the cuts that the stroke makes.
 fn slash_along(edit world: World, places: [Vec2]) -> List<Cut> {
-  earlier = world.loaf.cuts.size
+  earlier = world.dough.cuts.size
   await world.play([Input.press(:slash, places[0])] + places.map(at => Input.move(at)) + [:lift], 0)
-  world.loaf.cuts[earlier..]
+  world.dough.cuts[earlier..]
 }
 
 // Checks the cuts that a straight stroke makes, and returns how many there are.
 fn slash_across(edit world: World, from: Vec2, to: Vec2) -> Int {
   fresh = slash_along(edit world, [from, to])
   (start, end) = (world.camera.place_under(from), world.camera.place_under(to))
-  expect_crossings_cut(world.loaf, fresh, start, end)
+  expect_crossings_cut(world.dough, fresh, start, end)
   fresh.size
 }
 
@@ -245,8 +245,8 @@ test "strokes across a pulled fold each make a cut, which opens and leaves the f
   }
 
   pass_frames(edit world, 60)
-  expect world.loaf.cuts.all(opened => width_of(opened) > 2)
-  expect has_cuts_on_dough(world.loaf) and is_in_one_piece(world.loaf)
+  expect world.dough.cuts.all(opened => width_of(opened) > 2)
+  expect has_cuts_on_dough(world.dough) and is_in_one_piece(world.dough)
 }
 
 test "strokes through an open spiral cut its coils, and not the sea between them" {
@@ -274,7 +274,7 @@ test "a stroke that follows the edge, two and a half paces inside it, makes one 
   for west in 40..=100 by 10 {
     places = List.filled_by(21, k => {
       column = List.filled_by(600, y => vec2(F32(west + k), F32(y) / 10 - 60))
-      edge = column.first_where(at => covers(world.loaf, at)) else panic("there's no dough")
+      edge = column.first_where(at => covers(world.dough, at)) else panic("there's no dough")
       (edge + vec2(0, 2.5) - view.top_left) / view.size
     })
 

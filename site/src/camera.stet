@@ -32,6 +32,9 @@ pub type Camera {
 
 pub fn Camera.new(aspect: F32) -> Camera { Camera { aspect } }
 
+// A camera for a window that hasn't been measured yet. Whoever draws with it sets its `aspect`.
+pub fn Camera.unfitted() -> Camera { Camera(1) }
+
 pub fn Camera.view(self) -> Camera2d {
   size = vec2(@framing.width, @framing.width / @aspect)
   Camera2d { top_left: @framing.center - size / 2, size }

@@ -32,16 +32,16 @@ data Marks { dents: Texture, leaves: Texture, sky: Sky, meal: Feast }
 
 pub fn survey(
   edit frame: Frame,
-  loaf: Dough,
+  dough: Dough,
   sky: Sky,
   meal: Feast,
   view: Camera2d,
   shot: Shot,
 ) -> Surface {
-  bulk = loaf.body.bulk()
+  bulk = dough.body.bulk()
   marks = Marks {
-    dents: survey_dents(edit frame, loaf, view),
-    leaves: leaf.survey(edit frame, loaf.cut_links(), view),
+    dents: survey_dents(edit frame, dough, view),
+    leaves: leaf.survey(edit frame, dough.cut_links(), view),
     sky,
     meal,
   }
@@ -49,13 +49,13 @@ pub fn survey(
   formats: [Format; _] = [:rgba16_float, :rgba32_float]
   layers = frame.render_to_textures(frame.width, frame.height, formats, (edit pass) => {
     pass.camera = view
-    pass.fill_with_output(:replace, pixel => surface_at(pixel, loaf, bulk, marks, shot))
+    pass.fill_with_output(:replace, pixel => surface_at(pixel, dough, bulk, marks, shot))
   })
 
   Surface { color: layers[0], relief: layers[1], bulk }
 }
 
-fn survey_dents(edit frame: Frame, loaf: Dough, view: Camera2d) -> Texture {
+fn survey_dents(edit frame: Frame, dough: Dough, view: Camera2d) -> Texture {
   // A post leaves a dimple in the dough that swallows it.
   dimples = props.posts.map(post => Dent { at: post.at, radius: 2.4, depth: 0.2 })
   frame.render_to_texture(
@@ -66,7 +66,7 @@ fn survey_dents(edit frame: Frame, loaf: Dough, view: Camera2d) -> Texture {
     (edit pass) => {
       pass.camera = view
       pass.draw_quads(
-        gpu.Buffer.of(loaf.dents + dimples),
+        gpu.Buffer.of(dough.dents + dimples),
         :sum,
         dent => dent.quad(),
         (pixel, dent) => rgba(dent.depth_at(pixel.position_2d()), 0, 0, 0),
@@ -75,18 +75,18 @@ fn survey_dents(edit frame: Frame, loaf: Dough, view: Camera2d) -> Texture {
   )
 }
 
-fn surface_at(pixel: Fragment, loaf: Dough, bulk: Bulk, marks: Marks, shot: Shot) -> Output {
-  at = hanging_from_van(pixel.position_2d(), loaf)
-  cell = loaf.body.at(at)
+fn surface_at(pixel: Fragment, dough: Dough, bulk: Bulk, marks: Marks, shot: Shot) -> Output {
+  at = hanging_from_van(pixel.position_2d(), dough)
+  cell = dough.body.at(at)
   slope = pixel.derivative(_ => cell.depth).length() / shot.pixel
   from_bite = marks.meal.from_bite(at, cell.depth)
-  inside = min(cell.depth / max(slope, 0.01), min(loaf.door + 1.5 - at.x, from_bite))
+  inside = min(cell.depth / max(slope, 0.01), min(dough.door + 1.5 - at.x, from_bite))
   if inside < -shot.pixel {
     return Output { color: transparent, second: rgba(0, inside, 0, 0) }
   }
 
   plumpness = bulk.at(at)
-  grain = grain_of(cell.origin, loaf)
+  grain = grain_of(cell.origin, dough)
   risen = smoothstep(0.15, 0.75, plumpness)
   pressed = tanh(marks.dents.load(pixel.column(), pixel.row()).r)
   dome = sqrt(max(cell.depth, 0)) * (1 - pressed * 0.62)
@@ -109,16 +109,16 @@ fn surface_at(pixel: Fragment, loaf: Dough, bulk: Bulk, marks: Marks, shot: Shot
 }
 
 // The last of the ribbon is still in the air, and swings from the middle of the van's door.
-fn hanging_from_van(at: Vec2, loaf: Dough) -> Vec2 {
-  swing = loaf.fallen.middle(at.x) - coast.road_at(at.x)
-  at + swing * smoothstep(loaf.door - 7, loaf.door, at.x)
+fn hanging_from_van(at: Vec2, dough: Dough) -> Vec2 {
+  swing = dough.fallen.middle(at.x) - coast.road_at(at.x)
+  at + swing * smoothstep(dough.door - 7, dough.door, at.x)
 }
 
 // A place on the dough's skin, measured as it would be if it rose untouched. The patterns that are
 // made from it spread out where the dough is stretched, and crowd into wrinkles where it's bunched.
-fn grain_of(origin: Vec2, loaf: Dough) -> Vec2 {
+fn grain_of(origin: Vec2, dough: Dough) -> Vec2 {
   aside = coast.off_road(origin)
-  vec2(origin.x, aside * 3 + tanh(aside / 2) * 12 + loaf.fallen.whim * 100)
+  vec2(origin.x, aside * 3 + tanh(aside / 2) * 12 + dough.fallen.whim * 100)
 }
 
 // Risen dough billows, with a soft crease wherever two billows meet.

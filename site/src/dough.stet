@@ -71,6 +71,8 @@ pub fn Dough.save(self) -> SavedDough {
   SavedDough { fallen, body, seeds, door, cuts, dents, gluten, hems, pockets, next_pocket }
 }
 
+pub fn SavedDough.ribbon(self) -> Ribbon { @fallen }
+
 pub fn SavedDough.restore(self) -> Dough {
   SavedDough { fallen, door, cuts, dents, gluten, hems, pockets, next_pocket, .. } = self
   (body, seeds) = (@body.restore(), @seeds.restore())
@@ -78,9 +80,7 @@ pub fn SavedDough.restore(self) -> Dough {
 }
 
 // Each morning's dough falls in a shape of its own.
-pub fn Dough.tomorrow(self) -> Dough { Dough(@fallen.whim + 1) }
-
-pub fn SavedDough.tomorrow(self) -> Dough { Dough(@fallen.whim + 1) }
+pub fn Dough.after(yesterday: Ribbon) -> Dough { Dough(yesterday.whim + 1) }
 
 // How many seconds ago the dough that fell this far east did so.
 fn Dough.age_at(self, x: F32) -> F32 { (@door - x) / paces_a_second }

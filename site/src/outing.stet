@@ -9,7 +9,7 @@ pub var place = Place.today
 pub live is_away = @place is not :today
 
 // A visit's camera is kept here, so that it outlasts a lost GPU but not the visit.
-pub var visitors_camera = Camera(1)
+pub var visitors_camera = Camera.unfitted()
 
 pub fn note_camera(latest: Camera) { @visitors_camera = latest }
 
@@ -17,5 +17,5 @@ pub fn note_camera(latest: Camera) { @visitors_camera = latest }
 pub fn go_to(take next: Place) {
   if @is_away { controls.forget_unheard() } else { controls.leave_today() }
   @place = next
-  @visitors_camera = Camera(1)
+  @visitors_camera = Camera.unfitted()
 }

@@ -48,13 +48,13 @@ fn draw_scene(edit frame: Frame, world: World) -> Scene {
   view = world.camera.view()
   shot = Shot { time: F32(world.time), pixel: view.size.y / F32(frame.height) }
   (sky, van) = (Sky.of(world.today, shot.time), world.van())
-  surface = crust.survey(edit frame, world.loaf, sky, Feast.of(world.today), view, shot)
+  surface = crust.survey(edit frame, world.dough, sky, Feast.of(world.today), view, shot)
   unlit = frame.render_to_texture(frame.width, frame.height, transparent, (edit pass) => {
     pass.camera = view
     pass.fill(pixel => ground.color_at(pixel.position_2d(), shot))
     scenery.draw_wash(edit pass, shot)
     scenery.draw(edit pass, props.on_land, surface, shot)
-    draw_loaf(edit pass, world, surface, sky, shot)
+    draw_dough(edit pass, world, surface, sky, shot)
 
     // These stand out of the dough, or are lifted by it.
     scenery.draw(edit pass, props.posts + props.rocks + props.boats, surface, shot)
@@ -73,13 +73,13 @@ fn draw_air(edit pass: RenderPass, scene: Scene) {
   })
 }
 
-fn draw_loaf(edit pass: RenderPass, world: World, surface: Surface, sky: Sky, shot: Shot) {
+fn draw_dough(edit pass: RenderPass, world: World, surface: Surface, sky: Sky, shot: Shot) {
   pass.fill_with_alpha(:premultiplied, pixel => lighting.color_at(pixel, surface, shot))
 
   // The loaf stops changing when the van arrives, but a seed that's in the air still has to fall.
   since_arrival = F32(world.today.baking_time()) / 1000
   pass.draw_quads(
-    world.loaf.seeds.all,
+    world.dough.seeds.all,
     :premultiplied,
     seed => seed.older_by(since_arrival).quad(shot),
     (pixel, seed) => {

@@ -45,7 +45,7 @@ pub fn put(loaf: Loaf) -> Bool {
     Storage.set_file(key: "loaves/{loaf.label.id}") returned true
   }
 
-  dough = await gzipped(parcel.flatten(loaf.baked.loaf)) catch _ { return false }
+  dough = await gzipped(parcel.flatten(loaf.baked.dough)) catch _ { return false }
   wrapped = Parcel { picture: loaf.picture, dough }.wrap()
 
   // In this order, a tab that's closed halfway can't leave a loaf that seems to have been eaten.

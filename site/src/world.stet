@@ -28,39 +28,39 @@ pub type Input =
 
 pub type World {
   pub readonly today: Day,
-  pub readonly loaf: Dough,
+  pub readonly dough: Dough,
   pub readonly flock: gpu.Buffer<Gull>,
   pub readonly time: F64 = 0,
   pub camera: Camera,
   pub readonly hand: Hand? = none,
 }
-  // The loaf ends where the day says that it does.
-  claim identical(@loaf.door, coast.paces(@today.spilled()))
+  // The dough ends where the day says that it does.
+  claim identical(@dough.door, coast.paces(@today.spilled()))
   // The jar hasn't been shaken for longer than the van has been driving.
-  claim if @today.phase == :crossing { @loaf.seeds.shaken * day.van_speed <= @today.spilled() }
+  claim if @today.phase == :crossing { @dough.seeds.shaken * day.van_speed <= @today.spilled() }
 
 pub fn World.new(take camera: Camera) -> World {
-  var world = World { today: Day(), loaf: Dough(1), flock: gulls.flock(), camera }
+  var world = World { today: Day(), dough: Dough(1), flock: gulls.flock(), camera }
   for _ in 0..head_start { world.step(1000) }
   world
 }
 
 // What it takes to carry on with a day, if the browser takes its GPU away.
-pub type SavedWorld { pub readonly today: Day, pub readonly loaf: SavedDough }
-  claim identical(@loaf.door, coast.paces(@today.spilled()))
-  claim if @today.phase == :crossing { @loaf.seeds.shaken * day.van_speed <= @today.spilled() }
+pub type SavedWorld { pub readonly today: Day, pub readonly dough: SavedDough }
+  claim identical(@dough.door, coast.paces(@today.spilled()))
+  claim if @today.phase == :crossing { @dough.seeds.shaken * day.van_speed <= @today.spilled() }
 
-pub fn World.save(self) -> SavedWorld { SavedWorld { today: @today, loaf: await @loaf.save() } }
+pub fn World.save(self) -> SavedWorld { SavedWorld { today: @today, dough: await @dough.save() } }
 
 // A day on which this loaf is baked and waiting. It's none unless the loaf reaches the island.
-pub fn SavedWorld.waiting(take loaf: SavedDough) -> SavedWorld? {
-  claim (result is none) == (loaf.door != coast.causeway_length)
+pub fn SavedWorld.waiting(take dough: SavedDough) -> SavedWorld? {
+  claim (result is none) == (dough.door != coast.causeway_length)
   claim if result is some(saved) {
-    identical(saved.loaf, loaf) and saved.today.phase == :admiring
+    identical(saved.dough, dough) and saved.today.phase == :admiring
   }
 
-  if loaf.door != coast.causeway_length { return none }
-  SavedWorld { today: Day.waiting(), loaf }
+  if dough.door != coast.causeway_length { return none }
+  SavedWorld { today: Day.waiting(), dough }
 }
 
 // Saving takes a few frames, so it's seldom done, and never while a hand would feel it.
@@ -78,7 +78,7 @@ pub fn SavedWorld.restore(self, latest: Day, camera: Camera) -> World {
     if latest.phase != :crossing {
       identical(result.today, latest)
     } else {
-      result.today.phase == :crossing and result.today.spilled() == 0 and is_fresh(result.loaf)
+      result.today.phase == :crossing and result.today.spilled() == 0 and is_fresh(result.dough)
     }
   }
 
@@ -89,25 +89,25 @@ pub fn SavedWorld.restore(self, latest: Day, camera: Camera) -> World {
   claim identical(result.camera.view(), camera.view()) and result.camera.is_free == camera.is_free
   claim result.camera.phase == result.today.phase
 
-  (today, loaf) = if @today.phase == :crossing {
-    (@today, @loaf.restore())
+  (today, dough) = if @today.phase == :crossing {
+    (@today, @dough.restore())
   } else if latest.phase != :crossing {
-    (latest, @loaf.restore())
+    (latest, @dough.restore())
   } else {
-    (Day(), @loaf.tomorrow())
+    (Day(), Dough.after(@dough.ribbon()))
   }
 
-  World { today, loaf, flock: gulls.flock(), camera: camera.in_phase(today.phase) }
+  World { today, dough, flock: gulls.flock(), camera: camera.in_phase(today.phase) }
 }
 
-spec fn is_fresh(loaf: Dough) -> Bool {
-  loaf.cuts.is_empty() and loaf.dents.is_empty() and loaf.seeds.count() == 0
+spec fn is_fresh(dough: Dough) -> Bool {
+  dough.cuts.is_empty() and dough.dents.is_empty() and dough.seeds.count() == 0
 }
 
 // The van that's drawn.
 pub fn World.van(self) -> Van {
   // Until it turns for home, its middle is half a van ahead of the end of the loaf.
-  claim if @today.phase != :homeward { 6.3 < result.at.x - @loaf.door < 6.4 }
+  claim if @today.phase != :homeward { 6.3 < result.at.x - @dough.door < 6.4 }
 
   Van.of(@today)
 }
@@ -186,7 +186,7 @@ fn World.hear(edit self, input: Input) {
   // Only a press changes the tool, or the kind of seed.
   claim if input is :press(tool, _) { @hand?.tool == tool } else { @hand?.tool == old @hand?.tool }
 
-  claim identical(@loaf, old @loaf)
+  claim identical(@dough, old @dough)
   claim if input is :let_gulls_in and old @today.phase == :admiring {
     @today.phase == :feasting and @today.eaten == 0
   } else {
@@ -210,17 +210,17 @@ fn World.step(edit self, time: Tick) {
 
   // Once the van has arrived, the loaf keeps the shape that it was given, with every cut and seed.
   claim if old @today.phase != :crossing and @today.phase != :crossing {
-    identical(@loaf, old @loaf)
+    identical(@dough, old @dough)
   }
 
   // Until then it keeps every cut and seed too, and the jar never runs out.
   claim if old @today.phase == :crossing {
-    @loaf.cuts.size == old @loaf.cuts.size and @loaf.seeds.count() >= old @loaf.seeds.count()
+    @dough.cuts.size == old @dough.cuts.size and @dough.seeds.count() >= old @dough.seeds.count()
   }
 
   claim if old @today.phase == :crossing {
-    @loaf.seeds.shaken
-      == old @loaf.seeds.shaken + (if old @hand?.tool is some(:seeds(_)) { time } else { 0 })
+    @dough.seeds.shaken
+      == old @dough.seeds.shaken + (if old @hand?.tool is some(:seeds(_)) { time } else { 0 })
   }
 
   // The seeds that fall are of the kind that the hand came with, and it keeps that kind.
@@ -228,7 +228,7 @@ fn World.step(edit self, time: Tick) {
   claim @hand is none or @hand?.tool == old @hand?.tool
 
   // Nothing of yesterday's is in the morning's dough.
-  claim if old @today.phase != :crossing and @today.phase == :crossing { is_fresh(@loaf) }
+  claim if old @today.phase != :crossing and @today.phase == :crossing { is_fresh(@dough) }
 
   // The loaf waits to be admired, but the van waits for no hand.
   claim if old @today.phase == :admiring { @today.phase == :admiring }
@@ -244,15 +244,15 @@ fn World.step(edit self, time: Tick) {
   match phase {
     :crossing => {
       deed = if edit @hand is some(held) { held.step(seconds) } else { :nothing }
-      @loaf.step(coast.paces(@today.spilled()), time, deed: deed)
+      @dough.step(coast.paces(@today.spilled()), time, deed: deed)
     }
     :baking | :admiring => {}
-    :feasting => gulls.feed(edit @flock, @loaf.body, Feast.of(@today), seconds)
+    :feasting => gulls.feed(edit @flock, @dough.body, Feast.of(@today), seconds)
     :homeward => gulls.scatter(edit @flock, seconds)
   }
 
   if phase == :homeward and @today.phase == :crossing {
-    (@loaf, @flock) = (@loaf.tomorrow(), gulls.flock())
+    (@dough, @flock) = (Dough.after(@dough.fallen), gulls.flock())
   }
 
   if @today.phase != :crossing { @hand = none }
@@ -261,15 +261,15 @@ fn World.step(edit self, time: Tick) {
 
 // This is apart from the step, since a slash has to wait for the GPU.
 fn World.finish_gesture(edit self) {
-  claim if @today.phase != :crossing { identical(@loaf, old @loaf) }
+  claim if @today.phase != :crossing { identical(@dough, old @dough) }
 
   // Before that, a blade that's lifted is always tried on the dough, and all it can do is add cuts.
   spec is_slashing = old @holds_blade() and old @hand is some(blade) and blade.is_done()
   claim @holds_blade() == (old @holds_blade() and not is_slashing)
-  claim if is_slashing { Dough.slash called } else { identical(@loaf, old @loaf) }
-  claim dough.has_only_gained_cuts(old @loaf, @loaf) and identical(@today, old @today)
+  claim if is_slashing { Dough.slash called } else { identical(@dough, old @dough) }
+  claim dough.has_only_gained_cuts(old @dough, @dough) and identical(@today, old @today)
 
   if @hand is some(held) and not held.is_done() { return }
   done = @hand.take() else return
-  if done.tool == :slash and @today.phase == :crossing { await @loaf.slash(done.path) }
+  if done.tool == :slash and @today.phase == :crossing { await @dough.slash(done.path) }
 }

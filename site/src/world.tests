@@ -6,9 +6,9 @@ import ./seeds { Kind }
 // Only the first `length` paces of its dough are worked out, which is quicker on the CPU. This
 // isn't in helpers/, since no other module may put a World together.
 pub fn short_world(length: F32, today: Day = Day()) -> World {
-  var loaf = Dough(1, length: length)
-  loaf.step(coast.paces(today.spilled()), 0)
-  World { today, loaf, flock: gulls.flock(), camera: Camera(1.6) }
+  var dough = Dough(1, length: length)
+  dough.step(coast.paces(today.spilled()), 0)
+  World { today, dough, flock: gulls.flock(), camera: Camera(1.6) }
 }
 
 // The van is a second from the island.
@@ -48,17 +48,17 @@ test "only a blade cuts and only a jar seeds, and each does so where it was drag
   set_time_limit(120s)
   var world = twenty_seconds_out()
   drag(edit world, :slash, 30, 40)
-  expect world.loaf.cuts.size == 1 and world.loaf.seeds.count() == 0
-  expect (world.loaf.cuts[0].line.center() - coast.road_at(35)).length() < 0.5
+  expect world.dough.cuts.size == 1 and world.dough.seeds.count() == 0
+  expect (world.dough.cuts[0].line.center() - coast.road_at(35)).length() < 0.5
 
   // Even a tap lasts four of these steps.
   drag(edit world, :seeds(:poppy), 60, 60)
-  stuck = stuck_seeds(world.loaf)
+  stuck = stuck_seeds(world.dough)
   expect stuck.size > 100 and stuck.all(at => (at - coast.road_at(60)).length() < 5)
 
   drag(edit world, :knead, 30, 40)
   drag(edit world, :twist, 30, 40)
-  expect world.loaf.cuts.size == 1 and world.loaf.seeds.count() == 120
+  expect world.dough.cuts.size == 1 and world.dough.seeds.count() == 120
 }
 
 test "two seconds of sesame are 1,200 seeds, and the next shake's poppy comes after them" {
@@ -70,7 +70,7 @@ test "two seconds of sesame are 1,200 seeds, and the next shake's poppy comes af
     await world.play([:lift], 100)
   }
 
-  kinds = world.loaf.seeds.all.items()[..world.loaf.seeds.count()].map(seed => seed.kind)
+  kinds = world.dough.seeds.all.items()[..world.dough.seeds.count()].map(seed => seed.kind)
   expect kinds == List.filled(1200, Kind.sesame) + List.filled(1200, Kind.poppy)
 }
 
@@ -79,18 +79,18 @@ test "a slash that's still being drawn when the van arrives is baked into the lo
   await world.play([:press(:slash, in_window(world, 30)), :move(in_window(world, 40))], 0)
   await world.play([], 1000)
   await world.play([:lift], 1000)
-  expect world.today.phase == :baking and world.loaf.cuts.size == 1
+  expect world.today.phase == :baking and world.dough.cuts.size == 1
 }
 
 const tools: List<Tool> = [:knead, :twist, :seeds(:poppy), :seeds(:sesame), :slash]
 
 fn expect_alike(one: World, other: World) {
   expect one.today == other.today and one.camera == other.camera
-  expect await one.loaf.save() == await other.loaf.save()
-  expect one.loaf.seeds.all.items() == other.loaf.seeds.all.items()
+  expect await one.dough.save() == await other.dough.save()
+  expect one.dough.seeds.all.items() == other.dough.seeds.all.items()
   for x in 0..110 {
     at = coast.road_at(F32(x)) + vec2(0, F32(x % 9))
-    expect one.loaf.body.at(at) == other.loaf.body.at(at)
+    expect one.dough.body.at(at) == other.dough.body.at(at)
   }
 }
 
@@ -143,11 +143,11 @@ test "a GPU that's lost before the morning has been saved doesn't bring back yes
   drag(edit world, :slash, 30, 40)
   drag(edit world, :seeds(:poppy), 30, 40)
   arrived = play_until_morning(edit world)
-  expect arrived.restore(arrived.today, world.camera).loaf.cuts.size == 1
+  expect arrived.restore(arrived.today, world.camera).dough.cuts.size == 1
 
   back = arrived.restore(world.today, world.camera)
-  expect back.today == Day() and back.loaf.cuts.is_empty() and back.loaf.seeds.count() == 0
-  expect back.loaf.fallen == world.loaf.fallen and arrived.is_behind(back)
+  expect back.today == Day() and back.dough.cuts.is_empty() and back.dough.seeds.count() == 0
+  expect back.dough.fallen == world.dough.fallen and arrived.is_behind(back)
 }
 
 test "a camera that's placed at any time of day is still there a while after a lost GPU" {
@@ -190,7 +190,7 @@ test "a world that stands still cuts an unfinished slash, and then carries on fr
   var paused = copy world
   last = Input.move(in_window(world, 40))
   await paused.stand_still([last])
-  expect paused.loaf.cuts.size == (if tool == :slash { 1 } else { 0 })
+  expect paused.dough.cuts.size == (if tool == :slash { 1 } else { 0 })
   for _ in 0..100 { await paused.stand_still([]) }
 
   await world.play([last, :lift], 500)
