@@ -52,8 +52,11 @@ task find_gpu {
 }
 
 task open {
-  @saved = await keeper.resume()
-  if @saved is some(waiting) { @today = waiting.today }
+  if await keeper.resume() is some(loaf) {
+    @saved = SavedWorld.admiring(loaf)
+    @today = Day.waiting()
+  }
+
   @has_opened = true
 }
 
@@ -108,7 +111,7 @@ task play {
 task visit {
   run while @has_gpu == true and @screen is some(canvas) and outing.place is :visit(loaf)
 
-  var world = loaf.baked.value.restore(Day.waiting(), outing.visitors_camera)
+  var world = World.showing(loaf, outing.visitors_camera)
   var last_frame = await Window.next_frame()
   loop {
     now = await Window.next_frame()

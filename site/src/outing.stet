@@ -1,7 +1,7 @@
 // Whether the person is with today, or has left it standing still.
 import ./camera { Camera }
 import ./controls
-import ./shelf { Loaf }
+import ./loaf { Loaf }
 
 pub type Place = today | shelf | visit(Loaf)
 

@@ -6,9 +6,9 @@ import time
 import ./camera { Camera }
 import ./coast
 import ./flow
-import ./day { Day }
+import ./loaf { Loaf }
 import ./picture
-import ./shelf { Loaf }
+import ./world { World }
 
 const small_width = 800
 const full_width = 2400
@@ -22,7 +22,7 @@ expect Camera(aspect).bearing_of(shading.vec2(coast.causeway_length, flow.side_b
 
 // The canvas that the GPU draws on can't be relied on to give its pixels back, so they're copied.
 fn draw(loaf: Loaf, width: Int) -> OffscreenCanvas {
-  world = loaf.baked.value.restore(Day.waiting(), Camera(aspect))
+  world = World.showing(loaf, Camera(aspect))
   height = width / aspect
   easel = document.create_element("canvas")
   easel.width = width

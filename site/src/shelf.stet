@@ -1,28 +1,19 @@
 // The loaves that this browser keeps. Each has keys of its own, so no tab can overwrite another's.
 import browser
-import page
+import ./loaf { Label, Loaf }
 import ./parcel { Parcel }
-import ./world { SavedWorld }
 
 pub const folder = "loaves/"
-
-// An id is the arrival in milliseconds, and then something random.
-pub data Label { key id: Text, arrival: Moment }
-
-pub fn Label.new(arrival: Moment) -> Label { Label { id: "{arrival.ms()}_{page.uuid()}", arrival } }
 
 fn label_for(key: Str) -> Label? {
   id = try key.strip_prefix(folder)
   Label { id, arrival: try Moment.checked_from_ms(try id.cut('_').0.to_int()) }
 }
 
-fn Label.loaf_key(self) -> Text { "{folder}{@id}" }
+fn loaf_key(label: Label) -> Text { "{folder}{label.id}" }
 
 // An empty file is kept here until the gulls are let in. Even a full browser can remove one.
-fn Label.waiting_key(self) -> Text { "waiting/{@id}" }
-
-// `picture` is a small JPEG.
-pub data Loaf { label: Label, baked: Frozen<SavedWorld>, picture: List<u8> = [] }
+fn waiting_key(label: Label) -> Text { "waiting/{label.id}" }
 
 // This goes up whenever this tab changes which loaves there are.
 pub var changes = 0
@@ -33,8 +24,8 @@ pub fn labels() -> List<Label>? {
   files.filter_map(((key, _)) => label_for(key)).sorted_by(label => label.arrival.ms()).reversed()
 }
 
-// Returns false if the browser is full, or refuses.
-pub fn put(loaf: Loaf) -> Bool {
+// `picture` is a small JPEG for the list. Returns false if the browser is full, or refuses.
+pub fn put(loaf: Loaf, picture: [u8]) -> Bool {
   // No other loaf is written over, and none is thrown away to make room.
   claim before Storage.set_file(key, file) {
     not key.starts_with("loaves/") or (key == "loaves/{loaf.label.id}" and file is not none)
@@ -45,12 +36,11 @@ pub fn put(loaf: Loaf) -> Bool {
     Storage.set_file(key: "loaves/{loaf.label.id}") returned true
   }
 
-  dough = await gzipped(parcel.flatten(loaf.baked.dough)) catch _ { return false }
-  wrapped = Parcel { picture: loaf.picture, dough }.wrap()
+  dough = await gzipped(parcel.flatten(loaf.dough)) catch _ { return false }
+  wrapped = Parcel { picture, dough }.wrap()
 
   // In this order, a tab that's closed halfway can't leave a loaf that seems to have been eaten.
-  is_kept =
-    await store(loaf.label.waiting_key(), []) and await store(loaf.label.loaf_key(), wrapped)
+  is_kept = await store(waiting_key(loaf.label), []) and await store(loaf_key(loaf.label), wrapped)
   if is_kept { @changes += 1 } else { await stop_waiting(loaf.label) }
   is_kept
 }
@@ -61,7 +51,7 @@ pub fn remove(label: Label) -> Bool {
     not key.starts_with("loaves/") or key == "loaves/{label.id}"
   }
 
-  if not await Storage.set_file(label.loaf_key(), none) { return false }
+  if not await Storage.set_file(loaf_key(label), none) { return false }
   @changes += 1
   await stop_waiting(label)
   true
@@ -71,12 +61,12 @@ fn store(key: Str, contents: [u8]) -> Bool {
   await Storage.set_file(key, Files.from_bytes("loaf", "application/octet-stream", contents))
 }
 
-pub fn is_waiting(label: Label) -> Bool { await Storage.get_file(label.waiting_key()) is :found(_) }
+pub fn is_waiting(label: Label) -> Bool { await Storage.get_file(waiting_key(label)) is :found(_) }
 
 pub fn stop_waiting(label: Label) {
   claim before Storage.set_file(key, _) { not key.starts_with("loaves/") }
 
-  _ = await Storage.set_file(label.waiting_key(), none)
+  _ = await Storage.set_file(waiting_key(label), none)
 }
 
 // These two give none if the loaf can't be read.
@@ -85,13 +75,13 @@ pub fn picture_of(label: Label) -> File? {
 }
 
 pub fn fetch(label: Label) -> Loaf? {
-  Parcel { picture, dough } = try await parcel_of(label)
-  flat = await gunzipped(dough) catch _ { return none }
-  Loaf { label, baked: Frozen.of(try SavedWorld.waiting(try parcel.unflatten(flat))), picture }
+  stored = try await parcel_of(label)
+  flat = await gunzipped(stored.dough) catch _ { return none }
+  Loaf.of(label, try parcel.unflatten(flat))
 }
 
 fn parcel_of(label: Label) -> Parcel? {
-  :found(file) = await Storage.get_file(label.loaf_key()) else return none
+  :found(file) = await Storage.get_file(loaf_key(label)) else return none
   parcel.unwrap(try await Files.read_bytes(file))
 }
 

@@ -3,8 +3,9 @@ import icons { Icon }
 import locale
 import storage
 import widgets/dialog
+import ./loaf { Label }
 import ./outing
-import ./shelf { Label }
+import ./shelf
 
 type Listing = unread | refused | found(List<Label>)
 

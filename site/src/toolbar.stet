@@ -6,10 +6,10 @@ import ./controls
 import ./day { Phase }
 import ./hand { Tool }
 import ./keeper
+import ./loaf { Loaf }
 import ./outing
 import ./portrait
 import ./seeds { Kind }
-import ./shelf { Loaf }
 
 table Choice | label: Str | key: Str | hint: Str {
   knead      | "Knead"    | "1"      | "Press to dent the dough. Drag to pull it into folds."

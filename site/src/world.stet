@@ -8,6 +8,7 @@ import ./dough { Dough, SavedDough }
 import ./feast { Feast }
 import ./gulls { Gull }
 import ./hand { Hand, Tool }
+import ./loaf { Loaf }
 import ./seeds { Seeds }
 import ./van { Van }
 
@@ -45,22 +46,33 @@ pub fn World.new(take camera: Camera) -> World {
   world
 }
 
-// What it takes to carry on with a day, if the browser takes its GPU away.
+// A loaf on the causeway, for a visit or a picture.
+pub fn World.showing(loaf: Loaf, camera: Camera) -> World {
+  // It's all baked, and no gull has touched it.
+  claim identical(result.today, Day.waiting())
+  claim identical(result.camera.view(), camera.view()) and result.camera.is_free == camera.is_free
+  claim result.camera.phase == :admiring
+
+  World {
+    today: Day.waiting(),
+    dough: loaf.dough.restore(),
+    flock: gulls.flock(),
+    camera: camera.in_phase(:admiring),
+  }
+}
+
+// A copy of today in memory, which is what it takes to carry on if the browser takes its GPU away.
 pub type SavedWorld { pub readonly today: Day, pub readonly dough: SavedDough }
   claim identical(@dough.door, coast.paces(@today.spilled()))
   claim if @today.phase == :crossing { @dough.seeds.shaken * day.van_speed <= @today.spilled() }
 
 pub fn World.save(self) -> SavedWorld { SavedWorld { today: @today, dough: await @dough.save() } }
 
-// A day on which this loaf is baked and waiting. It's none unless the loaf reaches the island.
-pub fn SavedWorld.waiting(take dough: SavedDough) -> SavedWorld? {
-  claim (result is none) == (dough.door != coast.causeway_length)
-  claim if result is some(saved) {
-    identical(saved.dough, dough) and saved.today.phase == :admiring
-  }
+// A page that opens on a loaf from the shelf carries on from this.
+pub fn SavedWorld.admiring(loaf: Loaf) -> SavedWorld {
+  claim identical(result.dough, loaf.dough.value) and result.today.phase == :admiring
 
-  if dough.door != coast.causeway_length { return none }
-  SavedWorld { today: Day.waiting(), dough }
+  SavedWorld { today: Day.waiting(), dough: loaf.dough.value }
 }
 
 // Saving takes a few frames, so it's seldom done, and never while a hand would feel it.
