@@ -6,7 +6,7 @@ either can be held up, and the GPU can be lost in a chosen frame. Each crossing 
 
     stet build && slow/mishaps.py [NAME ...]
 """
-import functools, http.server, json, os, subprocess, sys, tempfile, threading, time
+import functools, http.server, json, os, re, subprocess, sys, tempfile, threading, time
 
 SITE = os.environ.get("SITE", "site/tmp/site")
 SUN, ADMIRING = "Here comes the sun.", "A mile of bread, and no hurry."
@@ -18,6 +18,9 @@ HOOKS = """
 Object.assign(window, { is_running: false, held: new Set(), waiting_in: null, loses_gpu: false, gpus: 0 })
 let device, clock = 0, queued = []
 const pause = () => new Promise(go => setTimeout(go, 10))
+// The dough's cells and seeds each take megabytes. A smaller read is a blade's depths, the shelf's
+// picture or the like, and is left alone.
+const smallest_dough_buffer = 1e6
 const request = GPUAdapter.prototype.requestDevice
 GPUAdapter.prototype.requestDevice = async function (...a) { gpus++; return device = await request.apply(this, a) }
 GPURenderPassEncoder.prototype.draw = GPURenderPassEncoder.prototype.drawIndexed = () => {}
@@ -33,7 +36,7 @@ window.requestAnimationFrame = callback => queued.push(callback)
 for (const [type, name] of [[GPUBuffer, "mapAsync"], [OffscreenCanvas, "convertToBlob"], [Response, "arrayBuffer"]]) {
   const real = type.prototype[name]
   type.prototype[name] = async function (...a) {
-    if (this.size < 1e6) return real.apply(this, a)
+    if (type == GPUBuffer && this.size < smallest_dough_buffer) return real.apply(this, a)
     if (loses_gpu && name == "mapAsync") { loses_gpu = is_running = false; device.destroy() }
     await pause()
     while (held.has(name) && !document.body.innerText.includes("yards")) { waiting_in = name; await pause() }
@@ -112,9 +115,15 @@ class Tab:
         assert not (fault := self.run("window.fault")), fault
         return self.run("document.body?.innerText") or ""
 
-    def play_until(self, words):
-        self.wait_for(lambda: self.run("is_running = true") and words in self.text())
+    def yards_to_go(self):
+        return int(re.search(r"([\d,]+) yards? to the island", self.text())[1].replace(",", ""))
+
+    def play_while(self, condition):
+        self.wait_for(lambda: self.run("is_running = true") and not condition())
         self.run("is_running = false")
+
+    def play_until(self, words):
+        self.play_while(lambda: words not in self.text())
 
     def wait_for_new_gpu(self):
         self.wait_for(lambda: self.run("gpus") == 2)
@@ -205,7 +214,7 @@ def losing_the_gpu_as_the_morning_begins(tab):
     tab.run("loses_gpu = is_running = true")
     tab.wait_for_new_gpu()
     assert "1,760 yards to the island" in tab.text(), tab.text()
-    tab.play_until("1,6")
+    tab.play_while(lambda: tab.yards_to_go() >= 1700)  # The new morning goes on.
     assert tab.count_loaves() == 1
 
 
