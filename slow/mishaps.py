@@ -12,8 +12,8 @@ SITE = os.environ.get("SITE", "site/tmp/site")
 SUN, ADMIRING = "Here comes the sun.", "A mile of bread, and no hurry."
 
 # While `is_running`, each frame is half a second long. After the crossing, a call that's named in
-# `held` waits until it's taken out. With `loses_gpu`, the next copy of the dough loses
-# it, and stops the clock. Nothing is drawn, since that's slow in software.
+# `held` waits until it's taken out, or until `let_one_go()`. With `loses_gpu`, the next copy of the
+# dough loses it, and stops the clock. Nothing is drawn, since that's slow in software.
 HOOKS = """
 Object.assign(window, { is_running: false, held: new Set(), waiting_in: null, loses_gpu: false, gpus: 0 })
 let device, clock = 0, queued = []
@@ -39,7 +39,9 @@ for (const [type, name] of [[GPUBuffer, "mapAsync"], [OffscreenCanvas, "convertT
     if (type == GPUBuffer && this.size < smallest_dough_buffer) return real.apply(this, a)
     if (loses_gpu && name == "mapAsync") { loses_gpu = is_running = false; device.destroy() }
     await pause()
-    while (held.has(name) && !document.body.innerText.includes("yards")) { waiting_in = name; await pause() }
+    let must_wait = held.has(name) && !document.body.innerText.includes("yards")
+    if (must_wait) window.let_one_go = () => { must_wait = false; waiting_in = null }
+    while (must_wait && held.has(name)) { waiting_in = name; await pause() }
     return real.apply(this, a)
   }
 }
@@ -55,7 +57,7 @@ IDBObjectStore.prototype.put = function (file) {
   if (file.key.includes("loaves/")) this.transaction.addEventListener("complete", () => is_at_risk = false)
   return put.call(this, file)
 }
-setInterval(() => {
+window.watch = setInterval(() => {
   const news = document.querySelector("main > header p")?.textContent ?? ""
   if (news.includes("sun") && last_news.includes("island")) is_at_risk = true
   if (news.includes("gulls") || news.includes("island")) is_at_risk = false
@@ -204,6 +206,32 @@ def leaving_a_refused_loaf_to_the_gulls(tab):
     assert not tab.reload_asks()
 
 
+def storing_a_loaf_for_a_whole_day(tab):
+    tab.run("clearInterval(watch)")  # It only knows of one loaf at a time.
+    tab.cross_and_hold("arrayBuffer")
+    tab.play_until(ADMIRING)
+    tab.click("Let in the gulls")
+    tab.play_until("yards")
+    assert tab.reload_asks(), "yesterday's loaf isn't stored yet"
+    tab.play_until(ADMIRING)
+    tab.run("let_one_go()")
+    tab.wait_for(lambda: tab.run("waiting_in") == "arrayBuffer")
+    assert tab.reload_asks(), "yesterday's loaf is stored, but not today's"
+    tab.run("held.clear()")
+    tab.wait_for(lambda: tab.count_loaves() == 2)
+    assert not tab.reload_asks() and ADMIRING in tab.text()
+
+
+def losing_the_gpu_as_the_van_arrives(tab):
+    tab.cross_and_hold("mapAsync")
+    tab.wait_for(lambda: tab.run("waiting_in") == "mapAsync")
+    tab.run("device.destroy(); held.clear()")
+    tab.wait_for_new_gpu()
+    assert 0 < tab.yards_to_go() < 130  # The last copy is at most ten seconds old.
+    tab.play_until(ADMIRING)
+    assert tab.count_loaves() == 1 and not tab.reload_asks()
+
+
 def losing_the_gpu_as_the_morning_begins(tab):
     for tool in ["Slash", "Seeds"]:
         tab.click(tool)
@@ -222,6 +250,8 @@ MISHAPS = [
     leaving_while_the_loaf_is_stored,
     leaving_a_refused_loaf,
     leaving_a_refused_loaf_to_the_gulls,
+    storing_a_loaf_for_a_whole_day,
+    losing_the_gpu_as_the_van_arrives,
     losing_the_gpu_as_the_morning_begins,
 ]
 

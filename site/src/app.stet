@@ -31,7 +31,11 @@ const most_pixels = 2_400_000
 var screen: HTMLCanvasElement? = none
 var has_gpu: Bool? = none
 var has_opened = false
+
+// Today's world lives in `task play`, and goes with the GPU. It's put back from this copy.
 var saved: SavedWorld? = none
+
+// These are as the latest frame left them.
 var today = Day()
 var todays_camera = Camera.unfitted()
 var is_blade_blunt = false
@@ -60,51 +64,59 @@ task open {
   @has_opened = true
 }
 
-// The van has arrived, but its loaf is still on its way from the GPU to the keeper.
-live is_arriving = @today.phase != :crossing and @saved?.today.phase == :crossing
-
 task warn {
-  run while @is_arriving or keeper.has_only_copy
+  run while keeper.is_at_risk
 
   await router.ask_before_leaving("This loaf isn't kept yet. Leave it?")
 }
 
+// Each turn of the loop is a frame of today.
 task play {
   run while @has_opened and @has_gpu == true and @screen is some(canvas)
 
-  @todays_camera.aspect = fit_to_window(canvas)
-  var world = if @saved is some(saved) {
-    saved.restore(@today, @todays_camera)
-  } else {
-    World(@todays_camera)
-  }
-
+  var world = begin_or_carry_on(fit_to_window(canvas))
   var last_frame = await Window.next_frame()
   loop {
     now = await Window.next_frame()
     world.camera.aspect = fit_to_window(canvas)
-    time = time_between(last_frame, now)
-    if outing.is_away {
-      await world.stand_still(controls.take_left_behind())
-    } else {
-      await world.play(controls.take_left_behind() + controls.take_inputs(now), time)
-    }
-
+    await move_on(edit world, now, time_between(last_frame, now))
     last_frame = now
-    if @today.phase == :admiring and world.today.phase == :feasting { keeper.give_to_gulls() }
     show_news(world)
     if outing.place is not :visit(_) { picture.draw(world, canvas) }
-    if @saved?.is_behind(world) else true {
-      @saved = await world.save()
-
-      // After the crossing, a day is only saved this once.
-      if world.today.phase != :crossing and @saved is some(arrived) {
-        keeper.receive(arrived.dough)
-      }
-    }
-
-    await keeper.keep_if_due()
+    await save_if_behind(world)
+    await keeper.picture_and_store()
   }
+}
+
+fn begin_or_carry_on(aspect: F32) -> World {
+  @todays_camera.aspect = aspect
+  if @saved is some(saved) { saved.restore(@today, @todays_camera) } else { World(@todays_camera) }
+}
+
+fn move_on(edit world: World, now: F64, time: Tick) {
+  began = world.today.phase
+  if outing.is_away {
+    await world.stand_still(controls.take_left_behind())
+  } else {
+    await world.play(controls.take_left_behind() + controls.take_inputs(now), time)
+  }
+
+  keeper.follow_day(began, world.today.phase)
+}
+
+fn show_news(world: World) {
+  @today = world.today
+  @todays_camera = world.camera
+  @is_blade_blunt = world.dough.has_blunted_blade()
+  @van_bearing = world.van_bearing()
+}
+
+fn save_if_behind(world: World) {
+  if @saved is some(saved) and not saved.is_behind(world) { return }
+  @saved = await world.save()
+
+  // After the crossing, a day is only saved this once, and that copy's dough is the loaf.
+  if world.today.phase != :crossing and @saved is some(arrived) { keeper.receive(arrived.dough) }
 }
 
 // An old loaf has a world of its own, and neither task can reach the other's.
@@ -125,13 +137,6 @@ task visit {
 
 fn time_between(last_frame: F64, now: F64) -> Tick {
   (now.round() - last_frame.round()).to_int_clamped(0, longest_step)
-}
-
-fn show_news(world: World) {
-  @today = world.today
-  @todays_camera = world.camera
-  @is_blade_blunt = world.dough.has_blunted_blade()
-  @van_bearing = world.van_bearing()
 }
 
 // Returns the canvas's new width over its height.

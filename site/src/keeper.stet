@@ -1,19 +1,35 @@
-// Looks after today's loaf, from the van's arrival until the gulls are let in.
+// Looks after today's loaf, from the van's arrival until it's on the shelf, or is the gulls'.
+import ./day { Phase }
 import ./dough { SavedDough }
 import ./loaf { Label, Loaf }
 import ./portrait
 import ./shelf
 
-pub var todays: Loaf? = none
-var is_due = false
+// A loaf goes through these in order, but skips `refused` unless the browser won't keep it.
+type Stage =
+  | no_loaf
+  // The van has arrived, and its dough is being copied off the GPU.
+  | on_gpu
+  // The shelf's small picture of it is being drawn.
+  | needs_picture(Loaf)
+  // It's being packed and written to disk.
+  | storing(Loaf)
+  // It waits for "Try again", or for the gulls.
+  | refused(Loaf, picture: List<u8>)
+  // It has been put on the shelf, or was refused and then left to the gulls.
+  | settled(Loaf)
 
-// Today's loaf, for as long as leaving the page would lose it.
-var only_here: Label? = none
-pub live has_only_copy = @only_here is not none
+var stage = Stage.no_loaf
 
-// Today's loaf, with its picture, if the browser wouldn't keep it.
-var refused: (Loaf, List<u8>)? = none
-pub live is_unkept = @refused is not none
+// The latest loaf, which stays here until the next van arrives.
+pub live todays: Loaf? = match @stage {
+  :no_loaf | :on_gpu => none
+  :needs_picture(loaf) | :storing(loaf) | :refused(loaf, _) | :settled(loaf) => loaf
+}
+
+// Leaving the page would lose it.
+pub live is_at_risk = @stage is :on_gpu | :needs_picture(_) | :storing(_) | :refused(_, _)
+pub live is_refused = @stage is :refused(_, _)
 pub live is_busy = see_to.running
 
 // The loaf that the page opens on, if it isn't a new morning.
@@ -21,56 +37,57 @@ pub fn resume() -> Loaf? {
   newest = try (try await shelf.labels()).first()
   if not await shelf.is_waiting(newest) { return none }
   loaf = try await shelf.fetch(newest)
-  @todays = loaf
+  @stage = :settled(loaf)
   loaf
 }
 
-pub fn receive(dough: SavedDough) {
-  label = Label(Clock.now())
-  @todays = Loaf.of(label, dough) else panic("the van hasn't arrived")
-  @only_here = label
-  @is_due = true
+// Each frame tells of the phase that it began in, and the one that it ended in.
+pub fn follow_day(began: Phase, ended: Phase) {
+  match (began, ended) {
+    (:crossing, :baking) => @stage = :on_gpu
+
+    // The GPU was lost with the dough still on it, so the van has to arrive again.
+    (:crossing, :crossing) if @stage is :on_gpu => @stage = :no_loaf
+    (:admiring, :feasting) => if @todays is some(loaf) { see_to(:give_to_gulls(loaf)) }
+    else => {}
+  }
 }
 
-// This waits for the GPU. If that's lost meanwhile, the loaf is still due when it comes back.
-pub fn keep_if_due() {
-  if not @is_due { return }
-  loaf = @todays else return
+pub fn receive(dough: SavedDough) {
+  loaf = Loaf.of(Label(Clock.now()), dough) else panic("the van hasn't arrived")
+  @stage = :needs_picture(loaf)
+}
+
+// This waits for the GPU. If that's lost meanwhile, the next frame tries again.
+pub fn picture_and_store() {
+  :needs_picture(loaf) = @stage else return
   picture = await portrait.small_jpeg(loaf)
-  @is_due = false
-  see_to(:keep(loaf, picture))
+  @stage = :storing(loaf)
+  see_to(:store(loaf, picture))
 }
 
 pub fn try_again() { see_to(:try_again) }
 
-pub fn give_to_gulls() {
-  if @todays is some(loaf) { see_to(:give_to_gulls(loaf.label)) }
-}
-
-type Chore = keep(Loaf, picture: List<u8>) | try_again | give_to_gulls(Label)
+type Chore = store(Loaf, picture: List<u8>) | try_again | give_to_gulls(Loaf)
 
 // However slow the disk is, a loaf is on the shelf before it's marked as eaten.
 action see_to(chore: Chore) {
   queue if running
 
   match chore {
-    :keep(loaf, picture) => if await shelf.put(loaf, picture) {
-      settle(loaf.label)
-    } else {
-      @refused = (loaf, picture)
-    }
-    :try_again => if @refused is some((loaf, picture)) and await shelf.put(loaf, picture) {
-      settle(loaf.label)
-    }
-    :give_to_gulls(label) => {
-      settle(label)
-      await shelf.stop_waiting(label)
+    :store(loaf, picture) => await store(loaf, picture)
+    :try_again => if @stage is :refused(loaf, picture) { await store(loaf, picture) }
+    :give_to_gulls(loaf) => {
+      if @is_refused { @stage = :settled(loaf) }
+      await shelf.stop_waiting(loaf.label)
     }
   }
 }
 
-// This loaf is on the shelf, or is the gulls'.
-fn settle(label: Label) {
-  @refused = none
-  if @only_here == label { @only_here = none }
+fn store(loaf: Loaf, picture: [u8]) {
+  is_kept = await shelf.put(loaf, picture)
+
+  // If the disk has taken a whole day, the stage is another loaf's by now.
+  if @todays?.label != loaf.label { return }
+  @stage = if is_kept { :settled(loaf) } else { :refused(loaf, picture) }
 }

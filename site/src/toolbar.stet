@@ -68,7 +68,7 @@ pub fn press_key(event: KeyEvent, shows_tools: Bool) {
 
 pub view Toolbar(phase: Phase, is_camera_free: Bool, is_blade_blunt: Bool, sitter: Loaf?) {
   <footer>
-    if keeper.is_unkept { <Unkept/> }
+    if keeper.is_refused { <RefusalNotice/> }
     if is_camera_free { <Follow phase={phase}/> }
     if phase == :crossing { <Tools is_blade_blunt={is_blade_blunt}/> }
     if phase == :admiring {
@@ -112,7 +112,7 @@ view SavePicture(sitter: Loaf?) {
   </button>
 }
 
-view Unkept() {
+view RefusalNotice() {
   <div class="tray notice" role="alert">
     <p>"This loaf isn't kept. The browser is full, or has refused it."</p>
     <button aria-busy={keeper.is_busy} on.click={keeper.try_again()}>"Try again"</button>
