@@ -146,16 +146,24 @@ fn fit_to_window(canvas: HTMLCanvasElement) -> F32 {
 }
 
 view Page() {
+  // No tool is any use once the dough is hard, or away from today.
+  live has_tools = @today.phase == :crossing and not outing.is_away
+
+  // With no GPU there's no toolbar either, but a press still waits to be heard.
+  live shows_tools = @has_tools and @has_gpu != false
+
   <main
     class="light"
-    on.keydown={toolbar.press_key(event, @today.phase == :crossing and @has_gpu != false)}
+    on.keydown={toolbar.press_key(event, @shows_tools)}
+    // Away from today, a click may close the shelf or leave a visit, and so uncover the dough for
+    // the second half of a double click. They all come up to here, even one beside the shelf.
     on.pointerup={if outing.is_away { controls.hold_off_tools(event) }}
   >
     <canvas
       role="img"
       aria-label="A bread van crosses a causeway in a green sea, trailing a ribbon of rising dough."
       on.mount={@screen = element}
-      on.pointerdown={controls.press(event, @today.phase == :crossing and not outing.is_away)}
+      on.pointerdown={controls.press(event, @has_tools)}
       on.pointermove={controls.move(event)}
       on.pointerup={controls.lift(event)}
       on.pointercancel={controls.lift(event)}

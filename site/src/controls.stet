@@ -1,14 +1,7 @@
-// What the person has chosen, and what they've done that the world hasn't heard of yet.
-import ./hand { Tool }
+// What the person has done that the world hasn't heard of yet.
 import ./inbox { Inbox }
-import ./seeds { Kind }
+import ./tools
 import ./world { Input }
-
-// With no tool, a drag moves the camera.
-pub var tool: Tool? = Tool.knead
-
-// The kind of seed that was last chosen, which is remembered while another tool is in use.
-pub var kind = Kind.poppy
 
 var unheard = Inbox()
 
@@ -25,14 +18,8 @@ pub fn forget_unheard() { _ = @unheard.let_go() }
 
 pub fn send(input: Input) { @unheard.send(input) }
 
-pub fn choose(chosen: Tool?) {
-  @tool = chosen
-  if chosen is some(:seeds(chosen_kind)) { @kind = chosen_kind }
-}
-
-// No tool is any use once the dough is hard.
-pub fn press(event: PointerEvent, is_soft: Bool) {
-  @unheard.press(event, if is_soft { @tool } else { none })
+pub fn press(event: PointerEvent, has_tools: Bool) {
+  @unheard.press(event, if has_tools { tools.in_hand } else { none })
 }
 
 pub fn hold_off_tools(release: PointerEvent) { @unheard.hold_off_tools(release) }
@@ -47,7 +34,7 @@ pub fn turn_wheel(event: PointerEvent) {
 }
 
 pub fn press_space(event: KeyEvent) {
-  if not event.repeat { @unheard.press_space(@tool) }
+  if not event.repeat { @unheard.press_space(tools.in_hand) }
 }
 
 pub fn lift_space() { @unheard.lift_space() }

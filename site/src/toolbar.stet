@@ -4,50 +4,14 @@ import widgets/shortcuts { Command }
 import widgets/tooltips { Tooltips }
 import ./controls
 import ./day { Phase }
-import ./hand { Tool }
 import ./keeper
 import ./loaf { Loaf }
 import ./outing
 import ./portrait
 import ./seeds { Kind }
+import ./tools { Choice }
 
-table Choice | label: Str | key: Str | hint: Str {
-  knead      | "Knead"    | "1"      | "Press to dent the dough. Drag to pull it into folds."
-  twist      | "Twist"    | "2"      | "Hold to wind up the dough. Try it on a rock."
-  seeds      | "Seeds"    | "3"      | "Shake on poppy seeds, then twist them into swirls."
-  slash      | "Slash"    | "4"      | "Slash the dough. A nick by the van grows enormous."
-  look       | "Look"     | "5"      | "Drag to look around. Scroll or pinch to zoom."
-}
-
-fn Choice.tool(self, kind: Kind) -> Tool? {
-  match self {
-    :knead => Tool.knead
-    :twist => Tool.twist
-    :seeds => Tool.seeds(kind)
-    :slash => Tool.slash
-    :look => none
-  }
-}
-
-table icon(choice: Choice) -> icons.Drawing {
-  :knead => icons.pointer
-  :twist => icons.shell
-  :seeds => icons.grip
-  :slash => icons.slice
-  :look  => icons.binoculars
-}
-
-table label(kind: Kind) -> Str {
-  :poppy  => "Poppy"
-  :sesame => "Sesame"
-}
-
-table other(kind: Kind) -> Kind {
-  :poppy  => :sesame
-  :sesame => :poppy
-}
-
-live is_seeding = controls.tool is some(:seeds(_))
+live is_seeding = tools.chosen == :seeds
 
 var listener = shortcuts.Listener()
 
@@ -59,9 +23,8 @@ pub fn press_key(event: KeyEvent, shows_tools: Bool) {
 
   commands = Choice.all.map(choice => Command { id: choice, label: choice.label, keys: choice.key })
   match @listener.press(event, commands) {
-    some(:seeds) if shows_tools and @is_seeding and not event.repeat =>
-      controls.choose(Tool.seeds(other(controls.kind)))
-    some(choice) => controls.choose(choice.tool(controls.kind))
+    some(:seeds) if shows_tools and @is_seeding and not event.repeat => tools.switch_kind()
+    some(choice) => tools.choose(choice)
     none => controls.press_key(event)
   }
 }
@@ -72,7 +35,7 @@ pub view Toolbar(phase: Phase, is_camera_free: Bool, is_blade_blunt: Bool, sitte
     if is_camera_free { <Follow phase={phase}/> }
     if phase == :crossing { <Tools is_blade_blunt={is_blade_blunt}/> }
     if phase == :admiring {
-      <p class="hint">{Choice.look.hint}</p>
+      <p class="hint">{tools.how_to_look}</p>
       <div class="tray">
         <button class="primary" on.click={controls.send(:let_gulls_in)}>
           <Icon name={icons.bird}/>
@@ -88,7 +51,7 @@ pub view Toolbar(phase: Phase, is_camera_free: Bool, is_blade_blunt: Bool, sitte
 pub view VisitBar(is_camera_free: Bool, sitter: Loaf?) {
   <footer>
     if is_camera_free { <Follow phase={:admiring}/> }
-    <p class="hint">{Choice.look.hint}</p>
+    <p class="hint">{tools.how_to_look}</p>
     <div class="tray">
       <button class="primary" on.click={outing.go_to(:today)}>
         <Icon name={icons.undo_2}/>
@@ -119,6 +82,8 @@ view RefusalNotice() {
   </div>
 }
 
+// This goes away when it's clicked, and leaves the dough under the second half of a double click.
+// So it holds off the tools, as `Page` does for the shelf and a visit.
 view Follow(phase: Phase) {
   <button
     class="follow small"
@@ -145,14 +110,7 @@ view Sight() {
 
 view Tools(is_blade_blunt: Bool) {
   <Sight/>
-  if is_blade_blunt and controls.tool == :slash {
-    <p class="hint">"The blade is blunt until tomorrow."</p>
-  } else if controls.tool == :seeds(:sesame) {
-    <p class="hint">"Shake on sesame, then twist it into swirls."</p>
-  } else if Choice.all.first_where(choice => choice.tool(controls.kind) == controls.tool)
-      is some(chosen) {
-    <p class="hint">{chosen.hint}</p>
-  }
+  <p class="hint">{tools.hint(tools.chosen, tools.chosen_kind, is_blade_blunt)}</p>
   if @is_seeding { <Kinds/> }
 
   // A tip above the tools would cover the choice of seeds.
@@ -162,13 +120,13 @@ view Tools(is_blade_blunt: Bool) {
     for choice in Choice.all {
       <button
         class="ghost"
-        aria-pressed={choice.tool(controls.kind) == controls.tool}
+        aria-pressed={choice == tools.chosen}
         data-tip={choice.label}
         data-tip-side={tip_side}
         data-tip-keys={choice.key}
-        on.click={controls.choose(choice.tool(controls.kind))}
+        on.click={tools.choose(choice)}
       >
-        <Icon name={icon(choice)}/>
+        <Icon name={choice.icon}/>
         {choice.label}
       </button>
     }
@@ -181,10 +139,10 @@ view Kinds() {
     for kind in Kind.all {
       <button
         class="ghost small"
-        aria-pressed={kind == controls.kind}
-        on.click={controls.choose(Tool.seeds(kind))}
+        aria-pressed={kind == tools.chosen_kind}
+        on.click={tools.choose_kind(kind)}
       >
-        {label(kind)}
+        {tools.kind_label(kind)}
       </button>
     }
   </div>
