@@ -49,7 +49,7 @@ fn height_near(pixel: Fragment, offset: Vec2, surface: Surface, shot: Shot) -> F
   surface.relief.load(at.x.to_int_clamped(0, 16384), at.y.to_int_clamped(0, 16384)).r
 }
 
-pub fn normal_at(pixel: Fragment, surface: Surface, shot: Shot) -> Vec3 {
+fn normal_at(pixel: Fragment, surface: Surface, shot: Shot) -> Vec3 {
   (east, south) = (vec2(shot.pixel, 0), vec2(0, shot.pixel))
   vec3(
     height_near(pixel, -east, surface, shot) - height_near(pixel, east, surface, shot),

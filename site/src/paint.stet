@@ -40,7 +40,7 @@ pub fn teardrop(at: Vec2, radii: Vec2) -> F32 {
 pub fn seen_facing(at: Vec2, heading: Vec2) -> Vec2 { vec2(heading.dot(at), heading.cross(at)) }
 
 // Two numbers from 0 to 1 that look random, for a pair of whole numbers.
-pub fn scatter(square: Vec2) -> Vec2 {
+pub fn random_pair(square: Vec2) -> Vec2 {
   a = (vec3(square.x, square.y, square.x) * vec3(0.1031, 0.103, 0.0973)).map(fract)
   b = a + a.dot(vec3(a.y, a.z, a.x) + 33.33)
   vec2((b.x + b.y) * b.z, (b.x + b.z) * b.y).map(fract)
@@ -61,7 +61,7 @@ pub fn pebble_at(at: Vec2) -> Pebble {
   for row in -1..=1 {
     for column in -1..=1 {
       square = at.map(floor) + vec2(F32(column), F32(row))
-      jitter = scatter(square)
+      jitter = random_pair(square)
       from_middle = at - square - jitter * 0.8 - 0.1
       distance = from_middle.length()
       second = min(second, max(distance, nearest))

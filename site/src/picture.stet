@@ -37,6 +37,7 @@ pub fn draw_to_texture(world: World, canvas: HTMLCanvasElement) -> Texture {
     sampler: Sampler { mipmaps: false },
   )
 
+  // A frame has to end before the texture is waited for, and only a pass on its canvas ends it.
   frame.render_to_screen(black, (edit _) => {})
   texture
 }

@@ -2,7 +2,7 @@
 import math { tau }
 import shading { Rgba, Vec2, direction, saturate, smoothstep, srgb, vec2 }
 import ./ground { foam, surf }
-import ./paint { Shot, coat, mottle, pebble_at, scatter, shadow, sunward }
+import ./paint { Shot, coat, mottle, pebble_at, random_pair, shadow, sunward }
 import ./props { Prop }
 
 const granite = srgb(0x8e8a84)
@@ -41,7 +41,7 @@ pub fn rock(prop: Prop, at: Vec2, shot: Shot) -> Rgba {
 fn crag(prop: Prop, at: Vec2) -> F32 {
   var height = prop.size * 0.6
   for face in 0..7 {
-    luck = scatter(vec2(prop.at.x, F32(face)))
+    luck = random_pair(vec2(prop.at.x, F32(face)))
     outward = direction((F32(face) + luck.x * 0.7) * tau / 7)
     height = min(height, prop.size * (0.85 + luck.y * 0.3) - at.dot(outward))
   }

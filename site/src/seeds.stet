@@ -72,7 +72,7 @@ pub fn Seeds.shake(
   claim @shaken == min(old @shaken + time, jar_lasts)
 
   // The new seeds go in the next free places, whatever their kind.
-  claim before scatter(_, first, last, poured) {
+  claim before pour(_, first, last, poured) {
     first == old @count()
       and last == min(old @shaken + time, jar_lasts) * 600 / 1000
       and poured == kind
@@ -81,10 +81,10 @@ pub fn Seeds.shake(
   first = @count()
   @shaken = min(@shaken + time, jar_lasts)
   last = @count()
-  @all.edit_items((edit all) => scatter(edit all, first, last, kind, from, to, body, door))
+  @all.edit_items((edit all) => pour(edit all, first, last, kind, from, to, body, door))
 }
 
-fn scatter(
+fn pour(
   edit all: [Seed],
   first: Size,
   last: Size,

@@ -9,7 +9,7 @@ const rising_seconds: F32 = 46
 const risen_girth: F32 = 25
 
 // About half the width of dough that's been left to rise for this many seconds.
-pub fn girth(age: F32) -> F32 {
+fn girth(age: F32) -> F32 {
   t = saturate(age / rising_seconds)
   risen_girth - (risen_girth - ribbon.half_width) * (1 - t).powi(3) * (1 + 3 * t)
 }
