@@ -12,7 +12,7 @@ SITE = os.environ.get("SITE", "site/tmp/site")
 SUN, ADMIRING = "Here comes the sun.", "A mile of bread, and no hurry."
 
 # While `is_running`, each frame is half a second long. After the crossing, a call that's named in
-# `held` waits until it's taken out, or until `let_one_go()`. With `loses_gpu`, the next copy of the
+# `held` waits until it's taken out, or until `let_first_go()`. With `loses_gpu`, the next copy of the
 # dough loses it, and stops the clock. Nothing is drawn, since that's slow in software.
 HOOKS = """
 Object.assign(window, { is_running: false, held: new Set(), waiting_in: null, loses_gpu: false, gpus: 0 })
@@ -40,7 +40,7 @@ for (const [type, name] of [[GPUBuffer, "mapAsync"], [OffscreenCanvas, "convertT
     if (loses_gpu && name == "mapAsync") { loses_gpu = is_running = false; device.destroy() }
     await pause()
     let must_wait = held.has(name) && !document.body.innerText.includes("yards")
-    if (must_wait) window.let_one_go = () => { must_wait = false; waiting_in = null }
+    if (must_wait) window.let_first_go ??= () => { must_wait = false; waiting_in = null }
     while (must_wait && held.has(name)) { waiting_in = name; await pause() }
     return real.apply(this, a)
   }
@@ -131,6 +131,11 @@ class Tab:
         self.wait_for(lambda: self.run("gpus") == 2)
         time.sleep(10)  # The day is put back in its first frames.
 
+    def lose_gpu_in_held_copy(self):
+        self.wait_for(lambda: self.run("waiting_in") == "mapAsync")
+        self.run("device.destroy(); held.delete('mapAsync')")
+        self.wait_for_new_gpu()
+
     def drag(self, start, end):
         for kind, (x, y) in [("mousePressed", start), ("mouseMoved", end), ("mouseReleased", end)]:
             self.call("Input.dispatchMouseEvent", type=kind, x=x, y=y, button="left", clickCount=1)
@@ -212,9 +217,12 @@ def storing_a_loaf_for_a_whole_day(tab):
     tab.play_until(ADMIRING)
     tab.click("Let in the gulls")
     tab.play_until("yards")
-    assert tab.reload_asks(), "yesterday's loaf isn't stored yet"
+    tab.run("held.add('mapAsync')")
+    tab.play_until(SUN)
+    tab.lose_gpu_in_held_copy()
+    assert tab.yards_to_go() > 0 and tab.reload_asks(), "yesterday's loaf isn't stored yet"
     tab.play_until(ADMIRING)
-    tab.run("let_one_go()")
+    tab.run("let_first_go()")
     tab.wait_for(lambda: tab.run("waiting_in") == "arrayBuffer")
     assert tab.reload_asks(), "yesterday's loaf is stored, but not today's"
     tab.run("held.clear()")
@@ -224,9 +232,7 @@ def storing_a_loaf_for_a_whole_day(tab):
 
 def losing_the_gpu_as_the_van_arrives(tab):
     tab.cross_and_hold("mapAsync")
-    tab.wait_for(lambda: tab.run("waiting_in") == "mapAsync")
-    tab.run("device.destroy(); held.clear()")
-    tab.wait_for_new_gpu()
+    tab.lose_gpu_in_held_copy()
     assert 0 < tab.yards_to_go() < 130  # The last copy is at most ten seconds old.
     tab.play_until(ADMIRING)
     assert tab.count_loaves() == 1 and not tab.reload_asks()

@@ -46,8 +46,9 @@ pub fn follow_day(began: Phase, ended: Phase) {
   match (began, ended) {
     (:crossing, :baking) => @stage = :on_gpu
 
-    // The GPU was lost with the dough still on it, so the van has to arrive again.
-    (:crossing, :crossing) if @stage is :on_gpu => @stage = :no_loaf
+    // The GPU was lost with the dough still on it, so the van has to arrive again. Nothing is then
+    // at risk, unless a slow disk is still busy with yesterday's loaf.
+    (:crossing, :crossing) if @stage is :on_gpu and not @is_busy => @stage = :no_loaf
     (:admiring, :feasting) => if @todays is some(loaf) { see_to(:give_to_gulls(loaf)) }
     else => {}
   }
