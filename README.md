@@ -9,7 +9,7 @@ Run this in the project's folder, and open http://127.0.0.1:8080 in a browser th
     stet run
 
 1. The van reaches the island in about two minutes. Drag the dough out to sea to pull it into a fold.
-2. Press 3, and hold the mouse down on the dough to shake on poppy seeds. Press 2, and hold it there again to twist them into a swirl.
+2. Press 3, and drag slowly along the dough to leave a trail of poppy seeds. Press 2, and hold on the trail to twist it into a swirl.
 3. Press 4, and draw a short stroke across the dough just behind the van. The cut slowly opens into a leaf.
 4. Wait until the sun has baked the loaf, and the headline says "A mile of bread, and no hurry."
 5. Choose "Save picture" to download the whole loaf, under a name such as loaf-2027-01-08-0930.png.
